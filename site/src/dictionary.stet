@@ -1,0 +1,54 @@
+// The built-in words. The lists in words/ have one form of each regular word, and the rest of its
+// forms are worked out here, when the page is built.
+
+pub const shortest_word = 3
+
+const nouns: Str = embed "words/nouns.txt"
+const verbs: Str = embed "words/verbs.txt"
+const doubling_verbs: Str = embed "words/doubling_verbs.txt"
+const adjectives: Str = embed "words/adjectives.txt"
+const others: Str = embed "words/others.txt"
+
+pub const built_in: Set<Text> = all_words()
+
+fn all_words() -> Set<Text> {
+  var words = List<Text>()
+  for noun in nouns.words() { words.append([noun, with_s(noun)]) }
+  for verb in verbs.words() {
+    words.append([verb, with_s(verb), with_e(verb) + "d", with_ing(verb)])
+  }
+
+  for verb in doubling_verbs.words() {
+    doubled = verb + verb[verb.size - 1..]
+    words.append([verb, with_s(verb), doubled + "ed", doubled + "ing"])
+  }
+
+  for adjective in adjectives.words() {
+    words.append([adjective, with_e(adjective) + "r", with_e(adjective) + "st"])
+  }
+
+  for word in others.words() { words.push(word) }
+  Set.of(words)
+}
+
+fn with_s(word: Str) -> Text {
+  if y_becomes_i(word) { return without_last(word, 1) + "ies" }
+  hisses = ["s", "x", "z", "ch", "sh"].any(ending => word.ends_with(ending))
+  if hisses and word != "stomach" { word + "es" } else { word + "s" }
+}
+
+// The stem of the endings -ed, -er and -est, up to their e.
+fn with_e(word: Str) -> Text {
+  if y_becomes_i(word) { return without_last(word, 1) + "ie" }
+  if word.ends_with("e") { word } else { word + "e" }
+}
+
+fn with_ing(verb: Str) -> Text {
+  if verb.ends_with("ie") { return without_last(verb, 2) + "ying" }
+  has_silent_e = verb.ends_with("e") and not verb.ends_with("ee") and not verb.ends_with("ye")
+  if has_silent_e { without_last(verb, 1) + "ing" } else { verb + "ing" }
+}
+
+fn y_becomes_i(word: Str) -> Bool { word.ends_with("y") and not "aeiou".has(word[word.size - 2]) }
+
+fn without_last(word: Str, count: Int) -> Str { word[..word.size - count] }
