@@ -1,0 +1,150 @@
+// The ribbon, and the rules for lifting words out of it and putting them back.
+import ./fit { Slot, all_fits, is_fit, spread }
+
+// A word, and the places on the ribbon that its letters have. A letter keeps its place number when
+// others are lifted out.
+pub data Word { text: Text, places: List<Int> }
+
+pub type Refusal = not_a_word | does_not_fit
+
+// `spoken` has the words that the guests really said, and `lifted` the ones that the player took.
+pub type Ribbon {
+  pub readonly chars: List<u8>,
+  pub readonly spoken: List<Word>,
+  pub readonly lifted: List<Word>,
+}
+  // Each lifted word is spelled, in order, by its letters.
+  claim every word in @lifted { spells(@chars, word) }
+  // No letter belongs to two lifted words.
+  claim every i, word in @lifted {
+    every j, other in @lifted {
+      i == j or every place in word.places { not other.places.has(place) }
+    }
+  }
+
+spec fn spells(chars: [u8], word: Word) -> Bool {
+  word.places.size == word.text.size
+    and every i, place in word.places { chars.get(place) == word.text[i] }
+    and every i in 1..word.places.size { word.places[i - 1] < word.places[i] }
+}
+
+pub fn Ribbon.new(take chars: List<u8>, take spoken: List<Word>) -> Ribbon {
+  Ribbon { chars, spoken, lifted: [] }
+}
+
+pub fn Ribbon.is_lifted(self, place: Int) -> Bool { @lifted.any(word => word.places.has(place)) }
+
+pub fn Ribbon.slots(self) -> List<Slot> {
+  claim result.size == @chars.size
+  claim every place, slot in result {
+    if @is_lifted(place) { slot is none } else { slot == @chars[place] }
+  }
+
+  List.filled_by(@chars.size, place => if @is_lifted(place) { none } else { some(@chars[place]) })
+}
+
+// The places whose letters are still on the ribbon.
+pub fn Ribbon.remaining(self) -> List<Int> {
+  List.filled_by(@chars.size, place => place).filter(place => not @is_lifted(place))
+}
+
+pub fn Ribbon.is_separated(self) -> Bool {
+  // Any words will do, whether or not they're the ones that were spoken.
+  claim result == every place in 0..@chars.size {
+    any word in @lifted { word.places.has(place) }
+  }
+
+  @slots().all(slot => slot is none)
+}
+
+pub fn Ribbon.is_intact(self, word: Word) -> Bool {
+  claim result == every place in word.places {
+    every taken in @lifted { not taken.places.has(place) }
+  }
+
+  word.places.all(place => not @is_lifted(place))
+}
+
+// Whether this letter was left behind when others from its spoken word were lifted.
+pub fn Ribbon.is_stranded(self, place: Int) -> Bool {
+  not @is_lifted(place) and @spoken.any(word => word.places.has(place) and not @is_intact(word))
+}
+
+// Whether lifting these places would take some of a word's letters and leave the rest.
+fn splits(places: [Int], word: Word) -> Bool {
+  word.places.any(place => places.has(place)) and word.places.any(place => not places.has(place))
+}
+
+// How many spoken words that are still intact would be broken by lifting these places.
+fn Ribbon.damage(self, places: [Int]) -> Int {
+  claim result >= 0 and (result == 0) == @is_harmless(places)
+
+  @spoken.count(word => splits(places, word) and @is_intact(word))
+}
+
+// Whether each intact word would be either lifted whole or left whole.
+spec fn Ribbon.is_harmless(self, places: [Int]) -> Bool {
+  every word in @spoken {
+    not @is_intact(word)
+      or every place in word.places { places.has(place) }
+      or every place in word.places { not places.has(place) }
+  }
+}
+
+// The letters that lifting this text would take. Of the fits that do the least damage, it prefers
+// one where somebody said that very word, and then the one whose letters are closest together.
+pub fn Ribbon.best_fit(self, text: Str) -> List<Int>? {
+  claim if result is some(best) { is_fit(@slots(), text.bytes, best) }
+  claim every other: List<Int> {
+    if is_fit(@slots(), text.bytes, other) {
+      result is some(best) and @damage(best) <= @damage(other)
+    }
+  }
+
+  all_fits(@slots(), text.bytes).min_by(places => {
+    is_accident = not @spoken.any(word => word.places == places)
+    (@damage(places), is_accident, spread(places))
+  })
+}
+
+pub fn Ribbon.lift(edit self, text: Str, dictionary: Set<Text>) -> Word {
+  spec before = old self
+
+  // A word is accepted just when it's in the dictionary and appears in order in what's left.
+  claim succeeds
+    == (dictionary.has(text)
+      and any places: List<Int> { is_fit(before.slots(), text.bytes, places) })
+  claim if fails { identical(self, before) }
+  claim if succeeds { result.text == text and @lifted == before.lifted + [result] }
+  claim @chars == before.chars and @spoken == before.spoken
+
+  // No other fit would have broken fewer spoken words.
+  claim every other: List<Int> {
+    if succeeds and is_fit(before.slots(), text.bytes, other) {
+      before.damage(result.places) <= before.damage(other)
+    }
+  }
+
+  // The game's choice never strands a letter when it could have stranded none.
+  claim every other: List<Int> {
+    if succeeds and is_fit(before.slots(), text.bytes, other) and before.is_harmless(other) {
+      before.is_harmless(result.places)
+    }
+  }
+
+  if not dictionary.has(text) { fail Refusal.not_a_word }
+  places = @best_fit(text) else fail Refusal.does_not_fit
+  word = Word { text, places }
+  @lifted.push(word)
+  word
+}
+
+// Returns a lifted word's letters to their places. It's none if there's no such word.
+pub fn Ribbon.put_back(edit self, index: Int) -> Word? {
+  spec before = old @lifted
+  claim result == before.get(index)
+  claim @lifted == if result is none { before } else { before[..index] + before[index + 1..] }
+  claim @chars == old @chars and @spoken == old @spoken
+
+  if 0 <= index < @lifted.size { @lifted.remove(index) } else { none }
+}
