@@ -18,7 +18,7 @@ content copper coral corn cost costing costs cotton could courage coy creep cree
 crooked crude curious current custard cut cuts cutting daft daily dairy darling data daylight dead
 deadly deaf deal dealing deals dealt dearly death decent deeply deer delicious denim dew did
 different difficult dig digging digs dire dirt distant dive dived dives diving does doing done
-double dough down downstairs drab drank draw drawn draws dreadful dreamt drew drink drinking drinks
+double dough down downhill downstairs drab drank draw drawn draws dreadful dreamt drew drink drinking drinks
 drive driven drives driving drove drunk due dug during dusk dwell dwells each eager earth easily
 east eat eaten eating eats echo echoes eerie eight eighteen eighth eighty either elder eldest
 electric elegant eleven elf else elves energy enormous enough entire entirely epic equal even ever
@@ -82,7 +82,7 @@ three threw through throw throwing thrown throws thus till timber timid tinsel t
 together told tomato tomatoes tomorrow tonight too took tooth tore torn totally toward towards
 traffic tragic trash tread triple trod trousers trout truly tuna turf tweed twelve twenty twice two
 unable under understand understood undid undo undone unfair unhappy unique unknown unless unlike
-unlucky until unusual upon upper upright upset upsets upside upstairs urban urgent useful useless
+unlucky until unusual uphill upon upper upright upset upsets upside upstairs urban urgent useful useless
 usual usually utter vain valid vanilla vast vegan velvet very via vile vinegar vinyl vital vivid
 void volcano wake wakes waking wallpaper warmth wary was wealth wear wearing wears weary weather
 weave weaves wed wee weekly weep weeping weeps well wells went wept were west wet wetter what

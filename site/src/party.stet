@@ -1,0 +1,73 @@
+// Deals a party: four guests, their remarks, and the ribbon that those are merged into.
+import random { Rng }
+
+import ./merge { Burst, Letter, merge }
+import ./ribbon { Ribbon, Word }
+import ./script { Person, Remark, Room, friend }
+
+// The first parties are the rooms of the evening, and the after-party goes on from there.
+pub type PartyNumber = Int where it >= 1
+
+pub const rooms_in_evening = Room.all.size
+
+// A voice is a color and a mark, which a guest's clothes and letters share. The friend's is gold.
+pub type Voice = gold | coral | teal | violet
+
+pub data Guest { person: Person, voice: Voice, remark: Remark }
+
+// A letter's `speaker` is a position in `guests`, who stand from left to right.
+pub data Party { number: PartyNumber, room: Room, guests: List<Guest>, letters: List<Letter> }
+
+// The same number always gives the same party.
+pub fn deal(number: PartyNumber) -> Party {
+  var rng = random.new(number)
+  room = room_of(number)
+  guests = invite(remarks_of(number, edit rng), edit rng)
+  burst = Burst { shortest: room.burst, longest: 3 }
+  letters = merge(guests.map(guest => guest.remark.text), burst, edit rng)
+  Party { number, room, guests, letters }
+}
+
+// The after-party leaves out the hall, which gives every letter away.
+fn room_of(number: PartyNumber) -> Room {
+  if number <= rooms_in_evening { return Room.all[number - 1] }
+  Room.all[1 + (number - rooms_in_evening - 1) % (rooms_in_evening - 1)]
+}
+
+fn remarks_of(number: PartyNumber, edit rng: Rng) -> List<Remark> {
+  if number <= rooms_in_evening { return script.evening[number - 1] }
+  rng.sample(script.asides, 1) + rng.sample(script.small_talk, 3)
+}
+
+fn invite(remarks: [Remark], edit rng: Rng) -> List<Guest> {
+  people = [friend] + rng.sample(Person.all.filter(person => person != friend), 3)
+  var guests = List<Guest>()
+  for i, remark in remarks {
+    guests.push(Guest { person: people[i], voice: Voice.all[i], remark })
+  }
+
+  rng.shuffle(edit guests)
+  guests
+}
+
+pub fn Party.is_after_party(self) -> Bool { @number > rooms_in_evening }
+
+pub fn Party.friend_seat(self) -> Int {
+  @guests.find_where(guest => guest.person == friend) else panic("the friend is always invited")
+}
+
+// One guest's words, in the order that they were said.
+pub fn Party.words_of(self, speaker: Int) -> List<Word> {
+  var words = @guests[speaker].remark.text.words().list().map(text => Word { text, places: [] })
+  for place, letter in @letters {
+    if letter.speaker == speaker { words[letter.word].places.push(place) }
+  }
+
+  words
+}
+
+pub fn Party.ribbon(self) -> Ribbon {
+  var spoken = List<Word>()
+  for speaker in 0..@guests.size { spoken.append(@words_of(speaker)) }
+  Ribbon(@letters.map(letter => letter.char), spoken)
+}

@@ -1,0 +1,43 @@
+// Who is at the party, and everything that they say.
+
+pub type Person = wren | otto | priya | mabel | kofi | ines | hugo | yuki | basil | zadie
+
+pub const friend = Person.wren
+
+pub fn Person.label(self) -> Text { @name[..1].upper_ascii() + @name[1..] }
+
+// The evening goes through these rooms in order. `clarity` is the percentage of letters that show
+// their speaker's color at the start, and a speaker gets out at least `burst` letters at a time.
+pub table Room | title: Str     | hour: Str  | clarity: Int | burst: Int {
+  hall         | "The Hall"     | "7 pm"     | 100          | 2
+  kitchen      | "The Kitchen"  | "8 pm"     | 75           | 2
+  gallery      | "The Gallery"  | "9 pm"     | 60           | 2
+  ballroom     | "The Ballroom" | "10 pm"    | 50           | 2
+  library      | "The Library"  | "11 pm"    | 40           | 2
+  garden       | "The Garden"   | "midnight" | 30           | 2
+  cellar       | "The Cellar"   | "1 am"     | 40           | 1
+  attic        | "The Attic"    | "2 am"     | 30           | 1
+  balcony      | "The Balcony"  | "4 am"     | 20           | 1
+  roof         | "The Roof"     | "dawn"     | 10           | 1
+}
+
+// The topic is shown as a clue.
+pub data Remark { topic: Text, text: Text }
+
+fn parse_remark(line: Str) -> Remark {
+  (topic, text) = line.cut(':')
+  Remark { topic: topic.trim(), text: (text else panic("a remark needs a topic")).trim() }
+}
+
+fn parse_remarks(lines: Str) -> List<Remark> { lines.lines().map(parse_remark) }
+
+const evening_text: Str = embed "remarks/evening.txt"
+const small_talk_text: Str = embed "remarks/small_talk.txt"
+const asides_text: Str = embed "remarks/asides.txt"
+
+// Four remarks for each room, with the friend's first.
+pub const evening: List<List<Remark>> = evening_text.split_text("\n\n").map(parse_remarks)
+
+// The after-party draws the friend's remark from the asides, and the others from the small talk.
+pub const asides: List<Remark> = parse_remarks(asides_text)
+pub const small_talk: List<Remark> = parse_remarks(small_talk_text)
