@@ -1,0 +1,71 @@
+import ./party { deal }
+
+// The hall's ribbon is "winiccoleglapedyodyournigfeeuhacamhttet".
+fn hall(moves: [Move]) -> Game { replay(deal(1), moves) }
+
+fn seat_of(game: Game, topic: Str) -> Int {
+  game.party.guests.find_where(guest => guest.remark.topic == topic) else panic("no such topic")
+}
+
+test "a refused word says why" {
+  var game = hall([:lift("glad")])
+  expect game.play(:lift("we")) == :too_short
+  expect game.play(:lift("winic")) == :not_a_word("winic")
+  expect game.play(:lift("twin")) == :not_in_order("twin")
+  expect game.play(:lift("glad")) == :already_lifted("glad")
+}
+
+test "a lifted word is somebody's, part of somebody's, or an accident" {
+  var game = hall([])
+  expect game.play(:lift("cold")) == :heard("cold", seat_of(game, "the weather"))
+  expect game.play(:lift("ice")) == :part_of_word("ice")
+  expect game.stranded_count() == 1
+  expect game.play(:lift("win")) == :accident("win")
+
+  // It took the n that "ice" had stranded, and left the "pe" of "wipe".
+  expect game.stranded_count() == 2
+}
+
+test "a spoken word whose letters are gone names the word that took them" {
+  var game = hall([:lift("win")])
+  expect game.play(:lift("wipe")) == :blocked("wipe", "win")
+  game = hall([:lift("ice"), :lift("fee")])
+  expect game.play(:lift("nice")) == :wrong_letters("nice", "ice")
+}
+
+test "putting back an accident is a slip, and putting back a spoken word isn't" {
+  var game = hall([:lift("win"), :lift("cold")])
+  expect game.play(:put_back(1)) == :returned("cold") and game.slips() == 0
+  expect game.play(:put_back(0)) == :returned("win") and game.slips() == 1
+  expect game.play(:put_back(0)) == :ignored and game.slips() == 1
+}
+
+test "hints spell out a guest's next unheard word, and then run out" {
+  var game = hall([:lift("nice")])
+  seat = seat_of(game, "clothes")
+  for char in "hat".bytes { expect game.play(:lean_in(seat)) == :hinted(seat, char) }
+  expect game.play(:lean_in(seat)) == :no_hint(seat)
+  expect game.slips() == 3
+  expect game.nearest_speaker() == seat_of(game, "the doormat")
+}
+
+expect [0, 1, 2, 6, 7].map(stars_for) == [3, 3, 2, 2, 1]
+
+test "each word quiets the room, and no letter loses its color" {
+  var game = replay(deal(each(2..=10)), [])
+  places = game.ribbon.remaining()
+  share = 100 * places.count(place => game.is_clear(place)) / places.size
+  expect (share - game.party.room.clarity).abs() <= 4
+  for word in copy game.ribbon.spoken {
+    before = game
+    _ = game.play(:lift(word.text))
+    expect game.quiet() > before.quiet()
+    expect places.all(place => game.is_clear(place) or not before.is_clear(place))
+  }
+
+  expect game.is_won() and places.all(place => game.is_clear(place))
+}
+
+test "any saved moves can be replayed" (moves: List<Move>) {
+  expect hall(moves).slips() <= moves.size
+}
