@@ -1,0 +1,40 @@
+// Folds the ribbon into rows along the bottom of the canvas.
+import ./geometry { Area, Point }
+
+const widest_cell = 44.0
+const row_pitch = 2.15
+
+// `cell` is the width of one letter, and `columns` is the most letters that a row can have.
+pub data Folds { area: Area, cell: F64, columns: Int }
+
+pub fn Folds.new(width: F64, height: F64, letter_count: Int) -> Folds {
+  usable = max(width - 2.0 * (width * 0.05).clamp(22.0, 70.0), 100.0)
+  narrowest_cell = (width / 40.0).clamp(21.0, 34.0)
+  rows = letter_count.ceil_div((usable / narrowest_cell).to_int_clamped(1, 40))
+  columns = letter_count.ceil_div(rows)
+  tallest_cell = height * 0.45 / (F64(rows) * row_pitch)
+  cell = min(usable / F64(columns), min(widest_cell, tallest_cell))
+  depth = (F64(rows) * row_pitch + 0.6) * cell
+  Folds { area: Area { left: 0.0, top: height - depth, width, height: depth }, cell, columns }
+}
+
+pub fn Folds.thickness(self) -> F64 { @cell * 1.55 }
+
+// As the ribbon shortens, its rows stay about equal and stay in the middle.
+pub fn Folds.rows(self, letter_count: Int) -> List<Area> {
+  count = letter_count.ceil_div(@columns)
+  List.filled_by(count, row => {
+    letters = letter_count / count + if row < letter_count % count { 1 } else { 0 }
+    drop = (F64(row) - F64(count - 1) / 2.0) * row_pitch * @cell
+    middle = Point { x: @area.middle().x, y: @area.middle().y + drop }
+    Area.around(middle, F64(letters) * @cell, @thickness())
+  })
+}
+
+// The box of each letter, in reading order.
+pub fn Folds.cells(self, letter_count: Int) -> List<Area> {
+  @rows(letter_count).flat_map(row => {
+    letters = (row.width / @cell).round().to_int_clamped(0, @columns)
+    List.filled_by(letters, i => Area { ..row, left: row.left + F64(i) * @cell, width: @cell })
+  })
+}

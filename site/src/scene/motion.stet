@@ -1,0 +1,69 @@
+// Eases the picture toward the scene. The game never waits for it.
+import ./geometry { Area, Point, mix }
+import ./scene { Scene }
+
+// `away` goes from 0 to 1 as a letter leaves the ribbon, and `raised` as it's lit.
+pub data Sprite { at: Point, away: F64 = 0.0, raised: F64 = 0.0 }
+
+// One row of the ribbon.
+pub data Band { area: Area, opacity: F64 }
+
+// `seconds` is the clock for everything that sways or twinkles.
+pub data Motion {
+  party_number: Int,
+  sprites: List<Sprite>,
+  bands: List<Band>,
+  seconds: F64 = 0.0,
+  noise: F64 = 1.0,
+}
+
+// A step as long as this brings everything to rest.
+const long_enough = 60.0
+
+pub fn Motion.new(scene: Scene) -> Motion {
+  var motion = Motion {
+    party_number: scene.party.number,
+    sprites: List.filled_by(scene.tiles.size, place => Sprite { at: scene.home_of(place) }),
+    bands: scene.folds.rows(scene.tiles.size).map(area => Band { area, opacity: 1.0 }),
+  }
+
+  motion.settle(scene, [])
+  motion
+}
+
+// Whether this has the scene's letters and rows, which another party or another size may change.
+pub fn Motion.suits(self, scene: Scene) -> Bool {
+  @party_number == scene.party.number and @bands.size == scene.folds.rows(scene.tiles.size).size
+}
+
+pub fn Motion.settle(edit self, scene: Scene, lit: [Int]) { @follow(scene, lit, long_enough) }
+
+pub fn Motion.advance(edit self, scene: Scene, lit: [Int], seconds: F64) {
+  @seconds += seconds
+  @follow(scene, lit, seconds)
+}
+
+fn Motion.follow(edit self, scene: Scene, lit: [Int], seconds: F64) {
+  glide = share_covered(seconds, 6.0)
+  @noise = mix(@noise, scene.noise, share_covered(seconds, 2.0))
+  for place, edit sprite in @sprites {
+    is_away = scene.tiles[place].whereabouts is not :on_ribbon(_)
+    sprite.at = sprite.at.toward(scene.home_of(place), glide)
+    sprite.away = mix(sprite.away, one_if(is_away), glide)
+    sprite.raised = mix(sprite.raised, one_if(lit.has(place)), share_covered(seconds, 22.0))
+  }
+
+  for row, edit band in @bands {
+    target = scene.rows.get(row) else band.area
+    middle = band.area.middle().toward(target.middle(), glide)
+    band.area = Area.around(middle, mix(band.area.width, target.width, glide), target.height)
+    band.opacity = mix(band.opacity, one_if(row < scene.rows.size), glide)
+  }
+}
+
+// How much of the remaining distance to cover, so that the speed is the same at any frame rate.
+fn share_covered(seconds: F64, rate: F64) -> F64 { 1.0 - (-seconds * rate).exp() }
+
+fn one_if(condition: Bool) -> F64 {
+  if condition { 1.0 } else { 0.0 }
+}

@@ -1,0 +1,43 @@
+// Everything that a frame is painted from, apart from what's moving.
+import ../game { Game }
+import ../party { Party }
+import ./folds { Folds }
+import ./geometry { Area, Point }
+import ./tiles { Tile, tiles_of }
+
+// `rows` and `cells` are for the letters that are left, and `noise` is their share of them all.
+pub data Scene {
+  width: F64,
+  height: F64,
+  party: Party,
+  tiles: List<Tile>,
+  folds: Folds,
+  rows: List<Area>,
+  cells: List<Area>,
+  noise: F64,
+}
+
+pub fn Scene.new(game: Game, width: F64, height: F64) -> Scene {
+  total = game.party.letters.size
+  left = game.ribbon.remaining().size
+  folds = Folds(width, height, total)
+  Scene {
+    width,
+    height,
+    party: game.party,
+    tiles: tiles_of(game),
+    folds,
+    rows: folds.rows(left),
+    cells: folds.cells(left),
+    noise: F64(left) / F64(total),
+  }
+}
+
+// Where a letter comes to rest.
+pub fn Scene.home_of(self, place: Int) -> Point {
+  match @tiles[place].whereabouts {
+    :on_ribbon(position) => @cells[position].middle()
+    :heard => Point { x: @width / 2.0, y: -40.0 }
+    :misheard => Point { x: @width / 2.0, y: @height + 60.0 }
+  }
+}
