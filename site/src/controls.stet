@@ -1,0 +1,52 @@
+// The field and the buttons below the canvas.
+import icons { Icon }
+
+import ./session
+
+pub view Controls() {
+  <p role="status">{session.message}</p>
+  <form class="entry" on.submit={session.lift()}>
+    <input
+      id="word"
+      aria-label="A word that you hear"
+      aria-invalid={session.fit is none}
+      placeholder="What do you hear?"
+      maxlength="14"
+      autocomplete="off"
+      autocapitalize="none"
+      spellcheck="false"
+      autofocus
+      value={session.typed}
+      on.input={session.set_typed(value)}
+      on.keydown.escape={session.set_typed("")}
+    />
+    <button class="primary">"Lift"</button>
+    <button
+      type="button"
+      disabled={session.game.ribbon.lifted.is_empty()}
+      on.click={session.undo()}
+    >
+      <Icon name={icons.undo_2}/><span class="caption">"Undo"</span>
+    </button>
+  </form>
+  <Misheard/>
+}
+
+view Misheard() {
+  <div class="misheard">
+    <span class="letters-left">
+      "{session.game.ribbon.remaining().size.with_noun("letter", "letters")} left"
+    </span>
+    for i, word in session.game.ribbon.lifted key i {
+      if session.game.speaker_of(word) is none {
+        // The second click of a double click could land on the word that has moved up.
+        <button
+          aria-label="Put back {word.text}"
+          on.click={if event.click_count < 2 { session.play(:put_back(i)) }}
+        >
+          {word.text}<Icon name={icons.undo_2}/>
+        </button>
+      }
+    }
+  </div>
+}

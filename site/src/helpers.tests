@@ -1,0 +1,24 @@
+// Steps and questions that the page tests share.
+import test_tabs { BrowserTab, css, open_tab, role }
+
+pub const hall_ribbon = "winiccoleglapedyodyournigfeeuhacamhttet"
+pub const hall_words = "glad you came nice hat cold night wipe your feet"
+
+pub fn open_party() -> BrowserTab {
+  tab = open_tab("/")
+  tab.set_frame_rate(4)
+  tab
+}
+
+pub fn lift(tab: BrowserTab, words: Str) {
+  for word in words.words() {
+    tab.type(css("#word"), word)
+    tab.press("enter")
+  }
+}
+
+pub fn ribbon_text(tab: BrowserTab) -> Text {
+  tab.name_of(css("canvas")).replace("The ribbon:", "").replace(" ", "")
+}
+
+pub fn status(tab: BrowserTab) -> Text { tab.texts(css("footer [role=status]")).join(" ") }

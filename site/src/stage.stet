@@ -1,0 +1,57 @@
+// The canvas, and the loop that paints it.
+import browser
+
+import ./paint/frame { paint_frame }
+import ./scene/motion { Motion }
+import ./scene/scene { Scene }
+import ./session
+
+var size = (1280.0, 600.0)
+live shown = Scene(session.game, @size.0, @size.1)
+
+fn animate(canvas: HTMLCanvasElement) {
+  pen = canvas.get_context("2d") else return
+  _ = fit_to_screen(canvas)
+  var motion = Motion(@shown)
+  var last_frame = await Window.next_frame()
+  loop {
+    now = await Window.next_frame()
+    ratio = fit_to_screen(canvas)
+    lit = session.fit else []
+    if not motion.suits(@shown) { motion = Motion(@shown) }
+    if Window.matches_media("(prefers-reduced-motion: reduce)") {
+      motion.settle(@shown, lit)
+    } else {
+      motion.advance(@shown, lit, (now - last_frame) / 1000.0)
+    }
+
+    last_frame = now
+    pen.set_transform(ratio, 0, 0, ratio, 0, 0)
+    paint_frame(pen, @shown, motion, lit)
+  }
+}
+
+// Gives the canvas a pixel for each of the screen's, and returns how many of those a CSS pixel is.
+fn fit_to_screen(canvas: HTMLCanvasElement) -> F64 {
+  ratio = window.device_pixel_ratio
+  measured = (F64(canvas.client_width), F64(canvas.client_height))
+  if measured != @size { @size = measured }
+  width = (measured.0 * ratio).round().to_int_clamped(1, 16_384)
+  height = (measured.1 * ratio).round().to_int_clamped(1, 16_384)
+  if canvas.width != width { canvas.width = width }
+  if canvas.height != height { canvas.height = height }
+  ratio
+}
+
+pub view Stage() {
+  live ribbon = session.game.ribbon
+  live letters = @ribbon.remaining().map(place => "{Char(@ribbon.chars[place])}").join(" ")
+
+  <div class="stage">
+    <canvas
+      role="img"
+      aria-label="The ribbon: {@letters}"
+      on.mount={await animate(element)}
+    ></canvas>
+  </div>
+}

@@ -1,0 +1,43 @@
+// What the page says about each move.
+import ./game { Game, Outcome }
+
+pub fn describe(outcome: Outcome, game: Game) -> Text {
+  match outcome {
+    :heard(text, speaker) => "{name(game, speaker)} said “{text}”. The room gets a little quieter."
+    :part_of_word(text) => "“{text}” is only part of somebody’s word. {stranding(game)}"
+    :wrong_letters(text, other) =>
+      "Somebody did say “{text}”, but “{other}” has some of its letters, so it took others."
+    :accident(text) => "“{text}” is there, but nobody said it. {stranding(game)}"
+    :too_short => "Words have three letters or more."
+    :not_a_word(text) => "“{text}” isn’t in the word list."
+    :not_in_order(text) => "“{text}” doesn’t appear in order along the ribbon."
+    :already_lifted(text) => "You’ve already lifted “{text}”."
+    :blocked(text, other) =>
+      "Somebody did say “{text}”, but “{other}” has some of its letters. Put that back first."
+    :returned(text) => "“{text}” is back on the ribbon."
+    :hinted(speaker, char) =>
+      "You lean toward {name(game, speaker)}, and catch the letter “{Char(char)}”."
+    :no_hint(speaker) => "There’s nothing more to catch from {name(game, speaker)} just now."
+    :ignored => prompt(game)
+  }
+}
+
+// What the page says before there's a move to describe.
+pub fn prompt(game: Game) -> Text {
+  if game.stranded_count() > 0 { return "{stranding(game)} Carry on, or put a word back." }
+  if game.party.room.clarity == 100 {
+    return "Four guests are talking at once. Follow one color from left to right, and type a word that it spells."
+  }
+
+  "Only some letters show whose they are. Each word that you lift brings out more."
+}
+
+fn name(game: Game, speaker: Int) -> Text { game.party.guests[speaker].person.label() }
+
+fn stranding(game: Game) -> Text {
+  match game.stranded_count() {
+    0 => "No letters are stranded."
+    1 => "1 letter is stranded."
+    count => "{count} letters are stranded."
+  }
+}
