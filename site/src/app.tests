@@ -55,3 +55,15 @@ test "typing carries on after a click on a button" {
   for key in ["y", "o", "u", "enter"] { tab.press(key) }
   expect status(tab) == "Wren said “you”. The room gets a little quieter."
 }
+
+test "a heard word fills in its own speaker's bubble, and an accident fills in none" {
+  tab = open_party()
+  lift(tab, "you night ice")
+  bubbles = tab.texts(css(".stage li")).map(text => text.cut_text(", on ").1 else "")
+  expect bubbles.sorted() == [
+    "clothes: (4 letters) (3 letters)",
+    "seeing you: (4 letters) you (4 letters)",
+    "the doormat: (4 letters) (4 letters) (4 letters)",
+    "the weather: (4 letters) night",
+  ]
+}

@@ -5,6 +5,7 @@ import ./paint/frame { paint_frame }
 import ./scene/motion { Motion }
 import ./scene/scene { Scene }
 import ./session
+import ./wording
 
 var size = (1280.0, 600.0)
 live shown = Scene(session.game, @size.0, @size.1)
@@ -53,5 +54,10 @@ pub view Stage() {
       aria-label="The ribbon: {@letters}"
       on.mount={await animate(element)}
     ></canvas>
+    <ul class="sr-only" aria-label="What you’ve heard">
+      for speaker in 0..session.game.party.guests.size {
+        <li>{wording.bubble(session.game, speaker)}</li>
+      }
+    </ul>
   </div>
 }

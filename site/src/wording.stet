@@ -32,6 +32,17 @@ pub fn prompt(game: Game) -> Text {
   "Only some letters show whose they are. Each word that you lift brings out more."
 }
 
+// A guest's speech bubble, for those who can't see the canvas.
+pub fn bubble(game: Game, speaker: Int) -> Text {
+  words = game.party.words_of(speaker).map(word => {
+    if game.is_won() or game.ribbon.lifted.has(word) { return word.text }
+    known = word.places.count(place => game.hinted.has(place))
+    "{word.text[..known]}({word.text.size} letters)"
+  })
+
+  "{name(game, speaker)}, on {game.party.guests[speaker].remark.topic}: {words.join(" ")}"
+}
+
 fn name(game: Game, speaker: Int) -> Text { game.party.guests[speaker].person.label() }
 
 fn stranding(game: Game) -> Text {

@@ -3,6 +3,7 @@ import ../game { Game }
 import ../party { Party }
 import ./folds { Folds }
 import ./geometry { Area, Point }
+import ./seats { Seat, seats_for }
 import ./tiles { Tile, tiles_of }
 
 // `rows` and `cells` are for the letters that are left, and `noise` is their share of them all.
@@ -11,6 +12,7 @@ pub data Scene {
   height: F64,
   party: Party,
   tiles: List<Tile>,
+  seats: List<Seat>,
   folds: Folds,
   rows: List<Area>,
   cells: List<Area>,
@@ -26,6 +28,7 @@ pub fn Scene.new(game: Game, width: F64, height: F64) -> Scene {
     height,
     party: game.party,
     tiles: tiles_of(game),
+    seats: seats_for(game.party.guests.map(guest => guest.remark.text), width, folds.area.top),
     folds,
     rows: folds.rows(left),
     cells: folds.cells(left),
@@ -35,9 +38,10 @@ pub fn Scene.new(game: Game, width: F64, height: F64) -> Scene {
 
 // Where a letter comes to rest.
 pub fn Scene.home_of(self, place: Int) -> Point {
+  letter = @party.letters[place]
   match @tiles[place].whereabouts {
     :on_ribbon(position) => @cells[position].middle()
-    :heard => Point { x: @width / 2.0, y: -40.0 }
+    :heard => @seats[letter.speaker].blanks[letter.offset]
     :misheard => Point { x: @width / 2.0, y: @height + 60.0 }
   }
 }

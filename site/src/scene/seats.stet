@@ -1,0 +1,82 @@
+// Places the guests side by side, each with a speech bubble that has a blank for every letter.
+import ./geometry { Area, Point }
+
+// A guest is drawn in these units, from the waist up.
+pub const figure_width = 165.0
+pub const figure_height = 265.0
+
+// `blanks` has a point for each character of the remark, and `cell` is the width of one.
+pub data Seat {
+  column: Area,
+  waist: Point,
+  scale: F64,
+  bubble: Area,
+  cell: F64,
+  blanks: List<Point>,
+}
+
+const line_pitch = 1.85
+
+// `floor` is where the guests end and the ribbon begins.
+pub fn seats_for(remarks: [Text], width: F64, floor: F64) -> List<Seat> {
+  column_width = min(width - 4.0, floor * 3.2) / F64(remarks.size)
+  margin = (width - column_width * F64(remarks.size)) / 2.0
+  bubble_width = min(column_width - 4.0, 60.0 + column_width * 0.62)
+  cell = min(bubble_width / 10.0, max(bubble_width / 17.0, 11.5))
+  columns = (bubble_width / cell - 0.99).to_int_clamped(9, 15)
+  wrapped = remarks.map(remark => wrap(remark, columns))
+  tallest = bubble_height(wrapped.map(lines => lines.size).max() else 0, cell)
+  scale = min(column_width / figure_width, max((floor * 0.9 - tallest - 14.0) / figure_height, 0.2))
+  List.filled_by(remarks.size, i => {
+    column = Area {
+      left: margin + F64(i) * column_width,
+      top: 0.0,
+      width: column_width,
+      height: floor,
+    }
+
+    waist = Point { x: column.middle().x, y: floor }
+    height = bubble_height(wrapped[i].size, cell)
+    middle = Point { x: waist.x, y: floor - figure_height * scale - 12.0 - height / 2.0 }
+    bubble = Area.around(middle, bubble_width, height)
+    Seat { column, waist, scale, bubble, cell, blanks: blanks_for(wrapped[i], bubble, cell) }
+  })
+}
+
+// A narrow bubble has its guest's name on one line and the topic on the next.
+pub fn has_stacked_heading(cell: F64) -> Bool { cell <= 11.5 }
+
+pub fn heading_height(cell: F64) -> F64 {
+  if has_stacked_heading(cell) { 32.0 } else { cell * 2.0 }
+}
+
+fn bubble_height(lines: Int, cell: F64) -> F64 {
+  heading_height(cell) + (F64(lines) * line_pitch + 1.1) * cell
+}
+
+fn wrap(remark: Str, columns: Int) -> List<Text> {
+  var lines = List<Text>()
+  for word in remark.words() {
+    if edit lines.last() is some(line) and line.size + 1 + word.size <= columns {
+      line.add(" {word}")
+    } else {
+      lines.push(word)
+    }
+  }
+
+  lines
+}
+
+fn blanks_for(lines: [Text], bubble: Area, cell: F64) -> List<Point> {
+  var blanks = List<Point>()
+  for row, line in lines {
+    y = bubble.top + heading_height(cell) + (F64(row) * line_pitch + 1.25) * cell
+
+    // The space at which a line was broken has a point too, so that offsets in the remark match.
+    for i in 0..=line.size {
+      blanks.push(Point { x: bubble.middle().x + (F64(i) - F64(line.size - 1) / 2.0) * cell, y })
+    }
+  }
+
+  blanks
+}
