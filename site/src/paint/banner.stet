@@ -127,12 +127,25 @@ fn paint_thread(pen: Pen, scene: Scene, motion: Motion, lit: [Int]) {
   points = lit.map(place => position_of(scene, motion, motion.sprites[place]))
   for (color, width) in [(ink, 5.0), ("#fff", 2.0)] {
     line(pen, color, width, () => {
-      for i in 1..points.size {
-        (from, to) = (points[i - 1], points[i])
-        peak = (from.y + to.y) / 2.0 - cell - min((to.x - from.x).abs() * 0.2, cell)
-        pen.move_to(from.x, from.y - cell * 0.7)
-        pen.quadratic_curve_to((from.x + to.x) / 2.0, peak, to.x, to.y - cell * 0.7)
-      }
+      for i in 1..points.size { trace_hop(pen, points[i - 1], points[i], cell) }
     })
+  }
+}
+
+// A hop arches over its row, or runs through the gap to a row below.
+fn trace_hop(pen: Pen, from: Point, to: Point, cell: F64) {
+  edge = cell * 0.7
+  middle = from.toward(to, 0.5)
+  if to.y - from.y > cell {
+    pen.move_to(from.x, from.y + edge)
+    pen.bezier_curve_to(from.x, from.y + cell * 1.9, to.x, to.y - cell * 1.3, to.x, to.y - edge)
+  } else {
+    pen.move_to(from.x, from.y - edge)
+    pen.quadratic_curve_to(
+      middle.x,
+      middle.y - cell - min((to.x - from.x) * 0.2, edge),
+      to.x,
+      to.y - edge,
+    )
   }
 }

@@ -6,10 +6,27 @@ import ../scene/scene { Scene }
 import ./banner { paint_letters, paint_ribbon }
 import ./brush { Pen, block, night }
 import ./bubble { paint_bubbles }
+import ./guest { paint_guest }
 
 pub fn paint_frame(pen: Pen, scene: Scene, motion: Motion, lit: [Int]) {
   block(pen, night, 0.0, 0.0, scene.width, scene.height)
+  for speaker, seat in scene.seats {
+    paint_guest(pen, seat, scene.party.guests[speaker], motion.poses[speaker])
+  }
+
+  paint_foreground(pen, scene)
   paint_bubbles(pen, scene, motion)
   paint_ribbon(pen, scene, motion)
   paint_letters(pen, scene, motion, lit)
+}
+
+// The room fades into darkness behind the ribbon, which keeps the letters easy to read.
+fn paint_foreground(pen: Pen, scene: Scene) {
+  (floor, scale) = (scene.folds.area.top, scene.seats[0].scale)
+  top = floor - 50.0 * scale
+  dusk = pen.create_linear_gradient(0, top, 0, floor + 30.0 * scale)
+  dusk.add_color_stop(0, "{night}00")
+  dusk.add_color_stop(1, night)
+  pen.fill_style = dusk
+  pen.fill_rect(0, top, scene.width, scene.height - top)
 }

@@ -8,11 +8,17 @@ pub data Sprite { at: Point, away: F64 = 0.0, raised: F64 = 0.0 }
 // One row of the ribbon.
 pub data Band { area: Area, opacity: F64 }
 
+// How a guest stands. `talking` and `turn` go from 0 to 1, and `seconds` is the guest's own clock.
+pub data Pose { seconds: F64, talking: F64 = 1.0, turn: F64 = 0.0 }
+
+pub fn Pose.is_facing(self) -> Bool { @turn > 0.5 }
+
 // `seconds` is the clock for everything that sways or twinkles.
 pub data Motion {
   party_number: Int,
   sprites: List<Sprite>,
   bands: List<Band>,
+  poses: List<Pose>,
   seconds: F64 = 0.0,
   noise: F64 = 1.0,
 }
@@ -25,6 +31,7 @@ pub fn Motion.new(scene: Scene) -> Motion {
     party_number: scene.party.number,
     sprites: List.filled_by(scene.tiles.size, place => Sprite { at: scene.home_of(place) }),
     bands: scene.folds.rows(scene.tiles.size).map(area => Band { area, opacity: 1.0 }),
+    poses: List.filled_by(scene.seats.size, speaker => Pose { seconds: F64(speaker) * 2.3 }),
   }
 
   motion.settle(scene, [])
@@ -40,6 +47,7 @@ pub fn Motion.settle(edit self, scene: Scene, lit: [Int]) { @follow(scene, lit, 
 
 pub fn Motion.advance(edit self, scene: Scene, lit: [Int], seconds: F64) {
   @seconds += seconds
+  for edit pose in @poses { pose.seconds += seconds }
   @follow(scene, lit, seconds)
 }
 
@@ -51,6 +59,10 @@ fn Motion.follow(edit self, scene: Scene, lit: [Int], seconds: F64) {
     sprite.at = sprite.at.toward(scene.home_of(place), glide)
     sprite.away = mix(sprite.away, one_if(is_away), glide)
     sprite.raised = mix(sprite.raised, one_if(lit.has(place)), share_covered(seconds, 22.0))
+  }
+
+  for speaker, edit pose in @poses {
+    pose.talking = mix(pose.talking, one_if(scene.is_talking(speaker)), glide)
   }
 
   for row, edit band in @bands {

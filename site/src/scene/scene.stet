@@ -45,3 +45,10 @@ pub fn Scene.home_of(self, place: Int) -> Point {
     :misheard => Point { x: @width / 2.0, y: @height + 60.0 }
   }
 }
+
+// A guest talks for as long as any of their letters are on the ribbon.
+pub fn Scene.is_talking(self, speaker: Int) -> Bool {
+  @tiles.any(
+    tile => tile.voice == @party.guests[speaker].voice and tile.whereabouts is :on_ribbon(_)
+  )
+}
