@@ -4,12 +4,13 @@ import browser
 import ../scene/motion { Motion }
 import ../scene/scene { Scene }
 import ./banner { paint_letters, paint_ribbon }
-import ./brush { Pen, block, night }
+import ./brush { Pen, night }
 import ./bubble { paint_bubbles }
 import ./guest { paint_guest }
+import ./room { paint_room }
 
 pub fn paint_frame(pen: Pen, scene: Scene, motion: Motion, lit: [Int]) {
-  block(pen, night, 0.0, 0.0, scene.width, scene.height)
+  paint_room(pen, scene, motion)
   for speaker, seat in scene.seats {
     paint_guest(pen, seat, scene.party.guests[speaker], motion.poses[speaker])
   }
