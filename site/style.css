@@ -67,7 +67,7 @@ main > footer {
   text-align: center;
 }
 
-main > footer p { margin: 0 }
+main > footer p { margin: 0; font-size: 1rem }
 
 .entry {
   display: flex;
@@ -77,6 +77,7 @@ main > footer p { margin: 0 }
 }
 
 .entry > * { height: 3rem }
+.entry .primary { padding-inline: 1.25rem; font-weight: bold }
 
 .entry input {
   flex: 1;
@@ -86,6 +87,10 @@ main > footer p { margin: 0 }
 
 .entry input::placeholder { font-size: 0.95rem; font-style: italic }
 .entry input[aria-invalid="true"] { color: #ff9aa8 }
+
+.result { justify-content: center }
+.score { display: flex; align-items: center; gap: 0.6rem; color: var(--dim) }
+.stars { color: var(--gold); font-size: 1.4em; line-height: 1; white-space: nowrap }
 
 .misheard {
   display: flex;

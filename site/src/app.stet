@@ -1,5 +1,6 @@
 // A word game, in which four guests' remarks are pulled out of one ribbon of letters.
 import ./controls { Controls }
+import ./result { Result }
 import ./session
 import ./stage { Stage }
 
@@ -7,6 +8,7 @@ import ./stage { Stage }
 fn catch_letter(event: KeyEvent) {
   is_letter = event.key.size == 1 and event.key[0] is 'a'..='z' | 'A'..='Z'
   if not is_letter or event.in_text_field or event.ctrl or event.meta or event.alt { return }
+  if session.game.is_won() { return }
   event.prevent_default()
   session.set_typed(session.typed + event.key)
   Window.focus("word")
@@ -16,6 +18,9 @@ view Page() {
   <main class="dark" on.keydown={catch_letter(event)}>
     <header><h1>"A Voice Across the Party"</h1></header>
     <Stage/>
-    <footer><Controls/></footer>
+    <footer>
+      <p role="status">{session.message}</p>
+      if session.game.is_won() { <Result/> } else { <Controls/> }
+    </footer>
   </main>
 }

@@ -67,3 +67,22 @@ test "a heard word fills in its own speaker's bubble, and an accident fills in n
     "the weather: (4 letters) night",
   ]
 }
+
+test "the guests' words win, and the last one ends the game" {
+  tab = open_party()
+  lift(tab, "glad you came nice hat cold night wipe your")
+  expect ribbon_text(tab) == "feet" and not tab.is_visible("Play it again")
+  lift(tab, "feet")
+  expect status(tab) == "The room falls quiet. Wren turns around: “Glad you came.”"
+  expect tab.name_of(css(".score .stars")) == "3 of 3 stars"
+  tab.click("Play it again")
+  expect ribbon_text(tab) == hall_ribbon
+}
+
+test "any complete separation wins" {
+  tab = open_party()
+  lift(tab, "win ice glad cold you your came hat night")
+  expect ribbon_text(tab) == "pefeet"
+  lift(tab, "pet fee")
+  expect status(tab) == "You cleared it your own way! Wren turns around: “Glad you came.”"
+}

@@ -4,7 +4,6 @@ import icons { Icon }
 import ./session
 
 pub view Controls() {
-  <p role="status">{session.message}</p>
   <form class="entry" on.submit={session.lift()}>
     <input
       id="word"

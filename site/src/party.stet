@@ -56,6 +56,12 @@ pub fn Party.friend_seat(self) -> Int {
   @guests.find_where(guest => guest.person == friend) else panic("the friend is always invited")
 }
 
+// The friend's remark, as a sentence.
+pub fn Party.friends_remark(self) -> Text {
+  text = @guests[@friend_seat()].remark.text
+  "{text[..1].upper_ascii()}{text[1..]}."
+}
+
 // One guest's words, in the order that they were said.
 pub fn Party.words_of(self, speaker: Int) -> List<Word> {
   var words = @guests[speaker].remark.text.words().list().map(text => Word { text, places: [] })

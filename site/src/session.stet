@@ -14,6 +14,7 @@ live word = @typed.trim().lower_ascii()
 pub live fit = @game.ribbon.best_fit(@word)
 
 pub live message = match @outcome {
+  _ if @game.is_won() => wording.victory(@game)
   some(last) => wording.describe(last, @game)
   none => wording.prompt(@game)
 }
@@ -36,4 +37,10 @@ pub fn play(move: Move) {
   result = trial.play(move)
   if result.took_effect() { @moves.push(move) }
   @outcome = result
+}
+
+pub fn start_over() {
+  @moves = []
+  @outcome = none
+  @typed = ""
 }

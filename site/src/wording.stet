@@ -26,10 +26,21 @@ pub fn describe(outcome: Outcome, game: Game) -> Text {
 pub fn prompt(game: Game) -> Text {
   if game.stranded_count() > 0 { return "{stranding(game)} Carry on, or put a word back." }
   if game.party.room.clarity == 100 {
-    return "Four guests are talking at once. Follow one color from left to right, and type a word that it spells."
+    return "Your friend Wren is being drowned out. Follow one color along the ribbon, and type a word it spells."
   }
 
   "Only some letters show whose they are. Each word that you lift brings out more."
+}
+
+pub fn victory(game: Game) -> Text {
+  is_own_way = game.ribbon.lifted.any(word => game.speaker_of(word) is none)
+  opening = if is_own_way { "You cleared it your own way!" } else { "The room falls quiet." }
+  "{opening} Wren turns around: “{game.party.friends_remark()}”"
+}
+
+pub fn score(game: Game) -> Text {
+  hints = game.hinted.size.with_noun("hint", "hints")
+  "{hints}, {game.retractions.with_noun("misheard word", "misheard words")} put back"
 }
 
 // A guest's speech bubble, for those who can't see the canvas.

@@ -11,21 +11,14 @@ import ./brush {
   Pen, alarm, block, color_of, ink, mark, monospace, panel, paper, polygon, serif, write,
 }
 
-pub fn paint_bubbles(pen: Pen, scene: Scene, motion: Motion) {
-  for speaker, seat in scene.seats {
-    paint_balloon(pen, seat, scene.party.guests[speaker])
-    paint_heading(pen, seat, scene.party.guests[speaker])
-  }
-
+pub fn paint_bubble(pen: Pen, scene: Scene, motion: Motion, speaker: Int) {
+  seat = scene.seats[speaker]
+  paint_balloon(pen, seat, scene.party.guests[speaker])
+  paint_heading(pen, seat, scene.party.guests[speaker])
   for place, letter in scene.party.letters {
-    seat = scene.seats[letter.speaker]
-    paint_blank(
-      pen,
-      seat.blanks[letter.offset],
-      seat.cell,
-      scene.tiles[place],
-      motion.sprites[place],
-    )
+    if letter.speaker != speaker { continue }
+    blank = seat.blanks[letter.offset]
+    paint_blank(pen, blank, seat.cell, scene.tiles[place], motion.sprites[place])
   }
 }
 

@@ -1,5 +1,5 @@
 // Eases the picture toward the scene. The game never waits for it.
-import ./geometry { Area, Point, mix }
+import ./geometry { Area, Point, ease, mix }
 import ./scene { Scene }
 
 // `away` goes from 0 to 1 as a letter leaves the ribbon, and `raised` as it's lit.
@@ -13,13 +13,14 @@ pub data Pose { seconds: F64, talking: F64 = 1.0, turn: F64 = 0.0 }
 
 pub fn Pose.is_facing(self) -> Bool { @turn > 0.5 }
 
-// `seconds` is the clock for everything that sways or twinkles.
+// `seconds` is the clock for everything that sways or twinkles, and `since_win` for the finale.
 pub data Motion {
   party_number: Int,
   sprites: List<Sprite>,
   bands: List<Band>,
   poses: List<Pose>,
   seconds: F64 = 0.0,
+  since_win: F64 = 0.0,
   noise: F64 = 1.0,
 }
 
@@ -53,6 +54,7 @@ pub fn Motion.advance(edit self, scene: Scene, lit: [Int], seconds: F64) {
 
 fn Motion.follow(edit self, scene: Scene, lit: [Int], seconds: F64) {
   glide = share_covered(seconds, 6.0)
+  @since_win = if scene.is_won { @since_win + seconds } else { 0.0 }
   @noise = mix(@noise, scene.noise, share_covered(seconds, 2.0))
   for place, edit sprite in @sprites {
     is_away = scene.tiles[place].whereabouts is not :on_ribbon(_)
@@ -63,6 +65,10 @@ fn Motion.follow(edit self, scene: Scene, lit: [Int], seconds: F64) {
 
   for speaker, edit pose in @poses {
     pose.talking = mix(pose.talking, one_if(scene.is_talking(speaker)), glide)
+
+    // They turn around one by one, with the friend last.
+    cue = if speaker == scene.party.friend_seat() { 1.4 } else { 0.4 + F64(speaker) * 0.2 }
+    pose.turn = ease(@since_win, cue, cue + 0.6)
   }
 
   for row, edit band in @bands {

@@ -17,6 +17,7 @@ pub data Scene {
   rows: List<Area>,
   cells: List<Area>,
   noise: F64,
+  is_won: Bool,
 }
 
 pub fn Scene.new(game: Game, width: F64, height: F64) -> Scene {
@@ -33,6 +34,7 @@ pub fn Scene.new(game: Game, width: F64, height: F64) -> Scene {
     rows: folds.rows(left),
     cells: folds.cells(left),
     noise: F64(left) / F64(total),
+    is_won: game.is_won(),
   }
 }
 
