@@ -21,7 +21,8 @@
   --accent: #312244;
   --secondary: #312244;
   --border: #44335a;
-  --input: #7d6a94;
+  --input: #9582ad;
+  --primary-text: #ffcb47;
   --muted-foreground: var(--dim);
 }
 
@@ -112,6 +113,26 @@ main > footer p { margin: 0; font-size: 1rem }
   background: var(--alarm);
   color: var(--paper);
 }
+
+dialog h2 { font-size: 1.5rem; font-style: italic; font-weight: normal }
+
+.rooms { margin: 0; padding: 0; list-style: none }
+.rooms li { margin: 0 }
+
+.rooms button {
+  display: grid;
+  grid-template-columns: 4rem 1fr auto;
+  align-items: center;
+  width: 100%;
+  min-height: 2.75rem;
+  padding: 0.2rem 0.6rem;
+  border-radius: 8px;
+  text-align: start;
+}
+
+.rooms button:is(:hover, [aria-current="true"]) { background: var(--accent) }
+.rooms small { color: var(--dim) }
+.rooms i { display: block; color: var(--gold); font-family: var(--font-heading) }
 
 @media (max-width: 600px) {
   main > footer { min-height: 10rem }

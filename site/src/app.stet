@@ -1,6 +1,9 @@
 // A word game, in which four guests' remarks are pulled out of one ribbon of letters.
+import icons { Icon }
+
 import ./controls { Controls }
 import ./result { Result }
+import ./rooms { Rooms }
 import ./session
 import ./stage { Stage }
 
@@ -15,12 +18,20 @@ fn catch_letter(event: KeyEvent) {
 }
 
 view Page() {
+  var shows_rooms = false
+
   <main class="dark" on.keydown={catch_letter(event)}>
-    <header><h1>"A Voice Across the Party"</h1></header>
+    <header>
+      <h1>"A Voice Across the Party"</h1>
+      <button class="ghost whereabouts" aria-haspopup="dialog" on.click={@shows_rooms = true}>
+        {session.game.party.title()}<Icon name={icons.chevron_down}/>
+      </button>
+    </header>
     <Stage/>
     <footer>
       <p role="status">{session.message}</p>
       if session.game.is_won() { <Result/> } else { <Controls/> }
     </footer>
+    if @shows_rooms { <Rooms on.close={@shows_rooms = false}/> }
   </main>
 }

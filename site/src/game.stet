@@ -125,7 +125,11 @@ pub fn Game.nearest_speaker(self) -> Int? { @party.letters[try @hints_left().fir
 
 pub fn Game.slips(self) -> Int { @hinted.size + @retractions }
 
-pub table stars_for(slips: Int) -> Stars {
+pub fn Game.stars(self) -> Stars {
+  if @is_won() { stars_for(@slips()) } else { 0 }
+}
+
+table stars_for(slips: Int) -> Stars {
   0..=1 => 3
   2..=6 => 2
   else  => 1

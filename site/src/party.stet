@@ -52,6 +52,14 @@ fn invite(remarks: [Remark], edit rng: Rng) -> List<Guest> {
 
 pub fn Party.is_after_party(self) -> Bool { @number > rooms_in_evening }
 
+pub fn Party.title(self) -> Text {
+  if @is_after_party() { "After-party {@number - rooms_in_evening}" } else { @room.title }
+}
+
+pub fn Party.hour(self) -> Str {
+  if @is_after_party() { "later" } else { @room.hour }
+}
+
 pub fn Party.friend_seat(self) -> Int {
   @guests.find_where(guest => guest.person == friend) else panic("the friend is always invited")
 }

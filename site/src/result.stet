@@ -1,14 +1,26 @@
 // What takes the place of the controls once the ribbon is clear.
-import ./game { Stars, stars_for }
+import ./game { Stars }
+import ./party { deal }
 import ./session
 import ./wording
 
 pub view Result() {
+  live next = deal(session.progress.first_unwon_after(session.progress.current))
+
+  // The focus waits, so that a stray Enter after the last word doesn't skip the finale.
+  task offer_next_room {
+    await sleep(2500ms)
+    Window.focus("next")
+  }
+
   <p class="score">
-    <StarRow stars={stars_for(session.game.slips())}/>{wording.score(session.game)}
+    <StarRow stars={session.game.stars()}/>{wording.score(session.game)}
   </p>
   <div class="entry result">
     <button on.click={session.start_over()}>"Play it again"</button>
+    <button id="next" class="primary" on.click={session.go_to(@next.number)}>
+      "On to {@next.title()}"
+    </button>
   </div>
 }
 

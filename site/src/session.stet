@@ -1,13 +1,17 @@
 // The state of the page: the game, the word that's being spelled, and what just happened.
+import storage
+
 import ./game { Move, Outcome, replay }
-import ./party { deal }
+import ./party { PartyNumber, deal }
+import ./progress { Progress }
 import ./wording
 
-var moves: List<Move> = []
+live saved = storage.slot("progress", Progress {}, on.outside_change: @outcome = none)
 var outcome: Outcome? = none
 pub var typed = ""
 
-pub live game = replay(deal(1), @moves)
+pub live progress = @saved.value
+pub live game = replay(deal(@progress.current), @progress.visit(@progress.current).moves)
 live word = @typed.trim().lower_ascii()
 
 // The letters that the word would take, or none if it doesn't fit.
@@ -35,12 +39,23 @@ pub fn undo() { play(:put_back(@game.ribbon.lifted.size - 1)) }
 pub fn play(move: Move) {
   var trial = copy @game
   result = trial.play(move)
-  if result.took_effect() { @moves.push(move) }
+  (number, stars) = (trial.party.number, trial.stars())
+  if result.took_effect() { @saved.change(it => it.record(number, move, stars)) }
   @outcome = result
 }
 
 pub fn start_over() {
-  @moves = []
+  number = @progress.current
+  @saved.change(it => it.start_over(number))
+  forget_turn()
+}
+
+pub fn go_to(number: PartyNumber) {
+  @saved.change(it => it.current = number)
+  forget_turn()
+}
+
+fn forget_turn() {
   @outcome = none
   @typed = ""
 }

@@ -1,0 +1,41 @@
+// The dialog that lists the evening's rooms, and tells as much of the story as has been heard.
+import widgets/dialog
+
+import ./party { PartyNumber, deal, rooms_in_evening }
+import ./result { StarRow }
+import ./session
+
+pub view Rooms(on.close) {
+  live after_party = session.progress.first_unwon_after(rooms_in_evening)
+
+  fn choose(number: PartyNumber) {
+    session.go_to(number)
+    on.close()
+  }
+
+  <dialog.Dialog aria-label="The evening" on.close={on.close()}>
+    <h2>"The evening"</h2>
+    <ol class="rooms">
+      for number in 1..=rooms_in_evening { <Row number={number} on.choose={choose(number)}/> }
+      <Row number={@after_party} on.choose={choose(@after_party)}/>
+    </ol>
+    <footer><button on.click={on.close()}>"Close"</button></footer>
+  </dialog.Dialog>
+}
+
+view Row(number: PartyNumber, on.choose) {
+  live dealt = deal(number)
+  live best = session.progress.visit(number).best
+  live is_current = number == session.progress.current
+
+  <li>
+    <button class="plain" aria-current={@is_current} autofocus={@is_current} on.click={on.choose()}>
+      <small>{@dealt.hour()}</small>
+      <span>
+        <b>{@dealt.title()}</b>
+        if @best > 0 { <i>"“{@dealt.friends_remark()}”"</i> }
+      </span>
+      <StarRow stars={@best}/>
+    </button>
+  </li>
+}

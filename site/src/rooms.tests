@@ -1,0 +1,79 @@
+import test_tabs { BrowserTab, css, wait }
+
+import ./helpers { hall_ribbon, hall_words, lift, open_party, ribbon_text, status }
+
+with test_tabs
+
+fn go_to(tab: BrowserTab, title: Str) {
+  tab.click(css(".whereabouts"))
+  tab.click(css(".rooms button", showing: title))
+}
+
+test "a win leads on to the next room, but a second Enter doesn't skip the finale" {
+  tab = open_party()
+  lift(tab, hall_words)
+  tab.press("enter")
+  wait(3s)
+  expect tab.is_focused("On to The Kitchen")
+  tab.press("enter")
+  expect tab.texts(css(".whereabouts")) == ["The Kitchen"] and tab.is_visible("61 letters left")
+  expect tab.is_focused(css("#word"))
+}
+
+test "each room keeps its words through a reload" {
+  tab = open_party()
+  lift(tab, "glad win")
+  go_to(tab, "The Kitchen")
+  lift(tab, "cheese")
+  tab.reload()
+  expect tab.is_visible("55 letters left")
+  tab.type(css("#word"), "toa")
+  go_to(tab, "The Hall")
+  expect tab.is_visible("32 letters left") and tab.is_visible("Put back win")
+  expect tab.value(css("#word")) == ""
+  expect status(tab) == "5 letters are stranded. Carry on, or put a word back."
+}
+
+test "the list keeps a room's best stars, and gives away only the remarks that were heard" {
+  tab = open_party()
+  lift(tab, hall_words)
+  tab.click("Play it again")
+  for _ in 0..2 {
+    lift(tab, "win")
+    tab.click("Put back win")
+  }
+
+  lift(tab, hall_words)
+  expect tab.texts(css(".score")) == ["★★☆ 0 hints, 2 misheard words put back"]
+  tab.click(css(".whereabouts"))
+  rows = tab.texts(css(".rooms li"))
+  expect rows[..2] == ["7 pm The Hall “Glad you came.” ★★★", "8 pm The Kitchen ☆☆☆"]
+}
+
+test "the after-party follows the roof" {
+  tab = open_party()
+  go_to(tab, "The Roof")
+  lift(tab, "here comes the sun anyone want eggs and coffee best party this year")
+  lift(tab, "meet your new neighbor")
+  tab.click("On to After-party 1")
+  expect tab.texts(css(".whereabouts")) == ["After-party 1"]
+}
+
+test "two tabs play the same game, and neither loses the other's words" {
+  (first, second) = (open_party(), open_party())
+  first.type(css("#word"), "glad")
+  second.type(css("#word"), "cold")
+  first.press("enter")
+  second.press("enter")
+  expect first.is_visible("31 letters left") and second.is_visible("31 letters left")
+}
+
+test "the game can be played with a damaged save, or with no room to save" {
+  tab = open_party()
+  tab.store(:local, "progress", `{"current": -3}`)
+  tab.reload()
+  expect ribbon_text(tab) == hall_ribbon
+  tab.set_storage_full(true)
+  lift(tab, "glad cold")
+  expect tab.is_visible("31 letters left")
+}
