@@ -55,7 +55,10 @@ canvas {
   width: 100%;
   height: 100%;
   touch-action: manipulation;
+  -webkit-tap-highlight-color: transparent;
 }
+
+canvas.clickable { cursor: pointer }
 
 /* This has room for its tallest contents, so that the canvas keeps its size during play. */
 main > footer {

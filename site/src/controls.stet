@@ -8,7 +8,7 @@ pub view Controls() {
     <input
       id="word"
       aria-label="A word that you hear"
-      aria-invalid={session.fit is none}
+      aria-invalid={session.lit is none}
       placeholder="What do you hear?"
       maxlength="14"
       autocomplete="off"
@@ -26,6 +26,14 @@ pub view Controls() {
       on.click={session.undo()}
     >
       <Icon name={icons.undo_2}/><span class="caption">"Undo"</span>
+    </button>
+    <button
+      type="button"
+      title="Get a letter as a hint"
+      disabled={session.game.nearest_speaker() is none}
+      on.click={session.lean_in()}
+    >
+      <Icon name={icons.ear}/><span class="caption">"Lean in"</span>
     </button>
   </form>
   <Misheard/>

@@ -1,5 +1,9 @@
 // Steps and questions that the page tests share.
-import test_tabs { BrowserTab, css, open_tab, role }
+import test_tabs { BrowserTab, css, open_tab, role, wait }
+
+import ./game { Move, replay }
+import ./party { PartyNumber, deal }
+import ./scene/scene { Scene }
 
 pub const hall_ribbon = "winiccoleglapedyodyournigfeeuhacamhttet"
 pub const hall_words = "glad you came nice hat cold night wipe your feet"
@@ -17,8 +21,20 @@ pub fn lift(tab: BrowserTab, words: Str) {
   }
 }
 
+pub fn go_to(tab: BrowserTab, title: Str) {
+  tab.click(css(".whereabouts"))
+  tab.click(css(".rooms button", showing: title))
+}
+
 pub fn ribbon_text(tab: BrowserTab) -> Text {
   tab.name_of(css("canvas")).replace("The ribbon:", "").replace(" ", "")
 }
 
 pub fn status(tab: BrowserTab) -> Text { tab.texts(css("footer [role=status]")).join(" ") }
+
+// Lets the picture come to rest, and says where things are on the canvas after these moves.
+pub fn scene_in(tab: BrowserTab, number: PartyNumber, moves: [Move]) -> Scene {
+  wait(2s)
+  canvas = tab.bounding_box(css("canvas"))
+  Scene(replay(deal(number), moves), canvas.width, canvas.height)
+}

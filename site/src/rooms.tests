@@ -1,13 +1,8 @@
-import test_tabs { BrowserTab, css, wait }
+import test_tabs { css, wait }
 
-import ./helpers { hall_ribbon, hall_words, lift, open_party, ribbon_text, status }
+import ./helpers { go_to, hall_ribbon, hall_words, lift, open_party, ribbon_text, status }
 
 with test_tabs
-
-fn go_to(tab: BrowserTab, title: Str) {
-  tab.click(css(".whereabouts"))
-  tab.click(css(".rooms button", showing: title))
-}
 
 test "a win leads on to the next room, but a second Enter doesn't skip the finale" {
   tab = open_party()

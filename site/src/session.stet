@@ -1,21 +1,20 @@
 // The state of the page: the game, the word that's being spelled, and what just happened.
 import storage
 
+import ./draft { Draft }
 import ./game { Move, Outcome, replay }
 import ./party { PartyNumber, deal }
 import ./progress { Progress }
 import ./wording
 
-live saved = storage.slot("progress", Progress {}, on.outside_change: @outcome = none)
+live saved = storage.slot("progress", Progress {}, on.outside_change: follow_other_tab())
 var outcome: Outcome? = none
-pub var typed = ""
+var draft = Draft.typed("")
 
 pub live progress = @saved.value
 pub live game = replay(deal(@progress.current), @progress.visit(@progress.current).moves)
-live word = @typed.trim().lower_ascii()
-
-// The letters that the word would take, or none if it doesn't fit.
-pub live fit = @game.ribbon.best_fit(@word)
+pub live typed = @draft.text(@game.ribbon)
+pub live lit = @draft.lit(@game.ribbon)
 
 pub live message = match @outcome {
   _ if @game.is_won() => wording.victory(@game)
@@ -25,13 +24,20 @@ pub live message = match @outcome {
 
 // A space ends a word, as Enter does.
 pub fn set_typed(text: Str) {
-  @typed = text
+  @draft = :typed(text)
   if text.ends_with(" ") { lift() }
 }
 
+pub fn tap(place: Int) { @draft = @draft.after_tap(@game.ribbon, place) }
+
 pub fn lift() {
-  if not @word.is_empty() { play(:lift(@word)) }
-  @typed = ""
+  word = @draft.word(@game.ribbon)
+  @draft = :typed("")
+  if not word.is_empty() { play(:lift(word)) }
+}
+
+pub fn lean_in() {
+  if @game.nearest_speaker() is some(speaker) { play(:lean_in(speaker)) }
 }
 
 pub fn undo() { play(:put_back(@game.ribbon.lifted.size - 1)) }
@@ -57,5 +63,11 @@ pub fn go_to(number: PartyNumber) {
 
 fn forget_turn() {
   @outcome = none
-  @typed = ""
+  @draft = :typed("")
+}
+
+// Typed text is kept, but tapped letters may no longer be on the ribbon.
+fn follow_other_tab() {
+  @outcome = none
+  if @draft is :tapped(_) { @draft = :typed("") }
 }

@@ -2,8 +2,9 @@
 import browser
 
 import ./paint/frame { paint_frame }
+import ./scene/geometry { Point }
 import ./scene/motion { Motion }
-import ./scene/scene { Scene }
+import ./scene/scene { Scene, Target }
 import ./session
 import ./wording
 
@@ -18,7 +19,7 @@ fn animate(canvas: HTMLCanvasElement) {
   loop {
     now = await Window.next_frame()
     ratio = fit_to_screen(canvas)
-    lit = session.fit else []
+    lit = session.lit else []
     if not motion.suits(@shown) { motion = Motion(@shown) }
     if Window.matches_media("(prefers-reduced-motion: reduce)") {
       motion.settle(@shown, lit)
@@ -44,7 +45,21 @@ fn fit_to_screen(canvas: HTMLCanvasElement) -> F64 {
   ratio
 }
 
+fn target_of(event: PointerEvent) -> Target? { @shown.target_at(Point { x: event.x, y: event.y }) }
+
+fn press(event: PointerEvent) {
+  match target_of(event) {
+    some(:letter(place)) => session.tap(place)
+    some(:guest(speaker)) => session.play(:lean_in(speaker))
+    none => {}
+  }
+
+  // On a touch screen, the focus would bring up a keyboard over the ribbon.
+  if not Window.matches_media("(pointer: coarse)") and not @shown.is_won { Window.focus("word") }
+}
+
 pub view Stage() {
+  var is_on_target = false
   live ribbon = session.game.ribbon
   live letters = @ribbon.remaining().map(place => "{Char(@ribbon.chars[place])}").join(" ")
 
@@ -52,6 +67,9 @@ pub view Stage() {
     <canvas
       role="img"
       aria-label="The ribbon: {@letters}"
+      class.clickable={@is_on_target}
+      on.pointermove={@is_on_target = target_of(event) is not none}
+      on.click={press(event)}
       on.mount={await animate(element)}
     ></canvas>
     <ul class="sr-only" aria-label="What you’ve heard">

@@ -4,7 +4,7 @@ import browser
 import ../party { Guest }
 import ../scene/geometry { Point, mix }
 import ../scene/motion { Pose }
-import ../scene/seats { Seat }
+import ../scene/seats { Seat, head_height }
 import ../script { friend }
 import ./brush { Pen, block, color_of, disc, line, mark, paper, placed, polygon }
 import ./head { Looks, looks_of, paint_hanging_hair, paint_head }
@@ -14,7 +14,7 @@ const shade = "#2a1b3330"
 pub fn paint_guest(pen: Pen, seat: Seat, guest: Guest, pose: Pose) {
   looks = looks_of(guest.person)
   nod = (pose.seconds * 6.0).sin() * (pose.seconds * 1.3).sin() * pose.talking
-  head = Point { x: 0.0, y: -185.0 + 2.5 * nod }
+  head = Point { x: 0.0, y: 2.5 * nod - head_height }
   placed(pen, seat.waist, seat.scale, () => {
     pen.rotate((pose.seconds * 0.9).sin() * mix(0.006, 0.03, pose.talking))
     if pose.is_facing() { placed(pen, head, 1.0, () => paint_hanging_hair(pen, looks)) }

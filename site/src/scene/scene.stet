@@ -54,3 +54,17 @@ pub fn Scene.is_talking(self, speaker: Int) -> Bool {
     tile => tile.voice == @party.guests[speaker].voice and tile.whereabouts is :on_ribbon(_)
   )
 }
+
+pub type Target = letter(place: Int) | guest(speaker: Int)
+
+// What a click at this point is on.
+pub fn Scene.target_at(self, point: Point) -> Target? {
+  if @is_won { return none }
+  for place, tile in @tiles {
+    if tile.whereabouts is :on_ribbon(position) and @cells[position].has(point) {
+      return :letter(place)
+    }
+  }
+
+  :guest(try @seats.find_where(seat => seat.has(point)))
+}

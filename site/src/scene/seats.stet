@@ -2,17 +2,17 @@
 import ./geometry { Area, Point }
 
 // A guest is drawn in these units, from the waist up.
-pub const figure_width = 165.0
-pub const figure_height = 265.0
+const figure_width = 165.0
+const figure_height = 265.0
+pub const head_height = 185.0
 
 // `blanks` has a point for each character of the remark, and `cell` is the width of one.
-pub data Seat {
-  column: Area,
-  waist: Point,
-  scale: F64,
-  bubble: Area,
-  cell: F64,
-  blanks: List<Point>,
+pub data Seat { waist: Point, scale: F64, bubble: Area, cell: F64, blanks: List<Point> }
+
+// Only the bubble and the head count, so that a tap meant for the ribbon doesn't cost a hint.
+pub fn Seat.has(self, point: Point) -> Bool {
+  head = Point { x: @waist.x, y: @waist.y - head_height * @scale }
+  @bubble.has(point) or Area.around(head, 130.0 * @scale, 160.0 * @scale).has(point)
 }
 
 const line_pitch = 1.85
@@ -28,18 +28,11 @@ pub fn seats_for(remarks: [Text], width: F64, floor: F64) -> List<Seat> {
   tallest = bubble_height(wrapped.map(lines => lines.size).max() else 0, cell)
   scale = min(column_width / figure_width, max((floor * 0.9 - tallest - 14.0) / figure_height, 0.2))
   List.filled_by(remarks.size, i => {
-    column = Area {
-      left: margin + F64(i) * column_width,
-      top: 0.0,
-      width: column_width,
-      height: floor,
-    }
-
-    waist = Point { x: column.middle().x, y: floor }
+    waist = Point { x: margin + (F64(i) + 0.5) * column_width, y: floor }
     height = bubble_height(wrapped[i].size, cell)
     middle = Point { x: waist.x, y: floor - figure_height * scale - 12.0 - height / 2.0 }
     bubble = Area.around(middle, bubble_width, height)
-    Seat { column, waist, scale, bubble, cell, blanks: blanks_for(wrapped[i], bubble, cell) }
+    Seat { waist, scale, bubble, cell, blanks: blanks_for(wrapped[i], bubble, cell) }
   })
 }
 

@@ -1,0 +1,68 @@
+import test_tabs { BrowserTab, css }
+
+import ./helpers { go_to, lift, open_party, scene_in, status }
+import ./scene/geometry { Point }
+
+with test_tabs
+
+fn click_at(tab: BrowserTab, point: Point) {
+  tab.point_at(css("canvas"), point.x, point.y)
+  tab.pointer_down()
+  tab.pointer_up()
+}
+
+test "tapped letters spell a word from left to right, and a second tap takes one out" {
+  tab = open_party()
+  tab.resize(each(390, 1280), 800)
+  lift(tab, "wipe")
+
+  // The ribbon now begins "niccoleglad".
+  cells = scene_in(tab, 1, [:lift("wipe")]).cells
+  for position in [6, 0, 1, 5, 2] { click_at(tab, cells[position].middle()) }
+  expect tab.value(css("#word")) == "nicle"
+  click_at(tab, cells[5].middle())
+  tab.click("Lift")
+  expect status(tab) == "Yuki said “nice”. The room gets a little quieter."
+}
+
+test "typing and tapping can be mixed, and Enter lifts the word" {
+  tab = open_party()
+  tab.type(css("#word"), "gla")
+  click_at(tab, scene_in(tab, 1, []).cells[14].middle())
+  tab.press("enter")
+  expect status(tab) == "Wren said “glad”. The room gets a little quieter."
+}
+
+test "tapped letters are let go when another tab changes the game" {
+  (tab, other) = (open_party(), open_party())
+  click_at(tab, scene_in(tab, 1, []).cells[0].middle())
+  expect tab.value(css("#word")) == "w"
+  lift(other, "wipe")
+  expect tab.value(css("#word")) == ""
+
+  // The kitchen's last letter is past the end of the hall's ribbon.
+  go_to(other, "The Kitchen")
+  click_at(tab, scene_in(tab, 2, []).cells[60].middle())
+  expect tab.value(css("#word")) == "e"
+  go_to(other, "The Hall")
+  expect tab.value(css("#word")) == "" and tab.is_visible("35 letters left")
+}
+
+test "leaning in gives away letters, and costs stars" {
+  tab = open_party()
+  click_at(tab, scene_in(tab, 1, []).seats[1].bubble.middle())
+  expect status(tab) == "You lean toward Wren, and catch the letter “g”."
+  tab.click("Lean in")
+  tab.click("Lean in")
+  expect tab.is_visible("Otto, on the doormat: wi(4 letters) (4 letters) (4 letters)")
+  lift(tab, helpers.hall_words)
+  expect tab.texts(css(".score")) == ["★★☆ 3 hints, 0 misheard words put back"]
+}
+
+test "a tap that just misses the ribbon doesn't cost a hint" {
+  tab = open_party()
+  before = status(tab)
+  scene = scene_in(tab, 1, [])
+  click_at(tab, Point { x: scene.seats[1].waist.x, y: scene.rows[0].top - 40.0 })
+  expect status(tab) == before and tab.value(css("#word")) == ""
+}
