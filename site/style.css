@@ -117,7 +117,25 @@ main > footer p { margin: 0; font-size: 1rem }
   color: var(--paper);
 }
 
-dialog h2 { font-size: 1.5rem; font-style: italic; font-weight: normal }
+dialog h2 { font-size: 1.5rem; font-style: italic; font-weight: normal; outline: none }
+
+.help { display: grid; gap: 0.9rem; font-size: 0.95rem }
+.help :is(p, ul) { margin: 0 }
+.help ul { display: grid; gap: 0.4rem; padding-inline-start: 1.1rem }
+
+.example { display: flex; flex-wrap: wrap; align-items: center; gap: 3px }
+.example span { margin-inline-start: 0.4rem }
+
+.example b {
+  width: 1.6rem;
+  border-radius: 5px;
+  background: #5fd6c1;
+  color: var(--night);
+  font: bold 1.25rem / 2.2rem var(--font-heading);
+  text-align: center;
+}
+
+.example .first { background: var(--gold) }
 
 .rooms { margin: 0; padding: 0; list-style: none }
 .rooms li { margin: 0 }

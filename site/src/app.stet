@@ -2,6 +2,7 @@
 import icons { Icon }
 
 import ./controls { Controls }
+import ./help { Help }
 import ./result { Result }
 import ./rooms { Rooms }
 import ./session
@@ -19,12 +20,16 @@ fn catch_letter(event: KeyEvent) {
 
 view Page() {
   var shows_rooms = false
+  var shows_help = false
 
   <main class="dark" on.keydown={catch_letter(event)}>
     <header>
       <h1>"A Voice Across the Party"</h1>
       <button class="ghost whereabouts" aria-haspopup="dialog" on.click={@shows_rooms = true}>
         {session.game.party.title()}<Icon name={icons.chevron_down}/>
+      </button>
+      <button class="ghost" aria-haspopup="dialog" on.click={@shows_help = true}>
+        <Icon name={icons.circle_question_mark}/><span class="caption">"How to play"</span>
       </button>
     </header>
     <Stage/>
@@ -33,5 +38,6 @@ view Page() {
       if session.game.is_won() { <Result/> } else { <Controls/> }
     </footer>
     if @shows_rooms { <Rooms on.close={@shows_rooms = false}/> }
+    if @shows_help { <Help on.close={@shows_help = false}/> }
   </main>
 }

@@ -69,6 +69,7 @@ test "a heard word fills in its own speaker's bubble, and an accident fills in n
 }
 
 test "the guests' words win, and the last one ends the game" {
+  set_time_limit(120s)
   tab = open_party()
   lift(tab, "glad you came nice hat cold night wipe your")
   expect ribbon_text(tab) == "feet" and not tab.is_visible("Play it again")
@@ -80,9 +81,19 @@ test "the guests' words win, and the last one ends the game" {
 }
 
 test "any complete separation wins" {
+  set_time_limit(120s)
   tab = open_party()
   lift(tab, "win ice glad cold you your came hat night")
   expect ribbon_text(tab) == "pefeet"
   lift(tab, "pet fee")
   expect status(tab) == "You cleared it your own way! Wren turns around: “Glad you came.”"
+}
+
+test "letters that are pressed over the help don't reach the game" {
+  tab = open_party()
+  tab.click("How to play")
+  expect tab.texts(css(".example .first")).join("") == "cake"
+  tab.press("g")
+  tab.click("Back to the party")
+  expect tab.value(css("#word")) == ""
 }

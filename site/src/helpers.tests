@@ -8,9 +8,11 @@ import ./scene/scene { Scene }
 pub const hall_ribbon = "winiccoleglapedyodyournigfeeuhacamhttet"
 pub const hall_words = "glad you came nice hat cold night wipe your feet"
 
+// A small window and few frames keep the tests quick, since they paint without a GPU.
 pub fn open_party() -> BrowserTab {
   tab = open_tab("/")
-  tab.set_frame_rate(4)
+  tab.resize(720, 660)
+  tab.set_frame_rate(2)
   tab
 }
 

@@ -34,6 +34,7 @@ test "typing and tapping can be mixed, and Enter lifts the word" {
 }
 
 test "tapped letters are let go when another tab changes the game" {
+  set_time_limit(120s)
   (tab, other) = (open_party(), open_party())
   click_at(tab, scene_in(tab, 1, []).cells[0].middle())
   expect tab.value(css("#word")) == "w"
@@ -49,6 +50,7 @@ test "tapped letters are let go when another tab changes the game" {
 }
 
 test "leaning in gives away letters, and costs stars" {
+  set_time_limit(120s)
   tab = open_party()
   click_at(tab, scene_in(tab, 1, []).seats[1].bubble.middle())
   expect status(tab) == "You lean toward Wren, and catch the letter “g”."

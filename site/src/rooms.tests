@@ -5,6 +5,7 @@ import ./helpers { go_to, hall_ribbon, hall_words, lift, open_party, ribbon_text
 with test_tabs
 
 test "a win leads on to the next room, but a second Enter doesn't skip the finale" {
+  set_time_limit(120s)
   tab = open_party()
   lift(tab, hall_words)
   tab.press("enter")
@@ -30,6 +31,7 @@ test "each room keeps its words through a reload" {
 }
 
 test "the list keeps a room's best stars, and gives away only the remarks that were heard" {
+  set_time_limit(120s)
   tab = open_party()
   lift(tab, hall_words)
   tab.click("Play it again")
@@ -46,6 +48,7 @@ test "the list keeps a room's best stars, and gives away only the remarks that w
 }
 
 test "the after-party follows the roof" {
+  set_time_limit(120s)
   tab = open_party()
   go_to(tab, "The Roof")
   lift(tab, "here comes the sun anyone want eggs and coffee best party this year")
@@ -55,6 +58,7 @@ test "the after-party follows the roof" {
 }
 
 test "two tabs play the same game, and neither loses the other's words" {
+  set_time_limit(120s)
   (first, second) = (open_party(), open_party())
   first.type(css("#word"), "glad")
   second.type(css("#word"), "cold")

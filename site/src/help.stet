@@ -1,0 +1,49 @@
+// The dialog that explains the game.
+import widgets/dialog
+
+pub view Help(on.close) {
+  <dialog.Dialog aria-label="How to play" on.close={on.close()}>
+    <h2 tabindex="-1" autofocus>"How to play"</h2>
+    <div class="help">
+      <p>
+        "Four guests are talking at once, and one of them is your friend Wren. Their letters "
+        "are shuffled into one ribbon, but each guest’s letters stay in order."
+      </p>
+      <Example/>
+      <ul>
+        <li>
+          <b>"Type a word"</b>
+          " that runs from left to right, skipping letters as you need, or tap its letters. It "
+          "needs at least three. The bubbles give each guest’s topic and word lengths."
+        </li>
+        <li>
+          <b>"Each word quiets the room,"</b>
+          " so more letters show their speaker’s color and mark."
+        </li>
+        <li>
+          <b>"Many words are accidents."</b>
+          " Lifting one strands other letters, which turn red. Click the word to put it back."
+        </li>
+        <li><b>"Use every letter to win,"</b>" with the guests’ words or with your own."</li>
+        <li><b>"Stuck?"</b>" Lean in, or click a guest’s bubble, to catch one letter."</li>
+      </ul>
+      <p class="muted">
+        "Each hint is a slip, and so is each misheard word that you put back. Up to one slip "
+        "earns three stars, and up to six earn two."
+      </p>
+    </div>
+    <footer><button class="primary" on.click={on.close()}>"Back to the party"</button></footer>
+  </dialog.Dialog>
+}
+
+// The capitals are the first speaker's letters.
+const example = "CAteKaE"
+
+view Example() {
+  <p class="example">
+    for i, char in example.bytes key i {
+      <b class.first={char is 'A'..='Z'}>{example[i..i + 1].lower_ascii()}</b>
+    }
+    <span>"is “cake” and “tea”."</span>
+  </p>
+}
