@@ -6,6 +6,7 @@ import ./help { Help }
 import ./result { Result }
 import ./rooms { Rooms }
 import ./session
+import ./sound
 import ./stage { Stage }
 
 // A letter goes to the field wherever the focus is, since a click on a button takes that away.
@@ -27,6 +28,10 @@ view Page() {
       <h1>"A Voice Across the Party"</h1>
       <button class="ghost whereabouts" aria-haspopup="dialog" on.click={@shows_rooms = true}>
         {session.game.party.title()}<Icon name={icons.chevron_down}/>
+      </button>
+      <button class="ghost" aria-pressed={sound.is_on} on.click={sound.toggle()}>
+        <Icon name={if sound.is_on { icons.volume_2 } else { icons.volume_x }}/>
+        <span class="caption">"Sound"</span>
       </button>
       <button class="ghost" aria-haspopup="dialog" on.click={@shows_help = true}>
         <Icon name={icons.circle_question_mark}/><span class="caption">"How to play"</span>

@@ -1,4 +1,4 @@
-import test_tabs { css }
+import test_tabs { css, wait }
 
 import ./helpers { hall_ribbon, lift, open_party, ribbon_text, status }
 
@@ -96,4 +96,18 @@ test "letters that are pressed over the help don't reach the game" {
   tab.press("g")
   tab.click("Back to the party")
   expect tab.value(css("#word")) == ""
+}
+
+test "the sound starts off, and a game can be played through with it on" {
+  set_time_limit(120s)
+  tab = open_party()
+  expect tab.attribute("Sound", "aria-pressed") == "false"
+  tab.click("Sound")
+  expect tab.attribute("Sound", "aria-pressed") == "true"
+  wait(1s)
+  lift(tab, "win ice glad cold you your came hat night pet fee")
+  tab.click("On to The Kitchen")
+  wait(1s)
+  tab.click("Sound")
+  expect tab.attribute("Sound", "aria-pressed") == "false"
 }
