@@ -1,9 +1,10 @@
 @import "stet/look";
 
-@palette { color: #ffcb47 }
+@palette { color: #8a5cd6 }
 
 :root {
   --night: #170f22;
+  --raised: #362550;
   --paper: #f8efdf;
   --gold: #ffcb47;
   --dim: #b9a9c6;
@@ -12,19 +13,10 @@
   --font-heading: Georgia, "Iowan Old Style", "DejaVu Serif", serif;
 }
 
-:root, .dark {
-  --background: var(--night);
-  --foreground: var(--paper);
-  --card: #241833;
-  --popover: #241833;
-  --muted: #312244;
-  --accent: #312244;
-  --secondary: #312244;
-  --border: #44335a;
-  --input: #9582ad;
-  --primary-text: #ffcb47;
-  --muted-foreground: var(--dim);
-}
+html, body, main { background: var(--night); color: var(--paper) }
+dialog, input { background: #241833; color: var(--paper) }
+button.primary { background: var(--gold); color: var(--night) }
+button.primary:hover { background: #ffda7a }
 
 main {
   display: grid;
@@ -48,19 +40,21 @@ h1 {
   line-height: 1.15;
 }
 
-.stage { position: relative }
+.stage {
+  position: relative;
+  touch-action: manipulation;
+  -webkit-tap-highlight-color: transparent;
+}
 
 canvas {
   position: absolute;
   width: 100%;
   height: 100%;
-  touch-action: manipulation;
-  -webkit-tap-highlight-color: transparent;
 }
 
-canvas.clickable { cursor: pointer }
+.stage.clickable { cursor: pointer }
 
-/* This has room for its tallest contents, so that the canvas keeps its size during play. */
+/* This has room for either the controls or the result, so that a win doesn't resize the canvas. */
 main > footer {
   display: flex;
   flex-direction: column;
@@ -81,6 +75,7 @@ main > footer p { margin: 0; font-size: 1rem }
 }
 
 .entry > * { height: 3rem }
+.entry button:not(.primary, :hover) { background: var(--raised) }
 .entry .primary { padding-inline: 1.25rem; font-weight: bold }
 
 .entry input {
@@ -151,7 +146,7 @@ dialog h2 { font-size: 1.5rem; font-style: italic; font-weight: normal; outline:
   text-align: start;
 }
 
-.rooms button:is(:hover, [aria-current="true"]) { background: var(--accent) }
+.rooms button:is(:hover, [aria-current="true"]) { background: var(--raised) }
 .rooms small { color: var(--dim) }
 .rooms i { display: block; color: var(--gold); font-family: var(--font-heading) }
 

@@ -22,7 +22,7 @@ pub view Help(on.close) {
         </li>
         <li>
           <b>"Many words are accidents."</b>
-          " Lifting one strands other letters, which turn red. Click the word to put it back."
+          " Lifting one can strand other letters, which turn red. Click the word to put it back."
         </li>
         <li><b>"Use every letter to win,"</b>" with the guests’ words or with your own."</li>
         <li><b>"Stuck?"</b>" Lean in, or click a guest’s bubble, to catch one letter."</li>

@@ -29,7 +29,7 @@ task murmur {
   loop {
     // A letter that has been lifted leaves a silence where it would have been said.
     place = Random.below(session.game.party.letters.size)
-    if not session.game.ribbon.is_lifted(place) { mumble(context, place) }
+    if Window.is_visible() and not session.game.ribbon.is_lifted(place) { mumble(context, place) }
     await sleep(70ms)
   }
 }
@@ -70,7 +70,14 @@ fn mumble(context: AudioContext, place: Int) {
 }
 
 // Starts a source, and swells and fades the node that it feeds. The times are in seconds.
-fn sound_note(context: AudioContext, source: OscillatorNode, output: AudioNode, delay: F64, length: F64, loudness: F64) {
+fn sound_note(
+  context: AudioContext,
+  source: OscillatorNode,
+  output: AudioNode,
+  delay: F64,
+  length: F64,
+  loudness: F64,
+) {
   start = context.current_time + delay
   volume = GainNode(context, gain: 0)
   volume.gain.set_value_at_time(0, start)

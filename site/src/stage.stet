@@ -63,13 +63,17 @@ pub view Stage() {
   live ribbon = session.game.ribbon
   live letters = @ribbon.remaining().map(place => "{Char(@ribbon.chars[place])}").join(" ")
 
-  <div class="stage">
+  // The keyboard needs none of these clicks, since it has the field and the buttons.
+  <div
+    class="stage"
+    role="presentation"
+    class.clickable={@is_on_target}
+    on.pointermove={@is_on_target = target_of(event) is not none}
+    on.click={press(event)}
+  >
     <canvas
       role="img"
       aria-label="The ribbon: {@letters}"
-      class.clickable={@is_on_target}
-      on.pointermove={@is_on_target = target_of(event) is not none}
-      on.click={press(event)}
       on.mount={await animate(element)}
     ></canvas>
     <ul class="sr-only" aria-label="What you’ve heard">

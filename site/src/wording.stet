@@ -5,8 +5,7 @@ pub fn describe(outcome: Outcome, game: Game) -> Text {
   match outcome {
     :heard(text, speaker) => "{name(game, speaker)} said “{text}”. The room gets a little quieter."
     :part_of_word(text) => "“{text}” is only part of somebody’s word. {stranding(game)}"
-    :wrong_letters(text, other) =>
-      "Somebody did say “{text}”, but “{other}” has some of its letters, so it took others."
+    :wrong_letters(text, other) => "“{text}” was said, but “{other}” has some of its letters, so it took others. Try putting both back."
     :accident(text) => "“{text}” is there, but nobody said it. {stranding(game)}"
     :too_short => "Words have three letters or more."
     :not_a_word(text) => "“{text}” isn’t in the word list."

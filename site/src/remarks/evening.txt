@@ -43,7 +43,7 @@ the sky: the moon looks enormous
 a ride home: missed the last train
 heights: please stop leaning over
 
-next door: meet your new neighbor
+the big news: meet your new neighbor
 daybreak: here comes the sun
 breakfast: anyone want eggs and coffee
 the evening: best party this year

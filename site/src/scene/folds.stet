@@ -8,11 +8,14 @@ const row_pitch = 2.15
 pub data Folds { area: Area, cell: F64, columns: Int }
 
 pub fn Folds.new(width: F64, height: F64, letter_count: Int) -> Folds {
-  usable = max(width - 2.0 * (width * 0.05).clamp(22.0, 70.0), 100.0)
-  narrowest_cell = (width / 40.0).clamp(21.0, 34.0)
-  rows = letter_count.ceil_div((usable / narrowest_cell).to_int_clamped(1, 40))
+  usable = max(width - 2.0 * (width * 0.05).clamp(28.0, 70.0), 100.0)
+  narrowest_cell = (width / 46.0).clamp(20.5, 34.0)
+  rows = letter_count.ceil_div((usable / narrowest_cell).to_int_clamped(1, 44))
   columns = letter_count.ceil_div(rows)
-  tallest_cell = height * 0.45 / (F64(rows) * row_pitch)
+
+  // The ribbon leaves most of the height to the guests, but needs more rows on a narrow screen.
+  share = if rows > 3 { 0.45 } else { 0.36 }
+  tallest_cell = height * share / (F64(rows) * row_pitch)
   cell = min(usable / F64(columns), min(widest_cell, tallest_cell))
   depth = (F64(rows) * row_pitch + 0.6) * cell
   Folds { area: Area { left: 0.0, top: height - depth, width, height: depth }, cell, columns }
