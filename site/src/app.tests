@@ -111,3 +111,15 @@ test "the sound starts off, and a game can be played through with it on" {
   tab.click("Sound")
   expect tab.attribute("Sound", "aria-pressed") == "false"
 }
+
+test "a held key, which fits in thousands of ways, doesn't hang the page" {
+  tab = open_party()
+  helpers.go_to(tab, "The Roof")
+  lift(tab, "eeeeeeeeeeeeee")
+  expect status(tab) == "“eeeeeeeeeeeeee” isn’t in the word list."
+}
+
+test "random clicks and keys never panic" {
+  set_time_limit(120s)
+  open_party().run_random_steps(60)
+}
