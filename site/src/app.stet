@@ -1,5 +1,6 @@
 // A word game, in which four guests' remarks are pulled out of one ribbon of letters.
 import icons { Icon }
+import widgets/tooltips
 
 import ./controls { Controls }
 import ./help { Help }
@@ -44,5 +45,6 @@ view Page() {
     </footer>
     if @shows_rooms { <Rooms on.close={@shows_rooms = false}/> }
     if @shows_help { <Help on.close={@shows_help = false}/> }
+    <tooltips.Tooltips/>
   </main>
 }

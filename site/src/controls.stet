@@ -29,7 +29,7 @@ pub view Controls() {
     </button>
     <button
       type="button"
-      title="Get a letter as a hint"
+      data-tip="Get a letter as a hint"
       disabled={session.game.nearest_speaker() is none}
       on.click={session.lean_in()}
     >
