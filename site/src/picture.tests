@@ -2,7 +2,7 @@
 import test_tabs { BrowserTab, css, wait }
 
 import ./helpers { go_to, hall_words, lift, open_party, scene_in }
-import ./scene/geometry { Point }
+import ./scene/geometry { Area, Point }
 import ./scene/scene { Scene }
 import ./scene/seats { Seat, head_height }
 
@@ -26,23 +26,27 @@ fn hex_at(tab: BrowserTab, point: Point) -> Text {
   color.r.hex(2) + color.g.hex(2) + color.b.hex(2)
 }
 
-// With reduced motion nothing sways, so everything is just where the scene puts it.
+// With reduced motion nothing sways, though the ribbon keeps its curve.
 fn open_still() -> BrowserTab {
   tab = open_party()
   tab.set_reduced_motion(true)
   tab
 }
 
-// The colors of the first few tiles, each read at a point that it covers even when it's raised.
-fn tile_colors(tab: BrowserTab, scene: Scene, count: Int) -> Text {
-  points = scene.cells[..count].map(cell => {
-    Point { x: cell.middle().x - cell.width * 0.36, y: cell.middle().y + cell.width * 0.28 }
-  })
+// A tile may be raised or tilted, so any one point could be on its edge. Two of three must agree.
+fn tile_color(tab: BrowserTab, cell: Area) -> Text {
+  (x, y) = (cell.left + cell.width * 0.14, cell.middle().y)
+  colors = [-0.38, 0.0, 0.28].map(drop => hex_at(tab, Point { x, y: y + cell.width * drop }))
+  agreed = colors.first_where(color => colors.count(other => other == color) >= 2) else return "?"
+  code_of(agreed)
+}
 
-  points.map(point => "{code_of(hex_at(tab, point))}").join("")
+fn tile_colors(tab: BrowserTab, scene: Scene, count: Int) -> Text {
+  scene.cells[..count].map(cell => tile_color(tab, cell)).join("")
 }
 
 test "each tile has its speaker's color, unless it's lit or stranded" {
+  set_time_limit(120s)
   tab = open_still()
   expect tile_colors(tab, scene_in(tab, 1, []), 39) == "VVCCCTTTCGGGVVGVVTGGVVTTTVVVGCCGGGTTVGC"
   tab.type(css("#word"), "nice")
