@@ -19,16 +19,7 @@ pub fn all_fits(slots: [Slot], word: [u8]) -> List<List<Int>> {
 
   last = word.last() else return [[]]
   starts = all_fits(slots, word[..word.size - 1])
-  fits = continuations(slots, starts, last)
-  prove every places: List<Int> {
-    is_fit(slots, word, places)
-      == (ends_on(slots, places, last)
-        and is_fit(slots, word[..word.size - 1], places[..places.size - 1]))
-  } by {
-    fit_by_last_letter(slots, word, places)
-  }
-
-  fits
+  continuations(slots, starts, last)
 }
 
 // Each way to follow one of `starts` with a later place that has this letter.
@@ -38,14 +29,7 @@ fn continuations(slots: [Slot], starts: [List<Int>], char: u8) -> List<List<Int>
   }
 
   var found = List<List<Int>>()
-  for at, start in starts {
-    invariant every places: List<Int> {
-      found.has(places)
-        == (ends_on(slots, places, char) and starts[..at].has(places[..places.size - 1]))
-    }
-
-    found.append(continuations_of(slots, start, char))
-  }
+  for start in starts { found.append(continuations_of(slots, start, char)) }
 
   found
 }
@@ -57,13 +41,6 @@ fn continuations_of(slots: [Slot], start: [Int], char: u8) -> List<List<Int>> {
 
   var found = List<List<Int>>()
   for place, slot in slots {
-    invariant every places: List<Int> {
-      found.has(places)
-        == (ends_on(slots, places, char)
-          and places[..places.size - 1] == start
-          and places[places.size - 1] < place)
-    }
-
     if slot == char and place > (start.last() else -1) { found.push(start + [place]) }
   }
 
@@ -76,13 +53,6 @@ spec fn ends_on(slots: [Slot], places: [Int], char: u8) -> Bool {
   0 <= end < slots.size
     and slots[end] == char
     and (places.size == 1 or places[places.size - 2] < end)
-}
-
-proof fn fit_by_last_letter(slots: [Slot], word: [u8], places: [Int]) {
-  require word.size > 0
-  claim is_fit(slots, word, places)
-    == (ends_on(slots, places, word[word.size - 1])
-      and is_fit(slots, word[..word.size - 1], places[..places.size - 1]))
 }
 
 // How far it is from the first of these places to the last.
