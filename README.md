@@ -42,7 +42,7 @@ The sound is only tested to run without an error. Nobody has listened to it.
 
 ## Where the brief was silent
 
-- The built-in words are about 10,000 everyday words of three letters or more, written for this game, so some real words are missing. Add them in site/src/words.
+- The built-in words are about 9,600 everyday words of three letters or more, written for this game, so some real words are missing. Add them in site/src/words.
 - The "intended remainder" is the spoken words that still have all their own letters. A word isn't counted as whole just because other letters could stand in for those it has lost.
 - Tapped letters only spell the word. The game still chooses which letters to lift.
 - Winning with your own words still shows what everyone really said.

@@ -150,9 +150,14 @@ dialog h2 { font-size: 1.5rem; font-style: italic; font-weight: normal; outline:
 .rooms small { color: var(--dim) }
 .rooms i { display: block; color: var(--gold); font-family: var(--font-heading) }
 
-@media (max-width: 600px) {
+@media (max-width: 800px) {
   main > footer { min-height: 10rem }
   main > footer [role="status"] { min-height: 2.7em; font-size: 0.875rem; line-height: 1.35 }
+}
+
+@media (max-width: 600px) {
+  main > header { gap: 0; padding-inline: 0.75rem 0.25rem }
+  main > header button { padding-inline: 0.5rem }
 
   /* Buttons show only their icons, and keep their words for screen readers. */
   .caption { position: absolute; clip-path: inset(50%); width: 1px; overflow: hidden; white-space: nowrap }

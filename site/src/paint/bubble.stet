@@ -38,9 +38,10 @@ fn paint_balloon(pen: Pen, seat: Seat, guest: Guest) {
 fn paint_heading(pen: Pen, seat: Seat, guest: Guest) {
   (bubble, x) = (seat.bubble, seat.bubble.middle().x)
   if has_stacked_heading(seat.cell) {
+    size = min(12.0, seat.cell * 1.3)
     mark(pen, ink, guest.voice, Point { x: bubble.left + 13.0, y: bubble.top + 10.0 }, 3.2)
-    write(pen, ink, "bold 12px {serif}", guest.person.label(), x, bubble.top + 10.5)
-    write(pen, ink, "italic 12px {serif}", guest.remark.topic, x, bubble.top + 23.5)
+    write(pen, ink, "bold {size}px {serif}", guest.person.label(), x, bubble.top + 10.5)
+    write(pen, ink, "italic {size}px {serif}", guest.remark.topic, x, bubble.top + 23.5)
   } else {
     y = bubble.top + seat.cell * 1.05
     heading = "{guest.person.label()}, on {guest.remark.topic}"

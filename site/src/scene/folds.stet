@@ -10,15 +10,21 @@ pub data Folds { area: Area, cell: F64, columns: Int }
 pub fn Folds.new(width: F64, height: F64, letter_count: Int) -> Folds {
   usable = max(width - 2.0 * (width * 0.05).clamp(28.0, 70.0), 100.0)
   narrowest_cell = (width / 46.0).clamp(20.5, 34.0)
-  rows = letter_count.ceil_div((usable / narrowest_cell).to_int_clamped(1, 44))
-  columns = letter_count.ceil_div(rows)
+  enough_rows = letter_count.ceil_div((usable / narrowest_cell).to_int_clamped(1, 44))
 
-  // The ribbon leaves most of the height to the guests, but needs more rows on a narrow screen.
-  share = if rows > 3 { 0.45 } else { 0.36 }
-  tallest_cell = height * share / (F64(rows) * row_pitch)
-  cell = min(usable / F64(columns), min(widest_cell, tallest_cell))
+  // On a short screen, fewer rows than that can give bigger letters.
+  choices = List.filled_by(enough_rows, i => (i + 1, cell_for(i + 1, letter_count, usable, height)))
+  (rows, cell) = choices.max_by(choice => choice.1) else panic("a ribbon starts with some letters")
+  columns = letter_count.ceil_div(rows)
   depth = (F64(rows) * row_pitch + 0.6) * cell
   Folds { area: Area { left: 0.0, top: height - depth, width, height: depth }, cell, columns }
+}
+
+// The ribbon leaves most of the height to the guests, but needs more of it on a narrow screen.
+fn cell_for(rows: Int, letter_count: Int, width: F64, height: F64) -> F64 {
+  share = if rows > 3 { 0.45 } else { 0.36 }
+  tallest_cell = height * share / (F64(rows) * row_pitch)
+  min(width / F64(letter_count.ceil_div(rows)), min(widest_cell, tallest_cell))
 }
 
 pub fn Folds.thickness(self) -> F64 { @cell * 1.55 }
