@@ -10,7 +10,9 @@ pub data Folds { area: Area, cell: F64, columns: Int }
 pub fn Folds.new(width: F64, height: F64, letter_count: Int) -> Folds {
   usable = max(width - 2.0 * (width * 0.05).clamp(28.0, 70.0), 100.0)
   narrowest_cell = (width / 46.0).clamp(20.5, 34.0)
-  enough_rows = letter_count.ceil_div((usable / narrowest_cell).to_int_clamped(1, 44))
+
+  // Even a short ribbon gets two rows, since the finale needs their height.
+  enough_rows = max(2, letter_count.ceil_div((usable / narrowest_cell).to_int_clamped(1, 44)))
 
   // On a short screen, fewer rows than that can give bigger letters.
   choices = List.filled_by(enough_rows, i => (i + 1, cell_for(i + 1, letter_count, usable, height)))
