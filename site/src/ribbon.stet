@@ -77,18 +77,21 @@ fn splits(places: [Int], word: Word) -> Bool {
 
 // How many spoken words that are still intact would be broken by lifting these places.
 fn Ribbon.damage(self, places: [Int]) -> Int {
+  claim result == @spoken.count(word => not @spares(places, word))
   claim result >= 0 and (result == 0) == @is_harmless(places)
 
   @spoken.count(word => splits(places, word) and @is_intact(word))
 }
 
-// Whether each intact word would be either lifted whole or left whole.
+// Whether this word, if it's intact, would be either lifted whole or left whole.
+spec fn Ribbon.spares(self, places: [Int], word: Word) -> Bool {
+  not @is_intact(word)
+    or every place in word.places { places.has(place) }
+    or every place in word.places { not places.has(place) }
+}
+
 spec fn Ribbon.is_harmless(self, places: [Int]) -> Bool {
-  every word in @spoken {
-    not @is_intact(word)
-      or every place in word.places { places.has(place) }
-      or every place in word.places { not places.has(place) }
-  }
+  every word in @spoken { @spares(places, word) }
 }
 
 // The letters that lifting this text would take. Of the fits that do the least damage, it prefers
