@@ -34,3 +34,24 @@ test "the evening runs from the hall to the roof, and the after-party skips the 
     == [:hall, :roof, :kitchen, :roof, :kitchen]
   expect not deal(10).is_after_party() and deal(11).is_after_party()
 }
+
+fn chatter(number: PartyNumber) -> Text {
+  deal(number).letters.map(letter => letter.char).utf8_lossy()
+}
+
+// A save is only moves, so it means something else if its party is ever dealt differently. Change
+// these lines only if that's worth spoiling the games that people have in progress.
+test chatter {
+  1    => "winiccoleglapedyodyournigfeeuhacamhttet"
+  2    => "mosavwhedoyouthsoisburchrementeecakicthesetoaesmeplellasstese"
+  3    => "gotanthaytblchifrasoldmeuemecoloobigcoksstsulcrnewextdookrapaiednts"
+  4    => "dantuthecemisefirrnstndthetayoumulkrshosieselbcpilatnchdowowersn"
+  5    => "alwstwhaysnevreaerildtrulstthohavtheebutefoenldyodinsurlerletpategesrsg"
+  6    => "sluremgsembfrerogouatrsewasevthsintratgeeerallyhothrounniusedeghtser"
+  7    => "tsthisomshewcieotyingonemeefintthdingastetsjuslotheneswiestpurtplmochelveyd"
+  8    => "fidusougratnandlmaklymarkeghoesptquistehathimtethaverssynetspoawfjaezeuolzznjob"
+  9    => "plsimisgneseddtheeatthehsmeeosoleanlasltookopssleatnineetodnogrtoraiaynmverous"
+  10   => "mheeanetbesyoreyocountrepwamearntynetwseneggsthantdhiigcofsehbofeeysreuanr"
+  11   => "nethcomedelefoveesquetenmortheforcahaslunlerreuphsalchftillt"
+  1000 => "ourboubdrgevhtrtwoeumbaenbywasadthencaectestogdsoatmouresletidmenised"
+}

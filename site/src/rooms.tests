@@ -76,3 +76,14 @@ test "the game can be played with a damaged save, or with no room to save" {
   lift(tab, "glad cold")
   expect tab.is_visible("31 letters left")
 }
+
+test "a save from the first release still gives its game" {
+  tab = open_party()
+  moves = `[{"lift":"win"},{"lean_in":1},{"lift":"cold"},{"put_back":0}]`
+  tab.store(:local, "progress", `{"current":1,"visits":[[1,{"moves":` + moves + `,"best":2}]]}`)
+  tab.reload()
+  expect ribbon_text(tab) == "winiceglapedyoyournigfeeuhacamhttet"
+  expect tab.is_visible("Wren, on seeing you: g(4 letters) (3 letters) (4 letters)")
+  tab.click(css(".whereabouts"))
+  expect tab.texts(css(".rooms li"))[0] == "7 pm The Hall “Glad you came.” ★★☆"
+}
