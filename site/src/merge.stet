@@ -22,10 +22,24 @@ pub fn merge(remarks: [Text], burst: Burst, edit rng: Rng) -> List<Letter> {
 
   claim every letter in result { 0 <= letter.speaker < remarks.size }
 
+  // A letter's offset, which is its blank in the speech bubble, is where its speaker said it.
+  claim every letter in result {
+    remarks[letter.speaker].bytes.get(letter.offset) == letter.char
+  }
+
+  claim every j, later in result {
+    every earlier in result[..j] {
+      earlier.speaker != later.speaker or earlier.offset < later.offset
+    }
+  }
+
+  claim terminates
+
   var letters = List<Letter>()
   var offsets = List.filled(remarks.size, 0)
   var floor = Floor {}
   while any_left(remarks, offsets) {
+    decreases remarks.sum(remark => remark.size) - offsets.sum()
     invariant every speaker, remark in remarks {
       0 <= offsets[speaker] <= remark.size
         and said_by(letters, speaker) == without_spaces(remark.bytes[..offsets[speaker]])

@@ -1,9 +1,9 @@
 // Deals a party: four guests, their remarks, and the ribbon that those are merged into.
 import random { Rng }
 
-import ./merge { Burst, Letter, merge }
+import ./merge { Burst, Letter, merge, said_by, without_spaces }
 import ./ribbon { Ribbon, Word }
-import ./script { Person, Remark, Room, friend }
+import ./script { FourRemarks, Person, Remark, Room, friend }
 
 // The first parties are the rooms of the evening, and the after-party goes on from there.
 pub type PartyNumber = Int where it >= 1
@@ -16,10 +16,30 @@ pub type Voice = gold | coral | teal | violet
 pub data Guest { person: Person, voice: Voice, remark: Remark }
 
 // A letter's `speaker` is a position in `guests`, who stand from left to right.
-pub data Party { number: PartyNumber, room: Room, guests: List<Guest>, letters: List<Letter> }
+pub type Party {
+  pub readonly number: PartyNumber,
+  pub readonly room: Room,
+  pub readonly guests: List<Guest>,
+  pub readonly letters: List<Letter>,
+}
+  // The letters are those of four guests' remarks, each in its order, and no others.
+  claim @guests.size == 4
+  claim every letter in @letters { 0 <= letter.speaker < @guests.size }
+  claim every speaker, guest in @guests {
+    said_by(@letters, speaker) == without_spaces(guest.remark.text.bytes)
+  }
 
 // The same number always gives the same party.
 pub fn deal(number: PartyNumber) -> Party {
+  claim result.number == number
+
+  // Each room of the evening has the remarks that were written for it.
+  claim if number <= rooms_in_evening {
+    every remark in script.evening[number - 1] {
+      any guest in result.guests { guest.remark == remark }
+    }
+  }
+
   var rng = random.new(number)
   room = room_of(number)
   guests = invite(remarks_of(number, edit rng), edit rng)
@@ -34,12 +54,17 @@ fn room_of(number: PartyNumber) -> Room {
   Room.all[1 + (number - rooms_in_evening - 1) % (rooms_in_evening - 1)]
 }
 
-fn remarks_of(number: PartyNumber, edit rng: Rng) -> List<Remark> {
+fn remarks_of(number: PartyNumber, edit rng: Rng) -> FourRemarks {
   if number <= rooms_in_evening { return script.evening[number - 1] }
   rng.sample(script.asides, 1) + rng.sample(script.small_talk, 3)
 }
 
 fn invite(remarks: [Remark], edit rng: Rng) -> List<Guest> {
+  claim result.size == remarks.size
+  claim every remark in remarks {
+    any guest in result { guest.remark == remark }
+  }
+
   people = [friend] + rng.sample(Person.all.filter(person => person != friend), 3)
   var guests = List<Guest>()
   for i, remark in remarks {

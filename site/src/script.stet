@@ -1,4 +1,5 @@
 // Who is at the party, and everything that they say.
+import ./dictionary { built_in, shortest_word }
 
 pub type Person = wren | otto | priya | mabel | kofi | ines | hugo | yuki | basil | zadie
 
@@ -22,7 +23,14 @@ pub table Room | title: Str     | hour: Str  | clarity: Int | burst: Int {
 }
 
 // The topic is shown as a clue.
-pub data Remark { topic: Text, text: Text }
+pub data Remark { topic: Text, text: Typable }
+
+// The remarks are read when the page is built, so one that a player couldn't type stops the build.
+pub type Typable = Text where is_typable(it)
+
+pub fn is_typable(text: Str) -> Bool {
+  text.split(' ').all(word => word.size >= shortest_word and built_in.has(word))
+}
 
 fn parse_remark(line: Str) -> Remark {
   (topic, text) = line.cut(':')
@@ -35,8 +43,10 @@ const evening_text: Str = embed "remarks/evening.txt"
 const small_talk_text: Str = embed "remarks/small_talk.txt"
 const asides_text: Str = embed "remarks/asides.txt"
 
-// Four remarks for each room, with the friend's first.
-pub const evening: List<List<Remark>> = evening_text.split_text("\n\n").map(parse_remarks)
+// One for each guest, with the friend's first.
+pub type FourRemarks = List<Remark> where it.size == 4
+
+pub const evening: List<FourRemarks> = evening_text.split_text("\n\n").map(parse_remarks)
 
 // The after-party draws the friend's remark from the asides, and the others from the small talk.
 pub const asides: List<Remark> = parse_remarks(asides_text)
