@@ -3,7 +3,8 @@ import json { Json }
 
 import ./dictionary { built_in, shortest_word }
 import ./party { Party }
-import ./ribbon { Refusal, Ribbon, Word }
+import ./ribbon { Refusal, Ribbon }
+import ./word { Word }
 
 pub type Move = lift(text: Text) | put_back(index: Int) | lean_in(speaker: Int)
 Move is Json

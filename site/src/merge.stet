@@ -1,9 +1,8 @@
 // Shuffles several remarks together into one run of letters.
 import random { Rng }
 
-// One letter of the chatter. `offset` is its position in its speaker's remark, and `word` says
-// which of that remark's words it's from.
-pub data Letter { char: u8, speaker: Int, word: Int, offset: Int }
+// One letter of the chatter. `offset` is its position in its speaker's remark.
+pub data Letter { char: u8, speaker: Int, offset: Int }
 
 // How many letters a speaker gets out before someone else cuts in.
 pub data Burst { shortest: Int, longest: Int } where 1 <= shortest <= longest
@@ -49,8 +48,7 @@ pub fn merge(remarks: [Text], burst: Burst, edit rng: Rng) -> List<Letter> {
     remark = remarks[speaker].bytes
     offset = offsets[speaker]
     if remark[offset] != ' ' {
-      word = remark[..offset].count(char => char == ' ')
-      letters.push(Letter { char: remark[offset], speaker, word, offset })
+      letters.push(Letter { char: remark[offset], speaker, offset })
     }
 
     offsets[speaker] += 1

@@ -7,10 +7,9 @@ fn merged(said: [Text], seed: Int) -> List<Letter> {
   merge(said, Burst { shortest: 2, longest: 3 }, edit rng)
 }
 
-test "each letter knows its word and its place in the remark" (seed: u16) {
+test "each letter knows its place in the remark" (seed: u16) {
   own = merged(remarks, seed).filter(letter => letter.speaker == 2)
   expect own.map(letter => letter.char) == "gladyoucame".bytes
-  expect own.map(letter => letter.word) == [0, 0, 0, 0, 1, 1, 1, 2, 2, 2, 2]
   expect own.map(letter => letter.offset) == [0, 1, 2, 3, 5, 6, 7, 9, 10, 11, 12]
 }
 

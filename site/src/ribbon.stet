@@ -1,9 +1,6 @@
 // The ribbon, and the rules for lifting words out of it and putting them back.
 import ./fit { Slot, all_fits, is_fit, spread }
-
-// A word, and the places on the ribbon that its letters have. A letter keeps its place number when
-// others are lifted out.
-pub data Word { text: Text, places: List<Int> }
+import ./word { Word, is_separation, spells }
 
 pub type Refusal = not_a_word | does_not_fit
 
@@ -21,14 +18,12 @@ pub type Ribbon {
       i == j or every place in word.places { not other.places.has(place) }
     }
   }
-
-spec fn spells(chars: [u8], word: Word) -> Bool {
-  word.places.size == word.text.size
-    and every i, place in word.places { chars.get(place) == word.text[i] }
-    and every i in 1..word.places.size { word.places[i - 1] < word.places[i] }
-}
+  // The spoken words are one way to separate the ribbon.
+  claim is_separation(@chars, @spoken)
 
 pub fn Ribbon.new(take chars: List<u8>, take spoken: List<Word>) -> Ribbon {
+  proved require is_separation(chars, spoken)
+
   Ribbon { chars, spoken, lifted: [] }
 }
 
