@@ -1,6 +1,6 @@
 // The ribbon, and the rules for lifting words out of it and putting them back.
 import ./fit { Slot, all_fits, is_fit, spread }
-import ./word { Word, is_separation, spells }
+import ./word { Word, is_in_one_of, is_separation, spells }
 
 pub type Refusal = not_a_word | does_not_fit
 
@@ -40,6 +40,14 @@ pub fn Ribbon.slots(self) -> List<Slot> {
 
 // The places whose letters are still on the ribbon.
 pub fn Ribbon.remaining(self) -> List<Int> {
+  claim every place: Int {
+    result.has(place) == (0 <= place < @chars.size and not is_in_one_of(@lifted, place))
+  }
+
+  claim every j in 0..result.size {
+    every i in 0..j { result[i] < result[j] }
+  }
+
   List.filled_by(@chars.size, place => place).filter(place => not @is_lifted(place))
 }
 
@@ -62,6 +70,11 @@ pub fn Ribbon.is_intact(self, word: Word) -> Bool {
 
 // Whether this letter was left behind when others from its spoken word were lifted.
 pub fn Ribbon.is_stranded(self, place: Int) -> Bool {
+  claim result
+    == (not is_in_one_of(@lifted, place) and any word in @spoken {
+      word.places.has(place) and any other in word.places { is_in_one_of(@lifted, other) }
+    })
+
   not @is_lifted(place) and @spoken.any(word => word.places.has(place) and not @is_intact(word))
 }
 
@@ -89,6 +102,16 @@ spec fn Ribbon.is_harmless(self, places: [Int]) -> Bool {
   every word in @spoken { @spares(places, word) }
 }
 
+// Whether somebody said this text, and none of its letters have been lifted.
+pub spec fn Ribbon.is_waiting(self, text: Str) -> Bool {
+  any word in @spoken { word.text == text and @is_intact(word) }
+}
+
+proof fn Ribbon.own_letters_fit(self, word: Word) {
+  require @spoken.has(word), @is_intact(word)
+  claim is_fit(@slots(), word.text.bytes, word.places) and @is_harmless(word.places)
+}
+
 // The letters that lifting this text would take. Of the fits that do the least damage, it prefers
 // one where somebody said that very word, and then the one whose letters are closest together.
 pub fn Ribbon.best_fit(self, text: Str) -> List<Int>? {
@@ -96,6 +119,17 @@ pub fn Ribbon.best_fit(self, text: Str) -> List<Int>? {
   claim every other: List<Int> {
     if is_fit(@slots(), text.bytes, other) {
       result is some(best) and @damage(best) <= @damage(other)
+    }
+  }
+
+  // A spoken word takes its own letters.
+  claim if @is_waiting(text) {
+    result is some(best) and any word in @spoken { word.text == text and word.places == best }
+  }
+
+  proof {
+    if @spoken.first_where(word => word.text == text and @is_intact(word)) is some(own) {
+      @own_letters_fit(own)
     }
   }
 
@@ -128,6 +162,14 @@ pub fn Ribbon.lift(edit self, text: Str, dictionary: Set<Text>) -> Word {
     if succeeds and is_fit(before.slots(), text.bytes, other) and before.is_harmless(other) {
       before.is_harmless(result.places)
     }
+  }
+
+  // A spoken word that's still whole is accepted, and takes its own letters.
+  claim if dictionary.has(text) and before.is_waiting(text) { succeeds and @spoken.has(result) }
+
+  // Lifting a spoken word leaves the stranded letters as they were.
+  claim if succeeds and @spoken.has(result) {
+    every place: Int { @is_stranded(place) == before.is_stranded(place) }
   }
 
   if not dictionary.has(text) { fail Refusal.not_a_word }
