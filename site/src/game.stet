@@ -2,9 +2,10 @@
 import json { Json }
 
 import ./dictionary { built_in, shortest_word }
+import ./fit { is_fit }
 import ./party { Party }
 import ./ribbon { Refusal, Ribbon }
-import ./word { Word }
+import ./word { Word, is_in_one_of }
 
 pub type Move = lift(text: Text) | put_back(index: Int) | lean_in(speaker: Int)
 Move is Json
@@ -44,6 +45,11 @@ pub type Game {
   pub readonly hinted: List<Int> = [],
   pub readonly retractions: Int = 0,
 }
+  claim @party.matches(@ribbon)
+  claim every word in @ribbon.lifted { built_in.has(word.text) }
+  claim every method {
+    identical(@party, old @party) and @ribbon.spoken == old @ribbon.spoken
+  }
 
 pub fn replay(take party: Party, moves: [Move]) -> Game {
   var game = Game { ribbon: party.ribbon(), party }
@@ -51,12 +57,28 @@ pub fn replay(take party: Party, moves: [Move]) -> Game {
   game
 }
 
-pub fn Game.is_won(self) -> Bool { @ribbon.is_separated() }
+pub fn Game.is_won(self) -> Bool {
+  // Any words will do, whether or not they're the ones that were spoken.
+  claim result == every place in 0..@party.letters.size { is_in_one_of(@ribbon.lifted, place) }
+
+  @ribbon.is_separated()
+}
 
 pub fn Game.play(edit self, move: Move) -> Outcome {
+  spec before = old self
+
   // Only the moves that take effect are saved, so the others mustn't change anything.
   claim result.took_effect() or identical(self, old self)
   claim if old @is_won() { identical(self, old self) }
+  claim if before.is_won() {
+    result == :ignored
+  } else {
+    match move {
+      :lift(text) => follows_lift(before, text, result, self)
+      :put_back(index) => follows_put_back(before, index, result, self)
+      :lean_in(_) => @ribbon == before.ribbon
+    }
+  }
 
   if @is_won() { return :ignored }
   match move {
@@ -66,7 +88,40 @@ pub fn Game.play(edit self, move: Move) -> Outcome {
   }
 }
 
+// A word is accepted just when it's built in, and appears in order among the letters that are left.
+spec fn follows_lift(before: Game, text: Str, outcome: Outcome, after: Game) -> Bool {
+  slots = before.ribbon.slots()
+  can_be_lifted = built_in.has(text) and any places: List<Int> { is_fit(slots, text.bytes, places) }
+  if not can_be_lifted { return not outcome.took_effect() }
+  word = after.ribbon.lifted.last() else return false
+  outcome.took_effect()
+    and word.text == text
+    and after.ribbon.lifted == before.ribbon.lifted + [word]
+    and is_best_fit(before.ribbon, word)
+    and is_credited(before, word, outcome)
+    and after.hinted == before.hinted
+    and after.retractions == before.retractions
+}
+
+// No other fit breaks fewer spoken words, and a spoken word that's still whole takes its own
+// letters.
+spec fn is_best_fit(ribbon: Ribbon, word: Word) -> Bool {
+  every other: List<Int> {
+    if is_fit(ribbon.slots(), word.text.bytes, other) {
+      ribbon.damage(word.places) <= ribbon.damage(other)
+    }
+  } and if ribbon.is_waiting(word.text) { ribbon.spoken.has(word) }
+}
+
+// The player is told that a guest said a word just when that guest did, with those very letters.
+spec fn is_credited(game: Game, word: Word, outcome: Outcome) -> Bool {
+  :heard(text, speaker) = outcome else return not game.ribbon.spoken.has(word)
+  text == word.text and game.ribbon.spoken.has(word) and game.party.says(speaker, word)
+}
+
 fn Game.lift(edit self, text: Str) -> Outcome {
+  claim follows_lift(old self, text, result, self)
+
   taken_by = @blocker_of(text)
   word = @ribbon.lift(text, built_in) catch refusal { return @explain(refusal, text) }
   if @speaker_of(word) is some(speaker) { return :heard(text, speaker) }
@@ -97,10 +152,27 @@ fn Game.blocker_of(self, text: Str) -> Text? {
 
 // Who said a lifted word, or none if it was there by accident.
 pub fn Game.speaker_of(self, word: Word) -> Int? {
+  claim if result is some(speaker) {
+    @ribbon.spoken.has(word) and @party.says(speaker, word)
+  } else {
+    not @ribbon.spoken.has(word)
+  }
+
   if @ribbon.spoken.has(word) { @party.letters[word.places[0]].speaker } else { none }
 }
 
+// Any lifted word can be put back, and that's a slip just when nobody said it.
+spec fn follows_put_back(before: Game, index: Int, outcome: Outcome, after: Game) -> Bool {
+  word = before.ribbon.lifted.get(index) else return outcome == :ignored
+  outcome == :returned(word.text)
+    and after.ribbon.lifted == before.ribbon.lifted.without(index)
+    and after.hinted == before.hinted
+    and after.retractions == before.retractions + Int(not before.ribbon.spoken.has(word))
+}
+
 fn Game.put_back(edit self, index: Int) -> Outcome {
+  claim follows_put_back(old self, index, result, self)
+
   word = @ribbon.put_back(index) else return :ignored
   if @speaker_of(word) is none { @retractions += 1 }
   :returned(word.text)

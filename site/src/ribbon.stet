@@ -84,7 +84,7 @@ fn splits(places: [Int], word: Word) -> Bool {
 }
 
 // How many spoken words that are still intact would be broken by lifting these places.
-fn Ribbon.damage(self, places: [Int]) -> Int {
+pub fn Ribbon.damage(self, places: [Int]) -> Int {
   claim result == @spoken.count(word => not @spares(places, word))
   claim result >= 0 and (result == 0) == @is_harmless(places)
 
@@ -98,7 +98,7 @@ spec fn Ribbon.spares(self, places: [Int], word: Word) -> Bool {
     or every place in word.places { not places.has(place) }
 }
 
-spec fn Ribbon.is_harmless(self, places: [Int]) -> Bool {
+pub spec fn Ribbon.is_harmless(self, places: [Int]) -> Bool {
   every word in @spoken { @spares(places, word) }
 }
 
