@@ -47,6 +47,21 @@ pub type Game {
 }
   claim @party.matches(@ribbon)
   claim every word in @ribbon.lifted { built_in.has(word.text) }
+  claim @retractions >= 0
+  // No letter is paid for twice.
+  claim every j, place in @hinted { not @hinted[..j].has(place) }
+  // Hints give a word's letters from its start, which is how its speech bubble reads them out.
+  claim every word in @ribbon.spoken {
+    every j, place in word.places {
+      if @hinted.has(place) {
+        every i in 0..j { @hinted.has(word.places[i]) }
+      }
+    }
+  }
+  // No move wipes out a slip, or adds more than one.
+  claim every method {
+    0 <= @hinted.size + @retractions - old (@hinted.size + @retractions) <= 1
+  }
   claim every method {
     identical(@party, old @party) and @ribbon.spoken == old @ribbon.spoken
   }
@@ -76,7 +91,7 @@ pub fn Game.play(edit self, move: Move) -> Outcome {
     match move {
       :lift(text) => follows_lift(before, text, result, self)
       :put_back(index) => follows_put_back(before, index, result, self)
-      :lean_in(_) => @ribbon == before.ribbon
+      :lean_in(speaker) => follows_lean_in(before, speaker, result, self)
     }
   }
 
@@ -178,27 +193,102 @@ fn Game.put_back(edit self, index: Int) -> Outcome {
   :returned(word.text)
 }
 
+// Whether this letter hasn't been given yet, and is in a spoken word that's still whole.
+spec fn Game.is_worth_a_hint(self, place: Int) -> Bool {
+  not @hinted.has(place)
+    and any word in @ribbon.spoken { word.places.has(place) and @ribbon.is_intact(word) }
+}
+
+// A guest gives a hint whenever they have one. It's their own letter, and the right one.
+spec fn follows_lean_in(before: Game, speaker: Int, outcome: Outcome, after: Game) -> Bool {
+  if not before.has_hint(speaker) { return outcome == :no_hint(speaker) }
+  place = after.hinted.last() else return false
+  before.party.is_said_by(place, speaker)
+    and before.is_worth_a_hint(place)
+    and outcome == :hinted(speaker, before.party.letters[place].char)
+    and after.hinted == before.hinted + [place]
+    and after.ribbon == before.ribbon
+    and after.retractions == before.retractions
+}
+
+spec fn Game.has_hint(self, speaker: Int) -> Bool {
+  any place, letter in @party.letters { letter.speaker == speaker and @is_worth_a_hint(place) }
+}
+
 fn Game.lean_in(edit self, speaker: Int) -> Outcome {
-  place = @hints_left().first_where(at => @party.letters[at].speaker == speaker)
+  claim follows_lean_in(old self, speaker, result, self)
+
+  // A slip is never spent on a letter that's gone, or that's stranded.
+  claim every place in @hinted[old @hinted.size..] {
+    not @ribbon.is_lifted(place) and not @ribbon.is_stranded(place)
+  }
+
+  place = @next_hints().first_where(at => @party.letters[at].speaker == speaker)
     else return :no_hint(speaker)
+
+  prove every word in @ribbon.spoken {
+    if word.places.has(place) { @next_hint(word) == place }
+  }
+
+  prove every word in @ribbon.spoken {
+    every j in 0..word.places.size {
+      every i in 0..j { word.places[i] < word.places[j] }
+    }
+  }
+
+  prove every word in @ribbon.spoken {
+    every j, at in word.places {
+      if at == place {
+        every i in 0..j { @hinted.has(word.places[i]) }
+      }
+    }
+  }
 
   @hinted.push(place)
   :hinted(speaker, @ribbon.chars[place])
 }
 
-// The places that a hint could give away. They're in order by word, so that several hints in a row
-// spell one word out.
-fn Game.hints_left(self) -> List<Int> {
+// The next letter of each word that a hint could help with. They're in order by word, so that
+// several hints in a row spell one word out.
+fn Game.next_hints(self) -> List<Int> {
+  claim every place in result {
+    any word in @ribbon.spoken { @ribbon.is_intact(word) and @next_hint(word) == place }
+  }
+
+  claim every word in @ribbon.spoken {
+    if @ribbon.is_intact(word) and @next_hint(word) is some(place) { result.has(place) }
+  }
+
   intact = @ribbon.spoken.filter(word => @ribbon.is_intact(word)).sorted_by(word => word.places[0])
-  intact.flat_map(word => word.places).filter(place => not @hinted.has(place))
+  intact.filter_map(word => @next_hint(word))
+}
+
+fn Game.next_hint(self, word: Word) -> Int? {
+  word.places.first_where(place => not @hinted.has(place))
 }
 
 // Who to lean toward, when the player doesn't say.
-pub fn Game.nearest_speaker(self) -> Int? { @party.letters[try @hints_left().first()].speaker }
+pub fn Game.nearest_speaker(self) -> Int? {
+  claim if result is some(speaker) {
+    @has_hint(speaker)
+  } else {
+    every speaker: Int { not @has_hint(speaker) }
+  }
+
+  @party.letters[try @next_hints().first()].speaker
+}
 
 pub fn Game.slips(self) -> Int { @hinted.size + @retractions }
 
 pub fn Game.stars(self) -> Stars {
+  spec slips = @hinted.size + @retractions
+
+  // Every win earns a star, which is how a save knows that its room has been won.
+  claim (result > 0) == @is_won()
+  claim if @is_won() {
+    (result == 3) == (slips <= 1) and (result >= 2) == (slips <= 6)
+  }
+
   if @is_won() { stars_for(@slips()) } else { 0 }
 }
 
@@ -209,6 +299,8 @@ table stars_for(slips: Int) -> Stars {
 }
 
 pub fn Game.stranded_count(self) -> Int {
+  claim result == range_list(0, @party.letters.size).count(place => @ribbon.is_stranded(place))
+
   @ribbon.remaining().count(place => @ribbon.is_stranded(place))
 }
 

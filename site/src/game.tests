@@ -49,6 +49,16 @@ test "hints spell out a guest's next unheard word, and then run out" {
   expect game.nearest_speaker() == seat_of(game, "the doormat")
 }
 
+test "hints pass over a broken word, and go on with it once it's mended" {
+  var game = hall([])
+  seat = seat_of(game, "the doormat")
+  expect game.play(:lean_in(seat)) == :hinted(seat, 'w')
+  _ = game.play(:lift("win"))
+  expect game.play(:lean_in(seat)) == :hinted(seat, 'y')
+  _ = game.play(:put_back(0))
+  expect game.play(:lean_in(seat)) == :hinted(seat, 'i')
+}
+
 expect [0, 1, 2, 6, 7].map(stars_for) == [3, 3, 2, 2, 1]
 
 test "each word quiets the room, and no letter loses its color" {

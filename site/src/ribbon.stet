@@ -44,6 +44,7 @@ pub fn Ribbon.remaining(self) -> List<Int> {
     result.has(place) == (0 <= place < @chars.size and not is_in_one_of(@lifted, place))
   }
 
+  claim result == range_list(0, @chars.size).filter(place => not @is_lifted(place))
   claim every j in 0..result.size {
     every i in 0..j { result[i] < result[j] }
   }
