@@ -67,9 +67,38 @@ pub type Game {
   }
 
 pub fn replay(take party: Party, moves: [Move]) -> Game {
+  claim identical(result.party, old party) and result.ribbon.spoken == (old party).ribbon().spoken
+  claim if moves.is_empty() { result.ribbon.lifted.is_empty() and result.slips() == 0 }
+
   var game = Game { ribbon: party.ribbon(), party }
   for move in moves { _ = game.play(move) }
   game
+}
+
+// The game as this move would leave it.
+pub fn Game.after(self, move: Move) -> Game {
+  var game = copy self
+  _ = game.play(move)
+  game
+}
+
+// Replaying one more move is the same as playing it.
+pub proof fn replay_goes_on(party: Party, moves: [Move]) {
+  require moves.size > 0
+  claim if replay(party, moves) returns game
+      and replay(party, moves[..moves.size - 1]) returns before {
+    game == before.after(moves[moves.size - 1])
+  }
+
+  earlier = moves[..moves.size - 1]
+  if replay(party, moves) returns _ and replay(party, earlier) returns _ {
+    prove every i in 0..moves.size {
+      identical(
+        replay.given(party, moves).after(i).game,
+        replay.given(party, earlier).after(i).game,
+      )
+    }
+  }
 }
 
 pub fn Game.is_won(self) -> Bool {

@@ -1,0 +1,19 @@
+import random
+
+import ./party { PartyNumber, deal }
+
+// The claims cover the games that don't panic, so these see that real ones get to the end.
+test "a real party is played through" (number: PartyNumber, seed: u16) {
+  party = deal(number)
+  var words =
+    party.guests.flat_map(guest => guest.remark.text.words().list()).map(word => Text(word))
+  var rng = random.new(seed)
+  rng.shuffle(edit words)
+  expect play_through(party, words).stars() == 3
+}
+
+test "so is one whose stranded letters have been used up by other accidents" {
+  game = replay(deal(1), [:lift("win"), :lift("ice"), :lift("fee"), :lift("pet")])
+  expect game.stranded_count() == 0
+  expect finish(game, ["hat", "your", "glad", "came", "night", "you", "cold"]).is_won()
+}
