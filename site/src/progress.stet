@@ -1,8 +1,8 @@
 // What's saved. A game is kept as its moves and is replayed, so no save can break the rules.
 import json { Json }
 
-import ./game { Move, Stars }
-import ./party { PartyNumber }
+import ./game { Game, Move, Outcome, Stars, replay, replay_goes_on }
+import ./party { PartyNumber, deal }
 
 // `best` is 0 until the party has been won.
 pub data Visit { moves: List<Move> = [], best: Stars = 0 }
@@ -13,8 +13,44 @@ Progress is Json
 
 pub fn Progress.visit(self, number: Int) -> Visit { @visits.get(number) else Visit {} }
 
+pub fn Progress.game(self, number: PartyNumber) -> Game {
+  replay(deal(number), @visit(number).moves)
+}
+
+// Plays a move in one room's saved game, and keeps it if it took effect.
+pub fn Progress.play(edit self, number: PartyNumber, move: Move) -> Outcome {
+  spec before = old self
+  spec played = before.game(number).after(move)
+
+  // Replaying the saved moves gives the game that was played.
+  claim if @game(number) returns replayed { replayed == played }
+  claim if result.took_effect() {
+    @visit(number).moves == before.visit(number).moves + [move]
+      and @visit(number).best == max(before.visit(number).best, played.stars())
+  } else {
+    identical(self, before)
+  }
+
+  claim every other: Int { other == number or @visit(other) == before.visit(other) }
+  claim @current == before.current
+
+  var game = @game(number)
+  outcome = game.play(move)
+  if outcome.took_effect() {
+    @record(number, move, game.stars())
+    prove @visit(number).moves[..@visit(number).moves.size - 1] == before.visit(number).moves
+    proof replay_goes_on(deal(number), @visit(number).moves)
+    prove if @game(number) returns _ { replay(deal(number), @visit(number).moves) returns _ }
+    prove replay(deal(number), before.visit(number).moves) returns _
+    prove replay(deal(number), @visit(number).moves[..@visit(number).moves.size - 1]) returns _
+  }
+
+  outcome
+}
+
 // `stars` is what the move earned, which is 0 unless it won.
-pub fn Progress.record(edit self, number: Int, move: Move, stars: Stars) {
+fn Progress.record(edit self, number: Int, move: Move, stars: Stars) {
+  claim @visit(number).moves == old @visit(number).moves + [move]
   claim @visit(number).best == max(stars, old @visit(number).best)
   claim every other: Int { other == number or @visit(other) == (old self).visit(other) }
 
@@ -32,6 +68,9 @@ pub fn Progress.start_over(edit self, number: Int) {
 
 // The first party after `number` that hasn't been won.
 pub fn Progress.first_unwon_after(self, number: PartyNumber) -> PartyNumber {
+  claim result > number and @visit(result).best == 0
+  claim every skipped in number + 1..result { @visit(skipped).best > 0 }
+
   var next = number + 1
   while @visit(next).best > 0 { next += 1 }
   next

@@ -1,4 +1,4 @@
-import test_tabs { css, wait }
+import test_tabs { BrowserTab, css, wait }
 
 import ./helpers { go_to, hall_ribbon, hall_words, lift, open_party, ribbon_text, status }
 
@@ -86,4 +86,43 @@ test "a save from the first release still gives its game" {
   expect tab.is_visible("Wren, on seeing you: g(4 letters) (3 letters) (4 letters)")
   tab.click(css(".whereabouts"))
   expect tab.texts(css(".rooms li"))[0] == "7 pm The Hall “Glad you came.” ★★☆"
+}
+
+// A tab that's frozen, or in the back/forward cache, misses what the others save.
+fn save_unheard(tab: BrowserTab, moves: Str) {
+  save = `{"current":1,"visits":[[1,{"moves":` + moves + `,"best":0}]]}`
+  tab.store(:local, "progress", save, is_heard: false)
+}
+
+test "a tab that missed another's moves doesn't save stars for a game that isn't won" {
+  set_time_limit(120s)
+  tab = open_party()
+  lift(tab, hall_words.replace(" feet", ""))
+
+  // The other tab has started over.
+  save_unheard(tab, `[{"lift":"fee"}]`)
+  lift(tab, "feet")
+  expect tab.is_visible("36 letters left")
+  tab.click(css(".whereabouts"))
+  expect tab.texts(css(".rooms li"))[0] == "7 pm The Hall ☆☆☆"
+}
+
+test "a tab that missed another's moves still saves the stars of a win" {
+  set_time_limit(120s)
+  tab = open_party()
+  lifts = hall_words.replace(" feet", "").words().list().map(word => `{"lift":"` + word + `"}`)
+  save_unheard(tab, "[{lifts.join(",")}]")
+  lift(tab, "feet")
+  tab.click(css(".whereabouts"))
+  expect tab.texts(css(".rooms li"))[0] == "7 pm The Hall “Glad you came.” ★★★"
+}
+
+test "a tab that missed another's moves doesn't put back the wrong word" {
+  tab = open_party()
+  lift(tab, "win")
+  save_unheard(tab, `[{"lift":"win"},{"put_back":0},{"lift":"ice"}]`)
+  tab.click("Put back win")
+  expect tab.texts(css(".misheard button")) == ["ice"]
+  tab.click("Put back ice")
+  expect ribbon_text(tab) == hall_ribbon
 }

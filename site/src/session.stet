@@ -2,8 +2,8 @@
 import storage
 
 import ./draft { Draft }
-import ./game { Move, Outcome, replay }
-import ./party { PartyNumber, deal }
+import ./game { Move, Outcome }
+import ./party { PartyNumber }
 import ./progress { Progress }
 import ./wording
 
@@ -12,7 +12,7 @@ var outcome: Outcome? = none
 var draft = Draft.typed("")
 
 pub live progress = @saved.value
-pub live game = replay(deal(@progress.current), @progress.visit(@progress.current).moves)
+pub live game = @progress.game(@progress.current)
 pub live typed = @draft.text(@game.ribbon)
 pub live lit = @draft.lit(@game.ribbon)
 
@@ -42,12 +42,15 @@ pub fn lean_in() {
 
 pub fn undo() { play(:put_back(@game.ribbon.lifted.size - 1)) }
 
+// The move is played on the newest save, since this tab may have missed another's moves.
 pub fn play(move: Move) {
-  var trial = copy @game
-  result = trial.play(move)
-  (number, stars) = (trial.party.number, trial.stars())
-  if result.took_effect() { @saved.change(it => it.record(number, move, stars)) }
-  @outcome = result
+  number = @progress.current
+  seen = @progress.visit(number).moves
+  @outcome = @saved.change(it => {
+    // A word is put back by its position, which may now be another word's.
+    if move is :put_back(_) and it.visit(number).moves != seen { return Outcome.ignored }
+    it.play(number, move)
+  })
 }
 
 pub fn start_over() {
