@@ -8,8 +8,20 @@ import ./party { PartyNumber, deal }
 pub data Visit { moves: List<Move> = [], best: Stars = 0 }
 Visit is Json
 
-pub data Progress { current: PartyNumber = 1, visits: Map<Int, Visit> = Map() }
-Progress is Json
+pub type Progress { pub readonly current: PartyNumber = 1, visits: Map<Int, Visit> = Map() }
+  // Nothing lowers a room's best stars.
+  claim every method {
+    every number: Int { @visit(number).best >= (old self).visit(number).best }
+  }
+
+pub Progress is Json
+
+pub fn Progress.new() -> Progress { Progress {} }
+
+// A save reads back as it was written.
+pub proof fn reads_back(progress: Progress) {
+  claim json.try_decode<Progress>(json.encode(progress)) == progress
+}
 
 pub fn Progress.visit(self, number: Int) -> Visit { @visits.get(number) else Visit {} }
 
@@ -59,7 +71,14 @@ fn Progress.record(edit self, number: Int, move: Move, stars: Stars) {
   visit.best = max(visit.best, stars)
 }
 
+pub fn Progress.go_to(edit self, number: PartyNumber) {
+  claim @current == number and identical(@visits, old @visits)
+
+  @current = number
+}
+
 pub fn Progress.start_over(edit self, number: Int) {
+  claim @current == old @current
   claim @visit(number).moves.is_empty() and @visit(number).best == old @visit(number).best
   claim every other: Int { other == number or @visit(other) == (old self).visit(other) }
 

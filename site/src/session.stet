@@ -7,7 +7,7 @@ import ./party { PartyNumber }
 import ./progress { Progress }
 import ./wording
 
-live saved = storage.slot("progress", Progress {}, on.outside_change: follow_other_tab())
+live saved = storage.slot("progress", Progress(), on.outside_change: follow_other_tab())
 var outcome: Outcome? = none
 var draft = Draft.typed("")
 
@@ -60,7 +60,7 @@ pub fn start_over() {
 }
 
 pub fn go_to(number: PartyNumber) {
-  @saved.change(it => it.current = number)
+  @saved.change(it => it.go_to(number))
   forget_turn()
 }
 
