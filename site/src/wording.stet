@@ -6,6 +6,8 @@ pub fn describe(outcome: Outcome, game: Game) -> Text {
     :heard(text, speaker) => "{name(game, speaker)} said “{text}”. The room gets a little quieter."
     :part_of_word(text) => "“{text}” is only part of somebody’s word. {stranding(game)}"
     :wrong_letters(text, other) => "“{text}” was said, but “{other}” has some of its letters, so it took others. Try putting both back."
+    :accident(text) if game.ribbon.spoken.any(word => word.text == text) =>
+      "You’ve already heard “{text}”, and this one is an accident. {stranding(game)}"
     :accident(text) => "“{text}” is there, but nobody said it. {stranding(game)}"
     :too_short => "Words have three letters or more."
     :not_a_word(text) => "“{text}” isn’t in the word list."

@@ -1,0 +1,34 @@
+import ./game { Move, replay }
+import ./party { deal }
+
+// What the page says about the last of these moves, in the hall.
+fn message_after(moves: [Move]) -> Text {
+  var game = replay(deal(1), moves[..moves.size - 1])
+  outcome = game.play(moves[moves.size - 1])
+  describe(outcome, game)
+}
+
+test "a word whose letters are gone is told apart from the word that took them" {
+  expect message_after([:lift("win"), :lift("wipe")])
+    == "Somebody did say “wipe”, but “win” has some of its letters. Put that back first."
+  expect message_after([:lift("ice"), :lift("fee"), :lift("nice")])
+    == "“nice” was said, but “ice” has some of its letters, so it took others. Try putting both back."
+}
+
+test "a word that has been heard is never called one that nobody said" {
+  expect message_after([:lift("glad"), :lift("glad")]) == "You’ve already lifted “glad”."
+
+  // The second one takes two letters each from "night" and "came".
+  expect message_after([:lift("nice"), :lift("nice")])
+    == "You’ve already heard “nice”, and this one is an accident. 5 letters are stranded."
+}
+
+test "a guest with nothing left to give is named" {
+  expect message_after([:lift("nice"), :lift("hat"), :lean_in(3)])
+    == "There’s nothing more to catch from Yuki just now."
+}
+
+test "a bubble reads out the hinted start of each word, and no more" {
+  game = replay(deal(1), [:lean_in(1), :lean_in(1), :lift("glad"), :lean_in(1), :put_back(0)])
+  expect bubble(game, 1) == "Wren, on seeing you: gl(4 letters) y(3 letters) (4 letters)"
+}
