@@ -141,6 +141,7 @@ spec fn follows_lift(before: Game, text: Str, outcome: Outcome, after: Game) -> 
   outcome.took_effect()
     and word.text == text
     and after.ribbon.lifted == before.ribbon.lifted + [word]
+    and before.ribbon.best_fit(text) == word.places
     and is_best_fit(before.ribbon, word)
     and is_credited(before, word, outcome)
     and after.hinted == before.hinted

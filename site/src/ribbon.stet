@@ -151,6 +151,9 @@ pub fn Ribbon.lift(edit self, text: Str, dictionary: Set<Text>) -> Word {
   claim if succeeds { result.text == text and @lifted == before.lifted + [result] }
   claim @chars == before.chars and @spoken == before.spoken
 
+  // It takes the letters that `best_fit` gave, which are lit as the word is typed.
+  claim if succeeds { before.best_fit(text) == result.places }
+
   // No other fit would have broken fewer spoken words.
   claim every other: List<Int> {
     if succeeds and is_fit(before.slots(), text.bytes, other) {
