@@ -42,6 +42,17 @@ pub fn deal(number: PartyNumber) -> Party {
     }
   }
 
+  // The friend is there, and has the friend's remark.
+  claim any guest in result.guests { guest.person == friend }
+  claim every guest in result.guests {
+    guest.person != friend
+      or if number <= rooms_in_evening {
+        guest.remark == script.evening[number - 1][0]
+      } else {
+        any aside in script.asides { guest.remark == aside }
+      }
+  }
+
   var rng = random.new(number)
   room = room_of(number)
   guests = invite(remarks_of(number, edit rng), edit rng)
@@ -61,7 +72,12 @@ fn remarks_of(number: PartyNumber, edit rng: Rng) -> FourRemarks {
   rng.sample(script.asides, 1) + rng.sample(script.small_talk, 3)
 }
 
-fn invite(remarks: [Remark], edit rng: Rng) -> List<Guest> {
+fn invite(remarks: FourRemarks, edit rng: Rng) -> List<Guest> {
+  claim any guest in result { guest.person == friend }
+  claim every guest in result {
+    if guest.person == friend { guest.remark == remarks[0] }
+  }
+
   claim result.size == remarks.size
   claim every remark in remarks {
     any guest in result { guest.remark == remark }
