@@ -90,6 +90,7 @@ pub proof fn replay_goes_on(party: Party, moves: [Move]) {
     game == before.after(moves[moves.size - 1])
   }
 
+  // The two replays are alike for as long as the shorter one lasts.
   earlier = moves[..moves.size - 1]
   if replay(party, moves) returns _ and replay(party, earlier) returns _ {
     prove every i in 0..moves.size {
@@ -256,6 +257,7 @@ fn Game.lean_in(edit self, speaker: Int) -> Outcome {
   place = @next_hints().first_where(at => @party.letters[at].speaker == speaker)
     else return :no_hint(speaker)
 
+  // The letter is in just one word, whose earlier letters have all been given.
   prove every word in @ribbon.spoken {
     if word.places.has(place) { @next_hint(word) == place }
   }

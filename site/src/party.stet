@@ -153,16 +153,14 @@ pub fn Party.words_of(self, speaker: Int) -> List<Word> {
   share_out(@chars(), remark.split(' ').list(), @places_of(speaker))
 }
 
+// A remark's words, run together, are the letters that were merged.
 proof fn words_have_the_letters(remark: [u8]) {
   claim joined(remark.parts(' ')) == without_spaces(remark)
   decreases remark.size
 
   end = remark.find_or_end(' ')
   prove without_spaces(remark[..end]) == remark[..end]
-  if end < remark.size {
-    words_have_the_letters(remark[end + 1..])
-    prove remark == remark[..end] + [' '] + remark[end + 1..]
-  }
+  if end < remark.size { words_have_the_letters(remark[end + 1..]) }
 }
 
 // Whether a ribbon has this party's letters, and each spoken word is one guest's and can be typed.

@@ -52,9 +52,6 @@ pub fn Progress.play(edit self, number: PartyNumber, move: Move) -> Outcome {
     @record(number, move, game.stars())
     prove @visit(number).moves[..@visit(number).moves.size - 1] == before.visit(number).moves
     proof replay_goes_on(deal(number), @visit(number).moves)
-    prove if @game(number) returns _ { replay(deal(number), @visit(number).moves) returns _ }
-    prove replay(deal(number), before.visit(number).moves) returns _
-    prove replay(deal(number), @visit(number).moves[..@visit(number).moves.size - 1]) returns _
   }
 
   outcome

@@ -178,6 +178,17 @@ pub fn Ribbon.lift(edit self, text: Str, dictionary: Set<Text>) -> Word {
 
   if not dictionary.has(text) { fail Refusal.not_a_word }
   places = @best_fit(text) else fail Refusal.does_not_fit
+
+  // A fit has only letters that are still on the ribbon.
+  prove every place in places { not @is_lifted(place) }
+  prove every other in @lifted {
+    every place in places { not other.places.has(place) }
+  }
+
+  prove every other in @lifted {
+    every place in other.places { not places.has(place) }
+  }
+
   word = Word { text, places }
   @lifted.push(word)
   word

@@ -32,10 +32,7 @@ pub fn finish(take game: Game, words: [Text]) -> Game {
 
   for done, word in words {
     invariant has_none_stranded(game.ribbon) and are_the_rest(words[done..], game.ribbon)
-    invariant game.hinted == old game.hinted and game.retractions == old game.retractions
 
-    prove words[done..] == [word] + words[done + 1..]
-    prove times_waiting(game.ribbon, word) > 0
     say(edit game, word)
   }
 
@@ -59,6 +56,7 @@ spec fn times_waiting(ribbon: Ribbon, text: Str) -> Int {
   ribbon.spoken.count(word => word.text == text and ribbon.is_intact(word))
 }
 
+// Lifts one spoken word that's still whole.
 fn say(edit game: Game, text: Text) {
   spec before = old game
   proved require has_none_stranded(game.ribbon) and times_waiting(game.ribbon, text) > 0
@@ -96,20 +94,11 @@ proof fn one_fewer(before: Ribbon, own: Word, after: Ribbon, text: Text) {
     after.lifted == before.lifted + [own]
   claim times_waiting(after, text) == times_waiting(before, text) - Int(text == own.text)
 
+  // Spoken words share no letters, so lifting one leaves the others as they were.
   if before.spoken.find(own) is some(at) {
-    prove after.lifted[before.lifted.size] == own
-    prove before.is_intact(own)
     prove own.places.has(own.places[0])
-    prove not after.is_intact(own)
     prove every i, word in before.spoken {
       i == at or after.is_intact(word) == before.is_intact(word)
     }
-
-    count_differs_at(
-      before.spoken,
-      at,
-      word => word.text == text and before.is_intact(word),
-      word => word.text == text and after.is_intact(word),
-    )
   }
 }

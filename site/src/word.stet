@@ -59,27 +59,11 @@ pub fn share_out(chars: [u8], texts: [Str], places: [Int]) -> List<Word> {
   var words = List<Word>(), start = 0
   for done, text in texts {
     invariant 0 <= start <= places.size and letters[start..] == joined(texts[done..])
-    invariant every word in words { spells(chars, word) }
     invariant every place: Int { is_in_one_of(words, place) == places[..start].has(place) }
-    invariant are_in_order(words)
 
-    prove texts[done..] == [text] + texts[done + 1..]
-    prove letters[start..] == text.bytes + joined(texts[done + 1..])
-    prove every i in 0..text.size { letters[start + i] == text[i] }
     word = Word { text, places: places[start..start + text.size] }
-    prove spells(chars, word)
     prove every earlier in words {
       every a in earlier.places { places[..start].has(a) }
-    }
-
-    prove every a in places[..start] {
-      every b in word.places { a < b }
-    }
-
-    prove every earlier in words {
-      every a in earlier.places {
-        every b in word.places { a < b }
-      }
     }
 
     words.push(word)
