@@ -26,6 +26,8 @@ pub proof fn reads_back(progress: Progress) {
 pub fn Progress.visit(self, number: Int) -> Visit { @visits.get(number) else Visit {} }
 
 pub fn Progress.game(self, number: PartyNumber) -> Game {
+  claim result.party.number == number
+
   replay(deal(number), @visit(number).moves)
 }
 

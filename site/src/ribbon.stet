@@ -27,7 +27,11 @@ pub fn Ribbon.new(take chars: List<u8>, take spoken: List<Word>) -> Ribbon {
   Ribbon { chars, spoken, lifted: [] }
 }
 
-pub fn Ribbon.is_lifted(self, place: Int) -> Bool { @lifted.any(word => word.places.has(place)) }
+pub fn Ribbon.is_lifted(self, place: Int) -> Bool {
+  claim result == is_in_one_of(@lifted, place)
+
+  @lifted.any(word => word.places.has(place))
+}
 
 pub fn Ribbon.slots(self) -> List<Slot> {
   claim result.size == @chars.size
