@@ -14,6 +14,24 @@ test "a spoken word leaves the ribbon, and Undo brings it back" {
   expect ribbon_text(tab) == hall_ribbon and status(tab) == "“wipe” is back on the ribbon."
 }
 
+test "Undo puts back the latest word" {
+  tab = open_party()
+  lift(tab, "glad cold hat")
+  tab.click("Undo")
+  expect status(tab) == "“hat” is back on the ribbon."
+  tab.click("Undo")
+  expect status(tab) == "“cold” is back on the ribbon." and tab.is_visible("35 letters left")
+}
+
+test "Lean in is off once every letter that's left is stranded" {
+  set_time_limit(120s)
+  tab = open_party()
+  lift(tab, "win ice glad cold you your came hat night")
+  expect not tab.is_disabled("Lean in")
+  lift(tab, "fee")
+  expect ribbon_text(tab) == "pet" and tab.is_disabled("Lean in")
+}
+
 test "a refused word changes nothing, and the page says why" {
   tab = open_party()
   lift(tab, "we")

@@ -126,3 +126,26 @@ test "a tab that missed another's moves doesn't put back the wrong word" {
   tab.click("Put back ice")
   expect ribbon_text(tab) == hall_ribbon
 }
+
+test "starting a room over leaves the other rooms' words" {
+  set_time_limit(120s)
+  tab = open_party()
+  lift(tab, "glad")
+  go_to(tab, "The Kitchen")
+  lift(tab, "saved you some cake this cheese smells who burnt the toast more ice please")
+  tab.click("Play it again")
+  expect tab.is_visible("61 letters left")
+  go_to(tab, "The Hall")
+  expect tab.is_visible("35 letters left")
+}
+
+test "the next room, and the after-party in the list, are the first that haven't been won" {
+  set_time_limit(120s)
+  tab = open_party()
+  won = [2, 3, 11].map(number => "[{number}," + `{"moves":[],"best":1}]`).join(",")
+  tab.store(:local, "progress", `{"current":1,"visits":[` + won + "]}")
+  lift(tab, hall_words)
+  expect tab.is_visible("On to The Ballroom")
+  tab.click(css(".whereabouts"))
+  expect tab.texts(css(".rooms li"))[10] == "later After-party 2 ☆☆☆"
+}
