@@ -21,21 +21,33 @@ Every room is open from the start, and the browser saves each one's moves and be
 
 ## The rules
 
-These are **proved**, for every input:
+These are **proved**, for every party and every move:
 
-- Merging keeps all of each speaker's letters, once each and in order (merge.stet).
-- A ribbon accepts a word just when it's in the dictionary that it's given, and appears in order among the letters that are left. A refusal changes nothing (fit.stet, ribbon.stet).
-- Every lifted word is spelled, in order, by its letters, and no letter belongs to two lifted words. Putting a word back removes that word and no other.
-- Of all the ways that a word fits, the one that's taken breaks the fewest spoken words that were still whole. If any fit would break none, it breaks none.
-- A ribbon is separated just when every letter is in a lifted word, whichever words those are. No move changes a game that's won (game.stet).
-- Recording a move or starting a room over never lowers its best stars, or changes another room's record (progress.stet).
+- **Dealing** (merge.stet, party.stet). Merging keeps all of each speaker's letters, once each and in order, and never runs forever. Each room of the evening has the remarks that were written for it. Wren is always there, with the friend's remark.
+- **The spoken words** (party.stet, word.stet). They're the words of the guests' remarks, each on its own speaker's letters and in the order that it was said. Every letter is in just one of them.
+- **Lifting** (fit.stet, ribbon.stet, game.stet). Until it's won, a game accepts a word just when it's built in, and appears in order among the letters that are left. A refusal changes nothing. Every lifted word is spelled, in order, by its letters, and no letter belongs to two.
+- **The choice of letters.** Of all the ways that a word fits, the one that's taken breaks the fewest spoken words that were still whole. A spoken word that's still whole takes its own letters, and strands none. A word is credited to a guest just when it's that guest's word, on its own letters.
+- **Putting back.** Until the game is won, any lifted word can be put back, which removes that word and no other.
+- **Stranded letters.** A letter counts as stranded just when it's on the ribbon and another letter of its spoken word isn't.
+- **Winning** (game.stet, winning.stet). A game is won just when every letter is in a lifted word, whichever words those are, and no move changes it after that. The guests' words win in any order, with three stars. Whenever no letter is stranded, the spoken words that are left win in any order, with no further slip.
+- **Hints.** A hint is a letter of the guest who was asked, from a spoken word that's still whole, and never one that was given before. Until the game is won, a guest who has such a letter gives one, and a word's letters come from its start. Lean in chooses a guest who has one, if any does.
+- **Stars.** Only a hint, or putting back a word that nobody said with those letters, is a slip, and no move wipes one out. A win earns three stars with up to one slip, two with up to six, and otherwise one. A game that isn't won has none.
+- **Saving** (progress.stet). A move is kept just when it takes effect, and replaying a room's saved moves gives the game that was played. A room keeps the stars of its best win, even when it's started over. Neither playing nor starting over changes another room. A save reads back from its JSON as it was written.
+
+The proofs stop at `Progress`, `Game` and `Party`. They don't cover session.stet, the views, the picture or the browser's storage, and they say nothing about a call that panics. They take the word list as it is.
+
+These are **checked** as values are made:
+
+- When the page is built, that every remark is made of built-in words with single spaces, and that each room has four. The proof that the guests' words win rests on that.
+- On every deal of an after-party, that four remarks were drawn.
+- When a save is read, that its current room and its stars are in range. If they aren't, the game starts afresh.
 
 These are **only tested**:
 
-- That merging finishes, and that the ribbon is told the right places for the spoken words.
-- That every remark is made of built-in words, and that the guests' words win a party in any order.
-- That among equally harmless fits, the one where somebody said that very word is taken.
-- The word list, hints, stars, messages, which letters show their color or are marked as stranded, saving and the layout.
+- That dealing and playing don't panic, and that the evening's rooms and two after-parties still get the ribbons that saves depend on.
+- That among equally harmless accidents, the one whose letters are closest together is taken, and that hints start with the earliest word. These, the reason for each outcome and the tiles that are handed to the picture are compared with a plain model (model.tests).
+- That each key, tap and button makes the right move, that a save outlasts a reload, and that tabs keep each other's moves.
+- The word list, the messages, which letters show their color, and the layout.
 - The picture. Tests read back the tiles' colors, a bubble's blanks, the turned heads and the golden ribbon. The shapes of the letters and the scenery were checked by eye.
 
 The sound is only tested to run without an error. Nobody has listened to it.
@@ -46,7 +58,7 @@ The sound is only tested to run without an error. Nobody has listened to it.
 - The "intended remainder" is the spoken words that still have all their own letters. A word isn't counted as whole just because other letters could stand in for those it has lost.
 - Tapped letters only spell the word. The game still chooses which letters to lift.
 - Winning with your own words still shows what everyone really said.
-- All the tabs of a browser show the same game.
+- All the tabs of a browser show the same game. If a tab has missed another's moves, its next move is played on the newest save. If that move puts a word back, the tab only catches up, since the word may have gone.
 
 ## The code
 
@@ -54,13 +66,14 @@ It's all in site/src.
 
 | Files | What they have |
 |-|-|
-| merge, fit, ribbon, game, draft, progress | The rules, with no vars or views |
+| merge, fit, word, ribbon, game, draft, progress | The rules, with no vars or views |
+| winning | The proof that a party can be won, which the page doesn't call |
 | dictionary, script, party, wording | The words, the remarks, the dealing of a party and the messages |
 | scene/ | Where things are on the canvas, and how they move |
 | paint/ | The drawing |
 | session, sound | The page's state, and its sound |
 | app, stage, controls, result, rooms, help | The views |
 
-A party is dealt from its number, and a save is a list of moves to replay. So if you change the remarks or the shuffle, a game in progress loses the words that no longer fit, though its best stars are kept.
+A party is dealt from its number, and a save is a list of moves to replay. So if you change the remarks or the shuffle, a game in progress loses the words that no longer fit, though its best stars are kept. A test in party.tests notices such a change.
 
 The page uses Stet's look, icons, dialogs, tooltips and storage. It leaves out toasts, since each move's message belongs beside the field; shortcuts, since every letter is for spelling; menus, since the list of rooms also tells the story, and needs a dialog's space; and extra/undo, since words go back in any order, and undoing mustn't erase a slip.
