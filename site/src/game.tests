@@ -79,3 +79,9 @@ test "each word quiets the room, and no letter loses its color" {
 test "any saved moves can be replayed" (moves: List<Move>) {
   expect hall(moves).slips() <= moves.size
 }
+
+test "an accident doesn't swallow a spoken word when stranded letters would do" {
+  // In the kitchen, "mine" strands letters of "this", "more" and "cheese" that spell "these".
+  var game = replay(deal(2), [:lift("mine"), :lift("these")])
+  expect game.play(:lift("the")) == :heard("the", seat_of(game, "the smoke"))
+}
