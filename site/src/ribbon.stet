@@ -83,6 +83,10 @@ pub fn Ribbon.is_stranded(self, place: Int) -> Bool {
   not @is_lifted(place) and @spoken.any(word => word.places.has(place) and not @is_intact(word))
 }
 
+spec fn Ribbon.are_stranded(self, places: [Int]) -> Bool {
+  every place in places { @is_stranded(place) }
+}
+
 // Whether lifting these places would take some of a word's letters and leave the rest.
 fn splits(places: [Int], word: Word) -> Bool {
   word.places.any(place => places.has(place)) and word.places.any(place => not places.has(place))
@@ -169,6 +173,13 @@ pub fn Ribbon.lift(edit self, text: Str, dictionary: Set<Text>) -> Word {
   claim every other: List<Int> {
     if succeeds and is_fit(before.slots(), text.bytes, other) and before.is_harmless(other) {
       before.is_harmless(result.places)
+    }
+  }
+
+  // If stranded letters could spell the word, then no other spoken word loses a letter to it.
+  claim every other: List<Int> {
+    if succeeds and is_fit(before.slots(), text.bytes, other) and before.are_stranded(other) {
+      every word in @spoken { word == result or @is_intact(word) == before.is_intact(word) }
     }
   }
 
