@@ -26,7 +26,7 @@ These are **proved**, for every party and every move:
 - **Dealing** (merge.stet, party.stet). Merging keeps all of each speaker's letters, once each and in order, and never runs forever. Each room of the evening has the remarks that were written for it. Wren is always there, with the friend's remark.
 - **The spoken words** (party.stet, word.stet). They're the words of the guests' remarks, each on its own speaker's letters and in the order that it was said. Every letter is in just one of them.
 - **Lifting** (fit.stet, ribbon.stet, game.stet). Until it's won, a game accepts a word just when it's built in, and appears in order among the letters that are left. A refusal changes nothing. Every lifted word is spelled, in order, by its letters, and no letter belongs to two.
-- **The choice of letters.** Of all the ways that a word fits, the one that's taken breaks the fewest spoken words that were still whole. A spoken word that's still whole takes its own letters, and strands none. A word is credited to a guest just when it's that guest's word, on its own letters.
+- **The choice of letters.** Of all the ways that a word fits, the one that's taken breaks the fewest spoken words that were still whole, and of those it swallows the fewest, as "these" can swallow "the". If stranded letters could spell the word, no other spoken word loses a letter to it. A spoken word that's still whole takes its own letters, and strands none. A word is credited to a guest just when it's that guest's word, on its own letters.
 - **Putting back.** Until the game is won, any lifted word can be put back, which removes that word and no other.
 - **Stranded letters.** A letter counts as stranded just when it's on the ribbon and another letter of its spoken word isn't.
 - **Winning** (game.stet, winning.stet). A game is won just when every letter is in a lifted word, whichever words those are, and no move changes it after that. The guests' words win in any order, with three stars. Whenever no letter is stranded, the spoken words that are left win in any order, with no further slip.
@@ -74,6 +74,6 @@ It's all in site/src.
 | session, sound | The page's state, and its sound |
 | app, stage, controls, result, rooms, help | The views |
 
-A party is dealt from its number, and a save is a list of moves to replay. So if you change the remarks or the shuffle, a game in progress loses the words that no longer fit, though its best stars are kept. A test in party.tests notices such a change.
+A party is dealt from its number, and a save is a list of moves to replay. So if you change the remarks, the shuffle or the choice of letters, a game in progress loses the words that no longer fit, though its best stars are kept. A test in party.tests notices a change to the ribbons.
 
 The page uses Stet's look, icons, dialogs, tooltips and storage. It leaves out toasts, since each move's message belongs beside the field; shortcuts, since every letter is for spelling; menus, since the list of rooms also tells the story, and needs a dialog's space; and extra/undo, since words go back in any order, and undoing mustn't erase a slip.

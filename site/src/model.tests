@@ -63,13 +63,15 @@ fn Model.fits(self, text: [u8], from: Int) -> List<List<Int>> {
   found
 }
 
-// The fewest broken words, then a spoken word, then the closest letters, and then the leftmost.
+// The fewest broken words, then a spoken word, then the most words left whole, then the closest
+// letters, and then the leftmost.
 fn Model.choice(self, text: Str) -> Run? {
   whole = @whole()
   runs = @fits(text.bytes, 0).map(places => Run { text, places })
   runs.min_by(run => {
     broken = whole.count(said => run.overlaps(said.run) and not run.contains(said.run))
-    (broken, @speaker_of(run) is none, run.places[text.size - 1] - run.places[0])
+    kept = whole.count(said => not run.overlaps(said.run))
+    (broken, @speaker_of(run) is none, -kept, run.places[text.size - 1] - run.places[0])
   })
 }
 

@@ -111,6 +111,18 @@ pub spec fn Ribbon.is_harmless(self, places: [Int]) -> Bool {
   every word in @spoken { @spares(places, word) }
 }
 
+// How many spoken words that are still intact would vanish into a longer word at these places.
+// That strands nothing, but their guests can't be heard to say them.
+pub fn Ribbon.swallowed(self, places: [Int]) -> Int {
+  claim result >= 0 and (result == 0) == every word in @spoken { not @swallows(places, word) }
+
+  @spoken.count(word => @swallows(places, word))
+}
+
+fn Ribbon.swallows(self, places: [Int], word: Word) -> Bool {
+  word.places != places and word.places.all(place => places.has(place)) and @is_intact(word)
+}
+
 // Whether somebody said this text, and none of its letters have been lifted.
 pub spec fn Ribbon.is_waiting(self, text: Str) -> Bool {
   any word in @spoken { word.text == text and @is_intact(word) }
@@ -119,15 +131,38 @@ pub spec fn Ribbon.is_waiting(self, text: Str) -> Bool {
 proof fn Ribbon.own_letters_fit(self, word: Word) {
   require @spoken.has(word), @is_intact(word)
   claim is_fit(@slots(), word.text.bytes, word.places) and @is_harmless(word.places)
+  claim @swallowed(word.places) == 0
+
+  prove every other in @spoken { other.places.has(other.places[0]) }
+}
+
+proof fn Ribbon.stranded_letters_cost_nothing(self, places: [Int]) {
+  require @are_stranded(places)
+  claim @damage(places) == 0 and @swallowed(places) == 0
+
+  prove every word in @spoken {
+    if @is_intact(word) {
+      every place in word.places { not @is_stranded(place) }
+    }
+  }
+
+  prove every word in @spoken { word.places.has(word.places[0]) }
 }
 
 // The letters that lifting this text would take. Of the fits that do the least damage, it prefers
-// one where somebody said that very word, and then the one whose letters are closest together.
+// those that swallow the fewest words, then one where somebody said that very word, and then the
+// one whose letters are closest together.
 pub fn Ribbon.best_fit(self, text: Str) -> List<Int>? {
   claim if result is some(best) { is_fit(@slots(), text.bytes, best) }
   claim every other: List<Int> {
     if is_fit(@slots(), text.bytes, other) {
       result is some(best) and @damage(best) <= @damage(other)
+    }
+  }
+
+  claim every other: List<Int> {
+    if is_fit(@slots(), text.bytes, other) and result is some(best) {
+      @damage(best) < @damage(other) or @swallowed(best) <= @swallowed(other)
     }
   }
 
@@ -144,7 +179,7 @@ pub fn Ribbon.best_fit(self, text: Str) -> List<Int>? {
 
   all_fits(@slots(), text.bytes).min_by(places => {
     is_accident = not @spoken.any(word => word.places == places)
-    (@damage(places), is_accident, spread(places))
+    (@damage(places), @swallowed(places), is_accident, spread(places))
   })
 }
 
@@ -193,6 +228,14 @@ pub fn Ribbon.lift(edit self, text: Str, dictionary: Set<Text>) -> Word {
 
   if not dictionary.has(text) { fail Refusal.not_a_word }
   places = @best_fit(text) else fail Refusal.does_not_fit
+
+  prove every other: List<Int> {
+    if is_fit(@slots(), text.bytes, other) and @are_stranded(other) {
+      @is_harmless(places) and @swallowed(places) == 0
+    }
+  } by {
+    if @are_stranded(other) { @stranded_letters_cost_nothing(other) }
+  }
 
   // A fit has only letters that are still on the ribbon.
   prove every place in places { not @is_lifted(place) }
