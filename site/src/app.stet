@@ -3,12 +3,17 @@ import icons { Icon }
 import widgets/tooltips
 
 import ./controls { Controls }
+import ./dictionary { begins_a_word }
 import ./help { Help }
 import ./result { Result }
+import ./ribbon { Ribbon }
 import ./rooms { Rooms }
 import ./session
 import ./sound
 import ./stage { Stage }
+
+// Weighing every fit is quick only for real words, so the page never does that for other text.
+claim before Ribbon.best_fit(_, text) { begins_a_word(text) }
 
 // A letter goes to the field wherever the focus is, since a click on a button takes that away.
 fn catch_letter(event: KeyEvent) {

@@ -11,6 +11,13 @@ const others: Str = embed "words/others.txt"
 
 pub const built_in: Set<Text> = all_words()
 
+// Whether this is a built-in word, or the start of one.
+pub fn begins_a_word(text: Str) -> Bool {
+  claim if built_in.has(text) { result }
+
+  built_in.any(word => word.starts_with(text))
+}
+
 fn all_words() -> Set<Text> {
   var words = List<Text>()
   for noun in nouns.words() { words.append([noun, with_s(noun)]) }
