@@ -27,6 +27,7 @@ These are **proved**, for every party and every move:
 - **The spoken words** (party.stet, word.stet). They're the words of the guests' remarks, each on its own speaker's letters and in the order that it was said. Every letter is in just one of them.
 - **Lifting** (fit.stet, ribbon.stet, game.stet). Until it's won, a game accepts a word just when it's built in, and appears in order among the letters that are left. A refusal changes nothing. Every lifted word is spelled, in order, by its letters, and no letter belongs to two.
 - **The choice of letters.** Of all the ways that a word fits, the one that's taken breaks the fewest spoken words that were still whole, and of those it swallows the fewest, as "these" can swallow "the". If stranded letters could spell the word, no other spoken word loses a letter to it. A spoken word that's still whole takes its own letters, and strands none. A word is credited to a guest just when it's that guest's word, on its own letters.
+- **Lighting** (draft.stet, app.stet). Typed text is lit just when it appears in order, and a built-in word is lit on the letters that it would take. Only a word, or the start of one, has all of its fits weighed, since other text can have hundreds of thousands.
 - **Putting back.** Until the game is won, any lifted word can be put back, which removes that word and no other.
 - **Stranded letters.** A letter counts as stranded just when it's on the ribbon and another letter of its spoken word isn't.
 - **Winning** (game.stet, winning.stet). A game is won just when every letter is in a lifted word, whichever words those are, and no move changes it after that. The guests' words win in any order, with three stars. Whenever no letter is stranded, the spoken words that are left win in any order, with no further slip.

@@ -9,3 +9,11 @@ test "gibberish that fits in very many ways is lit at once" {
     expect Draft.tapped(lit).text(ribbon) == "setheolosetoro"
   }
 }
+
+test "the start of a word is lit as the word would be, and other text from the left" {
+  // The hall's ribbon is "winiccoleglapedyodyournigfeeuhacamhttet".
+  ribbon = deal(1).ribbon()
+  expect Draft.typed("nigh").lit(ribbon) == [22, 23, 24, 34]
+  expect Draft.typed("nigf").lit(ribbon) == [2, 3, 9, 25]
+  expect Draft.typed("nigw").lit(ribbon) is none
+}

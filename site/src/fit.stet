@@ -10,7 +10,29 @@ pub spec fn is_fit(slots: [Slot], word: [u8], places: [Int]) -> Bool {
     and every i in 1..places.size { places[i - 1] < places[i] }
 }
 
-// A real word fits a party's ribbon in a few hundred ways at most, so it's cheap to list them all.
+// The fit whose letters are furthest to the left. This takes one pass, whatever the text.
+pub fn first_fit(slots: [Slot], word: [u8]) -> List<Int>? {
+  claim if result is some(places) { is_fit(slots, word, places) }
+  claim every other: List<Int> {
+    if is_fit(slots, word, other) { result is not none }
+  }
+
+  var places = List<Int>()
+  for place, slot in slots {
+    invariant places.size <= word.size and is_fit(slots, word[..places.size], places)
+    invariant every earlier in places { earlier < place }
+    invariant every other: List<Int> {
+      if is_fit(slots, word, other) and places.size < word.size { other[places.size] >= place }
+    }
+
+    if word.get(places.size) is some(char) and slot == char { places.push(place) }
+  }
+
+  if places.size == word.size { places } else { none }
+}
+
+// A real word fits a party's ribbon in up to some thousands of ways, which are quick to list. Other
+// text can fit in hundreds of thousands.
 pub fn all_fits(slots: [Slot], word: [u8]) -> List<List<Int>> {
   claim every places in result { is_fit(slots, word, places) }
   claim every places: List<Int> {
