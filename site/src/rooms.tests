@@ -127,6 +127,15 @@ test "a tab that missed another's moves doesn't put back the wrong word" {
   expect ribbon_text(tab) == hall_ribbon
 }
 
+test "a tab that still shows an old win doesn't wipe the game that another has begun" {
+  set_time_limit(120s)
+  tab = open_party()
+  lift(tab, hall_words)
+  save_unheard(tab, `[{"lift":"glad"},{"lift":"cold"}]`)
+  tab.click("Play it again")
+  expect tab.is_visible("31 letters left")
+}
+
 test "starting a room over leaves the other rooms' words" {
   set_time_limit(120s)
   tab = open_party()
