@@ -13,6 +13,13 @@ pub type Progress { pub readonly current: PartyNumber = 1, visits: Map<Int, Visi
   claim every method {
     every number: Int { @visit(number).best >= (old self).visit(number).best }
   }
+  // Nothing takes a move away from a game that hasn't been won.
+  claim every method {
+    every number: PartyNumber {
+      @visit(number).moves.starts_with((old self).visit(number).moves)
+        or (old self).game(number).is_won()
+    }
+  }
 
 pub Progress is Json
 
