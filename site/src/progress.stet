@@ -83,11 +83,13 @@ pub fn Progress.go_to(edit self, number: PartyNumber) {
   @current = number
 }
 
-pub fn Progress.start_over(edit self, number: Int) {
-  claim @current == old @current
-  claim @visit(number).moves.is_empty() and @visit(number).best == old @visit(number).best
+// Only a won game starts over. A tab that's behind can ask after another has begun a new one.
+pub fn Progress.start_over(edit self, number: PartyNumber) {
+  claim @current == old @current and @visit(number).best == old @visit(number).best
+  claim if (old self).game(number).is_won() { @visit(number).moves.is_empty() }
   claim every other: Int { other == number or @visit(other) == (old self).visit(other) }
 
+  if not @game(number).is_won() { return }
   if edit @visits.get(number) is some(visit) { visit.moves.clear() }
 }
 
