@@ -136,6 +136,14 @@ test "a tab that still shows an old win doesn't wipe the game that another has b
   expect tab.is_visible("31 letters left")
 }
 
+test "a tab that missed another's change of room shows the room that its move was made in" {
+  tab = open_party()
+  tab.store(:local, "progress", `{"current":2,"visits":[]}`, is_heard: false)
+  lift(tab, "win")
+  expect status(tab) == "“win” is there, but nobody said it. 5 letters are stranded."
+  expect tab.texts(css(".whereabouts")) == ["The Hall"]
+}
+
 test "starting a room over leaves the other rooms' words" {
   set_time_limit(120s)
   tab = open_party()
