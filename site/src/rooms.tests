@@ -144,6 +144,34 @@ test "a tab that missed another's change of room shows the room that its move wa
   expect tab.texts(css(".whereabouts")) == ["The Hall"]
 }
 
+type Act = lift_word | lift_nonsense | undo | put_back | lean_in | play_again
+
+// What the page shows after this is done in the hall, when the save says that it's in `current`.
+fn screen_after(tab: BrowserTab, act: Act, current: Int) -> Text {
+  words = if act == :play_again { hall_words } else { "glad win" }
+  moves = words.words().list().map(word => `{"lift":"` + word + `"}`).join(",")
+  visits = `,"visits":[[1,{"moves":[` + moves + `],"best":3}]]}`
+  tab.store(:local, "progress", `{"current":1` + visits)
+  tab.store(:local, "progress", `{"current":` + "{current}" + visits, is_heard: false)
+  match act {
+    :lift_word => lift(tab, "cold")
+    :lift_nonsense => lift(tab, "zzz")
+    :undo => tab.click("Undo")
+    :put_back => tab.click("Put back win")
+    :lean_in => tab.click("Lean in")
+    :play_again => tab.click("Play it again")
+  }
+
+  tab.screen()
+}
+
+test "whatever is done in a room looks the same, wherever other tabs have gone" {
+  set_time_limit(120s)
+  tab = open_party()
+  act = each(Act.all)
+  expect screen_after(tab, act, 3) == screen_after(tab, act, 1)
+}
+
 test "starting a room over leaves the other rooms' words" {
   set_time_limit(120s)
   tab = open_party()
