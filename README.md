@@ -59,7 +59,7 @@ The sound is only tested to run without an error. Nobody has listened to it.
 - The "intended remainder" is the spoken words that still have all their own letters. A word isn't counted as whole just because other letters could stand in for those it has lost.
 - Tapped letters only spell the word. The game still chooses which letters to lift.
 - Winning with your own words still shows what everyone really said.
-- All the tabs of a browser show the same game. If a tab has missed another's moves, its next move is played on the newest save. If that move puts a word back, the tab only catches up, since the word may have gone.
+- All the tabs of a browser show the same game. If a tab has missed another's moves, its next move is played on the newest save, in the room that it shows. If that move puts a word back, the tab only catches up, since the word may have gone. So does Play it again, if a new game has been begun there.
 
 ## The code
 

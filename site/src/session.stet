@@ -42,11 +42,14 @@ pub fn lean_in() {
 
 pub fn undo() { play(:put_back(@game.ribbon.lifted.size - 1)) }
 
-// The move is played on the newest save, since this tab may have missed another's moves.
+// This tab may have missed what another did. So the move is played on the newest save, which is
+// brought back to the room that the player is looking at.
 pub fn play(move: Move) {
   number = @progress.current
   seen = @progress.visit(number).moves
   @outcome = @saved.change(it => {
+    it.go_to(number)
+
     // A word is put back by its position, which may now be another word's.
     if move is :put_back(_) and it.visit(number).moves != seen { return Outcome.ignored }
     it.play(number, move)
@@ -55,7 +58,11 @@ pub fn play(move: Move) {
 
 pub fn start_over() {
   number = @progress.current
-  @saved.change(it => it.start_over(number))
+  @saved.change(it => {
+    it.go_to(number)
+    it.start_over(number)
+  })
+
   forget_turn()
 }
 
