@@ -194,3 +194,12 @@ test "the next room, and the after-party in the list, are the first that haven't
   tab.click(css(".whereabouts"))
   expect tab.texts(css(".rooms li"))[10] == "later After-party 2 ☆☆☆"
 }
+
+test "an after-party that's being played again can be left, and found again" {
+  tab = open_party()
+  save = `{"current":11,"visits":[[11,{"moves":[{"lift":"the"}],"best":1}]]}`
+  tab.store(:local, "progress", save)
+  go_to(tab, "The Hall")
+  go_to(tab, "After-party 1")
+  expect tab.is_visible("57 letters left")
+}
