@@ -2,7 +2,7 @@
 import json { Json }
 
 import ./game { Game, Move, Outcome, Stars, replay, replay_goes_on }
-import ./party { PartyNumber, deal }
+import ./party { PartyNumber, deal, rooms_in_evening }
 
 // `best` is 0 until the party has been won.
 pub data Visit { moves: List<Move> = [], best: Stars = 0 }
@@ -101,4 +101,20 @@ pub fn Progress.first_unwon_after(self, number: PartyNumber) -> PartyNumber {
   var next = number + 1
   while @visit(next).best > 0 { next += 1 }
   next
+}
+
+// The rooms that the player can choose from, in order.
+pub fn Progress.rooms(self) -> List<PartyNumber> {
+  // No moves or stars are ever out of reach.
+  claim every number: PartyNumber {
+    if @visit(number) != Visit {} { result.has(number) }
+  }
+
+  claim every number in 1..=rooms_in_evening { result.has(number) }
+  claim result.has(@first_unwon_after(rooms_in_evening))
+
+  var numbers = List<PartyNumber>()
+  for number in 1..=rooms_in_evening { numbers.push(number) }
+  numbers.push(@first_unwon_after(rooms_in_evening))
+  numbers
 }

@@ -1,13 +1,11 @@
 // The dialog that lists the evening's rooms, and tells as much of the story as has been heard.
 import widgets/dialog
 
-import ./party { PartyNumber, deal, rooms_in_evening }
+import ./party { PartyNumber, deal }
 import ./result { StarRow }
 import ./session
 
 pub view Rooms(on.close) {
-  live after_party = session.progress.first_unwon_after(rooms_in_evening)
-
   fn choose(number: PartyNumber) {
     session.go_to(number)
     on.close()
@@ -16,8 +14,7 @@ pub view Rooms(on.close) {
   <dialog.Dialog aria-label="The evening" on.close={on.close()}>
     <h2>"The evening"</h2>
     <ol class="rooms">
-      for number in 1..=rooms_in_evening { <Row number={number} on.choose={choose(number)}/> }
-      <Row number={@after_party} on.choose={choose(@after_party)}/>
+      for number in session.progress.rooms() { <Row number={number} on.choose={choose(number)}/> }
     </ol>
     <footer><button on.click={on.close()}>"Close"</button></footer>
   </dialog.Dialog>
