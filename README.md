@@ -17,7 +17,7 @@ It's written in Stet, whose pages are experimental. It has been tried only in Ch
 - Lean in, or click a guest's head or bubble, to be given a letter.
 - Each hint is a slip, and so is each misheard word that you put back. Up to one slip earns three stars, and up to six earn two.
 
-Every room is open from the start, and the browser saves each one's moves and best stars. Sound is off until you turn it on.
+Every room of the evening is open from the start, and winning an after-party opens the next. The browser saves each one's moves and best stars. Sound is off until you turn it on.
 
 ## The rules
 
@@ -33,7 +33,7 @@ These are **proved**, for every party and every move:
 - **Winning** (game.stet, winning.stet). A game is won just when every letter is in a lifted word, whichever words those are, and no move changes it after that. The guests' words win in any order, with three stars. Whenever no letter is stranded, the spoken words that are left win in any order, with no further slip.
 - **Hints.** A hint is a letter of the guest who was asked, from a spoken word that's still whole, and never one that was given before. Until the game is won, a guest who has such a letter gives one, and a word's letters come from its start. Lean in chooses a guest who has one, if any does.
 - **Stars.** Only a hint, or putting back a word that nobody said with those letters, is a slip, and no move wipes one out. A win earns three stars with up to one slip, two with up to six, and otherwise one. A game that isn't won has none.
-- **Saving** (progress.stet). A move is kept just when it takes effect, and replaying a room's saved moves gives the game that was played. Only a game that's won can be started over, so no other loses a move. A room keeps the stars of its best win, even when it's started over. Neither playing nor starting over changes another room. A save reads back from its JSON as it was written.
+- **Saving** (progress.stet). A move is kept just when it takes effect, and replaying a room's saved moves gives the game that was played. Only a game that's won can be started over, so no other loses a move. A room keeps the stars of its best win, even when it's started over. Neither playing nor starting over changes another room, and the list of rooms has every one that has moves or stars. A save reads back from its JSON as it was written.
 
 The proofs stop at `Progress`, `Game` and `Party`. They don't cover session.stet, the views, the picture or the browser's storage, and they say nothing about a call that panics. They take the word list as it is.
 

@@ -115,6 +115,11 @@ pub fn Progress.rooms(self) -> List<PartyNumber> {
 
   var numbers = List<PartyNumber>()
   for number in 1..=rooms_in_evening { numbers.push(number) }
-  numbers.push(@first_unwon_after(rooms_in_evening))
-  numbers
+  for number, _ in @visits {
+    if number > rooms_in_evening { numbers.push(number) }
+  }
+
+  next = @first_unwon_after(rooms_in_evening)
+  if not numbers.has(next) { numbers.push(next) }
+  numbers.sorted()
 }

@@ -184,7 +184,7 @@ test "starting a room over leaves the other rooms' words" {
   expect tab.is_visible("35 letters left")
 }
 
-test "the next room, and the after-party in the list, are the first that haven't been won" {
+test "the next room, and the list's last after-party, are the first that haven't been won" {
   set_time_limit(120s)
   tab = open_party()
   won = [2, 3, 11].map(number => "[{number}," + `{"moves":[],"best":1}]`).join(",")
@@ -192,7 +192,8 @@ test "the next room, and the after-party in the list, are the first that haven't
   lift(tab, hall_words)
   expect tab.is_visible("On to The Ballroom")
   tab.click(css(".whereabouts"))
-  expect tab.texts(css(".rooms li"))[10] == "later After-party 2 ☆☆☆"
+  expect tab.texts(css(".rooms b"))[10..] == ["After-party 1", "After-party 2"]
+  expect tab.texts(css(".rooms li"))[11] == "later After-party 2 ☆☆☆"
 }
 
 test "an after-party that's being played again can be left, and found again" {
@@ -202,4 +203,12 @@ test "an after-party that's being played again can be left, and found again" {
   go_to(tab, "The Hall")
   go_to(tab, "After-party 1")
   expect tab.is_visible("57 letters left")
+}
+
+test "an after-party that has been begun is listed once" {
+  tab = open_party()
+  go_to(tab, "After-party 1")
+  lift(tab, "the")
+  tab.click(css(".whereabouts"))
+  expect tab.texts(css(".rooms b"))[9..] == ["The Roof", "After-party 1"]
 }
