@@ -32,6 +32,15 @@ test "Lean in is off once every letter that's left is stranded" {
   expect ribbon_text(tab) == "pet" and tab.is_disabled("Lean in")
 }
 
+test "the keyboard can choose which guest to lean toward" {
+  tab = open_party()
+
+  // Lean in would choose Otto. Yuki is the last guest, just before the field.
+  tab.press("shift+tab")
+  tab.press("enter")
+  expect status(tab) == "You lean toward Yuki, and catch the letter “n”."
+}
+
 test "a refused word changes nothing, and the page says why" {
   tab = open_party()
   lift(tab, "we")
