@@ -2,6 +2,7 @@ import test_tabs { BrowserTab, css }
 
 import ./helpers { go_to, lift, open_party, scene_in, status }
 import ./scene/geometry { Point }
+import ./scene/scene { Scene, Target }
 
 with test_tabs
 
@@ -67,4 +68,50 @@ test "a tap that just misses the ribbon doesn't cost a hint" {
   scene = scene_in(tab, 1, [])
   click_at(tab, Point { x: scene.seats[1].waist.x, y: scene.rows[0].top - 40.0 })
   expect status(tab) == before and tab.value(css("#word")) == ""
+}
+
+// A point on each thing that can be clicked, found by sweeping the canvas.
+fn targets_in(scene: Scene) -> Map<Target, Point> {
+  var targets = Map<Target, Point>()
+  for y in 0..660 by 10 {
+    for x in 0..720 by 10 {
+      point = Point { x: F64(x), y: F64(y) }
+      if scene.target_at(point) is some(target) { targets[target] = point }
+    }
+  }
+
+  targets
+}
+
+fn use_keys_for(tab: BrowserTab, scene: Scene, target: Target) {
+  match target {
+    :letter(place) => tab.press("{Char(scene.tiles[place].char)}")
+    :guest(speaker) => {
+      for _ in speaker..scene.seats.size { tab.press("shift+tab") }
+      tab.press("enter")
+    }
+  }
+}
+
+test "the keyboard can do whatever a click on the canvas does" {
+  set_time_limit(120s)
+  tab = open_party()
+
+  // This leaves each guest one word, so that there are fewer letters to try.
+  moves = ["glad", "came", "nice", "night", "wipe", "feet"]
+  lift(tab, moves.join(" "))
+  save = tab.stored(:local, "progress")
+  scene = scene_in(tab, 1, moves.map(word => :lift(word)))
+  targets = targets_in(scene)
+  expect targets.size == scene.cells.size + 4
+  for target, point in targets {
+    screens = [true, false].map(uses_mouse => {
+      tab.store(:local, "progress", save)
+      tab.press_in(css("#word"), "escape")
+      if uses_mouse { click_at(tab, point) } else { use_keys_for(tab, scene, target) }
+      tab.screen()
+    })
+
+    expect screens[0] == screens[1]
+  }
 }
