@@ -14,7 +14,7 @@ It's written in Stet, whose pages are experimental. It has been tried only in Ch
 - Type a word that runs left to right along the ribbon, and press Enter or Space. Or tap its letters, and then Lift.
 - The bubbles give each guest's topic and word lengths. Some letters show their speaker's color and mark, and more do as the room gets quieter.
 - A word that nobody said can strand other letters, which turn red. Click that word, below the field, to put it back.
-- Lean in, or click a guest's head or bubble, to be given a letter.
+- Lean in, or click a guest's head or bubble, to be given a letter. Shift+Tab goes from the field to the bubbles.
 - Each hint is a slip, and so is each misheard word that you put back. Up to one slip earns three stars, and up to six earn two.
 
 Every room of the evening is open from the start, and winning an after-party opens the next. The browser saves each one's moves and best stars. Sound is off until you turn it on.

@@ -42,6 +42,7 @@ h1 {
 
 .stage {
   position: relative;
+  overflow: clip;
   touch-action: manipulation;
   -webkit-tap-highlight-color: transparent;
 }
@@ -53,6 +54,10 @@ canvas {
 }
 
 .stage.clickable { cursor: pointer }
+
+/* These are for the keyboard. A pointer goes through them, to the canvas. */
+.stage .guest { position: absolute; border-radius: 14px; pointer-events: none }
+.stage .guest:focus-visible { outline: 3px solid #fff; outline-offset: 2px }
 
 /* This has room for either the controls or the result, so that a win doesn't resize the canvas. */
 main > footer {

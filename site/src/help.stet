@@ -25,7 +25,7 @@ pub view Help(on.close) {
           " Lifting one can strand other letters, which turn red. Click the word to put it back."
         </li>
         <li><b>"Use every letter to win,"</b>" with the guests’ words or with your own."</li>
-        <li><b>"Stuck?"</b>" Lean in, or click a guest’s bubble, to catch one letter."</li>
+        <li><b>"Stuck?"</b>" Lean in, or choose a guest’s bubble, to catch one letter."</li>
       </ul>
       <p class="muted">
         "Each hint is a slip, and so is each misheard word that you put back. Up to one slip "

@@ -2,7 +2,7 @@
 import browser
 
 import ./paint/frame { paint_frame }
-import ./scene/geometry { Point }
+import ./scene/geometry { Area, Point }
 import ./scene/motion { Motion }
 import ./scene/scene { Scene, Target }
 import ./session
@@ -63,7 +63,7 @@ pub view Stage() {
   live ribbon = session.game.ribbon
   live letters = @ribbon.remaining().map(place => "{Char(@ribbon.chars[place])}").join(" ")
 
-  // The keyboard needs none of these clicks, since it has the field and the buttons.
+  // In place of these clicks, the keyboard has the field, and a button for each guest.
   <div
     class="stage"
     role="presentation"
@@ -81,5 +81,26 @@ pub view Stage() {
         <li>{wording.bubble(session.game, speaker)}</li>
       }
     </ul>
+    if not @shown.is_won {
+      for speaker, seat in @shown.seats key speaker {
+        <GuestButton speaker={speaker} bubble={seat.bubble}/>
+      }
+    }
   </div>
+}
+
+// This lies over a guest's bubble, and shows only as a ring when it has the focus.
+view GuestButton(speaker: Int, bubble: Area) {
+  <button
+    class="plain guest"
+    aria-label="Lean toward {session.game.party.guests[speaker].person.label()}"
+    style.left="{bubble.left}px"
+    style.top="{bubble.top}px"
+    style.width="{bubble.width}px"
+    style.height="{bubble.height}px"
+    on.click={
+      event.stop_propagation()
+      session.play(:lean_in(speaker))
+    }
+  ></button>
 }
