@@ -16,6 +16,16 @@ test "a win leads on to the next room, but a second Enter doesn't skip the final
   expect tab.is_focused(css("#word"))
 }
 
+test "Enter plays the room again, if the player has moved there during the finale" {
+  set_time_limit(120s)
+  tab = open_party()
+  lift(tab, hall_words)
+  tab.focus("Play it again")
+  wait(3s)
+  tab.press("enter")
+  expect ribbon_text(tab) == hall_ribbon
+}
+
 test "each room keeps its words through a reload" {
   tab = open_party()
   lift(tab, "glad win")
