@@ -26,6 +26,21 @@ test "Enter plays the room again, if the player has moved there during the final
   expect ribbon_text(tab) == hall_ribbon
 }
 
+test "the focus stays on any button that the player gives it to during the finale" {
+  set_time_limit(120s)
+  tab = open_party()
+  lift(tab, hall_words)
+  for tabs in 0..tab.count(css("button")) {
+    // A reload starts the page's timers again.
+    tab.reload()
+    tab.focus(css(".whereabouts"))
+    for _ in 0..tabs { tab.press("tab") }
+    focused = tab.name_of(css(":focus"))
+    wait(4s)
+    expect tab.name_of(css(":focus")) == focused
+  }
+}
+
 test "each room keeps its words through a reload" {
   tab = open_party()
   lift(tab, "glad win")
