@@ -1,4 +1,6 @@
 // What takes the place of the controls once the ribbon is clear.
+import browser
+
 import ./game { Stars }
 import ./party { deal }
 import ./session
@@ -7,10 +9,11 @@ import ./wording
 pub view Result() {
   live next = deal(session.progress.first_unwon_after(session.progress.current))
 
-  // The focus waits, so that a stray Enter after the last word doesn't skip the finale.
+  // The focus waits, so that a stray Enter after the last word doesn't skip the finale. If the
+  // player has chosen a button meanwhile, it stays there.
   task offer_next_room {
     await sleep(2500ms)
-    Window.focus("next")
+    if document.active_element?.tag_name != "BUTTON" { Window.focus("next") }
   }
 
   <p class="score">
