@@ -33,9 +33,10 @@ These are **proved**, for every party and every move:
 - **Winning** (game.stet, winning.stet). A game is won just when every letter is in a lifted word, whichever words those are, and no move changes it after that. The guests' words win in any order, with three stars. Whenever no letter is stranded, the spoken words that are left win in any order, with no further slip.
 - **Hints.** A hint is a letter of the guest who was asked, from a spoken word that's still whole, and never one that was given before. Until the game is won, a guest who has such a letter gives one, and a word's letters come from its start. Lean in chooses a guest who has one, if any does.
 - **Stars.** Only a hint, or putting back a word that nobody said with those letters, is a slip, and no move wipes one out. A win earns three stars with up to one slip, two with up to six, and otherwise one. A game that isn't won has none.
+- **No crashes in a move.** `Game.play` never panics, whatever move a save holds. That leaves out the count of slips overflowing, and running out of stack.
 - **Saving** (progress.stet). A move is kept just when it takes effect, and replaying a room's saved moves gives the game that was played. Only a game that's won can be started over, so no other loses a move. A room keeps the stars of its best win, even when it's started over. Neither playing nor starting over changes another room, and the list of rooms has every one that has moves or stars. A save reads back from its JSON as it was written.
 
-The proofs stop at `Progress`, `Game` and `Party`. They don't cover session.stet, the views, the picture or the browser's storage, and they say nothing about a call that panics. They take the word list as it is.
+The proofs stop at `Progress`, `Game`, `Party` and `Draft`. Apart from which text has its fits weighed, they don't cover session.stet, the views, the picture or the browser's storage, and they say nothing about any other call that panics. They take the word list as it is.
 
 These are **checked** as values are made:
 
@@ -45,7 +46,7 @@ These are **checked** as values are made:
 
 These are **only tested**:
 
-- That dealing and playing don't panic, and that the evening's rooms and two after-parties still get the ribbons that saves depend on.
+- That dealing and the page don't panic, and that the evening's rooms and two after-parties still get the ribbons that saves depend on.
 - That among equally harmless accidents, the one whose letters are closest together is taken, and that hints start with the earliest word. These, the reason for each outcome and the tiles that are handed to the picture are compared with a plain model (model.tests).
 - That each key, tap and button makes the right move, that a save outlasts a reload, and that tabs keep each other's moves.
 - The word list, the messages, which letters show their color, and the layout.
