@@ -16,22 +16,20 @@ pub fn Draft.word(self, ribbon: Ribbon) -> Text { @text(ribbon).trim().lower_asc
 
 // The letters to light up, or none if the draft doesn't appear along the ribbon.
 pub fn Draft.lit(self, ribbon: Ribbon) -> List<Int>? {
-  match self {
-    :typed(_) => light_up(@word(ribbon), ribbon)
-    :tapped(places) => places
-  }
+  claim if self is :typed(_) { is_lit_right(ribbon, @word(ribbon), result) }
+
+  if self is :tapped(places) { return places }
+  word = @word(ribbon)
+
+  // Text that can't become a word will never be lifted, so any fit will do for it.
+  if begins_a_word(word) { ribbon.best_fit(word) } else { first_fit(ribbon.slots(), word.bytes) }
 }
 
-// Text that can't become a word will never be lifted, so any fit will do for it.
-fn light_up(text: Str, ribbon: Ribbon) -> List<Int>? {
-  claim if result is some(places) { is_fit(ribbon.slots(), text.bytes, places) }
-  claim every places: List<Int> {
-    if is_fit(ribbon.slots(), text.bytes, places) { result is not none }
-  }
-
-  claim if built_in.has(text) { result == ribbon.best_fit(text) }
-
-  if begins_a_word(text) { ribbon.best_fit(text) } else { first_fit(ribbon.slots(), text.bytes) }
+// Text is lit just when it fits, and a built-in word is lit on the letters that it would take.
+spec fn is_lit_right(ribbon: Ribbon, text: Str, lit: [Int]?) -> Bool {
+  places = lit else return every other: List<Int> { not is_fit(ribbon.slots(), text.bytes, other) }
+  is_fit(ribbon.slots(), text.bytes, places)
+    and if built_in.has(text) { ribbon.best_fit(text) == places }
 }
 
 // A tap lights a letter or puts it out. The word is read from left to right, whatever the order of

@@ -114,13 +114,16 @@ pub spec fn Ribbon.is_harmless(self, places: [Int]) -> Bool {
 // How many spoken words that are still intact would vanish into a longer word at these places.
 // That strands nothing, but their guests can't be heard to say them.
 pub fn Ribbon.swallowed(self, places: [Int]) -> Int {
+  claim result == @spoken.count(word => @swallows(places, word))
   claim result >= 0 and (result == 0) == every word in @spoken { not @swallows(places, word) }
 
-  @spoken.count(word => @swallows(places, word))
+  @spoken.count(word => {
+    word.places != places and word.places.all(place => places.has(place)) and @is_intact(word)
+  })
 }
 
-fn Ribbon.swallows(self, places: [Int], word: Word) -> Bool {
-  word.places != places and word.places.all(place => places.has(place)) and @is_intact(word)
+spec fn Ribbon.swallows(self, places: [Int], word: Word) -> Bool {
+  @is_intact(word) and places != word.places and every place in word.places { places.has(place) }
 }
 
 // Whether somebody said this text, and none of its letters have been lifted.
