@@ -19,8 +19,6 @@ pub fn first_fit(slots: [Slot], word: [u8]) -> List<Int>? {
 
   var places = List<Int>()
   for place, slot in slots {
-    invariant places.size <= word.size and is_fit(slots, word[..places.size], places)
-    invariant every earlier in places { earlier < place }
     invariant every other: List<Int> {
       if is_fit(slots, word, other) and places.size < word.size { other[places.size] >= place }
     }

@@ -135,8 +135,6 @@ proof fn Ribbon.own_letters_fit(self, word: Word) {
   require @spoken.has(word), @is_intact(word)
   claim is_fit(@slots(), word.text.bytes, word.places) and @is_harmless(word.places)
   claim @swallowed(word.places) == 0
-
-  prove every other in @spoken { other.places.has(other.places[0]) }
 }
 
 proof fn Ribbon.stranded_letters_cost_nothing(self, places: [Int]) {
@@ -148,8 +146,6 @@ proof fn Ribbon.stranded_letters_cost_nothing(self, places: [Int]) {
       every place in word.places { not @is_stranded(place) }
     }
   }
-
-  prove every word in @spoken { word.places.has(word.places[0]) }
 }
 
 // The letters that lifting this text would take. Of the fits that do the least damage, it prefers
