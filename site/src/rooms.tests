@@ -113,6 +113,11 @@ test "a save from the first release still gives its game" {
   expect tab.texts(css(".rooms li"))[0] == "7 pm The Hall “Glad you came.” ★★☆"
 }
 
+// The moves that lift these words, as they're saved.
+fn saved_lifts(words: Str) -> Text {
+  "[" + words.words().list().map(word => `{"lift":"` + word + `"}`).join(",") + "]"
+}
+
 // A tab that's frozen, or in the back/forward cache, misses what the others save.
 fn save_unheard(tab: BrowserTab, moves: Str) {
   save = `{"current":1,"visits":[[1,{"moves":` + moves + `,"best":0}]]}`
@@ -135,8 +140,7 @@ test "a tab that missed another's moves doesn't save stars for a game that isn't
 test "a tab that missed another's moves still saves the stars of a win" {
   set_time_limit(120s)
   tab = open_party()
-  lifts = hall_words.replace(" feet", "").words().list().map(word => `{"lift":"` + word + `"}`)
-  save_unheard(tab, "[{lifts.join(",")}]")
+  save_unheard(tab, saved_lifts(hall_words.replace(" feet", "")))
   lift(tab, "feet")
   tab.click(css(".whereabouts"))
   expect tab.texts(css(".rooms li"))[0] == "7 pm The Hall “Glad you came.” ★★★"
@@ -156,7 +160,7 @@ test "a tab that still shows an old win doesn't wipe the game that another has b
   set_time_limit(120s)
   tab = open_party()
   lift(tab, hall_words)
-  save_unheard(tab, `[{"lift":"glad"},{"lift":"cold"}]`)
+  save_unheard(tab, saved_lifts("glad cold"))
   tab.click("Play it again")
   expect tab.is_visible("31 letters left")
 }
@@ -174,8 +178,7 @@ type Act = lift_word | lift_nonsense | undo | put_back | lean_in | play_again
 // What the page shows after this is done in the hall, when the save says that it's in `current`.
 fn screen_after(tab: BrowserTab, act: Act, current: Int) -> Text {
   words = if act == :play_again { hall_words } else { "glad win" }
-  moves = words.words().list().map(word => `{"lift":"` + word + `"}`).join(",")
-  visits = `,"visits":[[1,{"moves":[` + moves + `],"best":3}]]}`
+  visits = `,"visits":[[1,{"moves":` + saved_lifts(words) + `,"best":3}]]}`
   tab.store(:local, "progress", `{"current":1` + visits)
   tab.store(:local, "progress", `{"current":` + "{current}" + visits, is_heard: false)
   match act {
