@@ -9,6 +9,13 @@ It's written in Stet, whose pages are experimental. It has been tried only in Ch
     stet prove
     stet release        # writes the site to site/dist
 
+## Open questions
+
+1. **Should tapped letters be the ones that are lifted?** Today they only spell the word, since the brief says that the game chooses. But it also says that any complete separation wins, and a few can't be entered. The Hall separates into "wet icon nice cold era gym life aha put dough yet", and the game chooses other letters for those words in every order. Lifting just what was tapped would allow it, but would need a new kind of saved move, and a tap on the wrong "e" would strand letters.
+2. **Is a spoken word still intact if other letters could stand in for those it has lost?** Today it isn't. After "ice" in the Hall, "nice" can still be lifted, but from other words' letters, and it counts as misheard. The alternative is to share the letters out again after each move, which would change their colors.
+3. **Is the word list large enough?** It lacks real words such as "tee", "clod" and "wield", and a separation that needs one can't win.
+4. **Should saves outlast a browser's crash?** Today that can lose the last minute of moves. Stet's `:unsent` area would keep them, but the saves that people have would need to be moved there.
+
 ## Playing
 
 - Type a word that runs left to right along the ribbon, and press Enter or Space. Or tap its letters, and then Lift.
@@ -48,7 +55,7 @@ These are **only tested**:
 
 - That dealing and the page don't panic, and that the evening's rooms and two after-parties still get the ribbons that saves depend on.
 - That among equally harmless accidents, the one whose letters are closest together is taken, and that hints start with the earliest word. These, the reason for each outcome and the tiles that are handed to the picture are compared with a plain model (model.tests).
-- That each key, tap and button makes the right move, that a save outlasts a reload, and that tabs keep each other's moves.
+- That each key, tap and button makes the right move, that the keyboard can do whatever a click does, that a save outlasts a reload, and that tabs keep each other's moves.
 - The word list, the messages, which letters show their color, and the layout.
 - The picture. Tests read back the tiles' colors, a bubble's blanks, the turned heads and the golden ribbon. The shapes of the letters and the scenery were checked by eye.
 
