@@ -9,22 +9,16 @@ It's written in Stet, whose pages are experimental. It has been tried only in Ch
     stet prove
     stet release        # writes the site to site/dist
 
-## Open questions
-
-1. **Should tapped letters be the ones that are lifted?** Today they only spell the word, since the brief says that the game chooses. But it also says that any complete separation wins, and a few can't be entered. The Hall separates into "wet icon nice cold era gym life aha put dough yet", and the game chooses other letters for those words in every order. Lifting just what was tapped would allow it, but would need a new kind of saved move, and a tap on the wrong "e" would strand letters.
-2. **Is a spoken word still intact if other letters could stand in for those it has lost?** Today it isn't. After "ice" in the Hall, "nice" can still be lifted, but from other words' letters, and it counts as misheard. The alternative is to share the letters out again after each move, which would change their colors.
-3. **Is the word list large enough?** It lacks real words such as "tee", "clod" and "wield", and a separation that needs one can't win.
-4. **Should saves outlast a browser's crash?** Today that can lose the last minute of moves. Stet's `:unsent` area would keep them, but the saves that people have would need to be moved there.
-
 ## Playing
 
 - Type a word that runs left to right along the ribbon, and press Enter or Space. Or tap its letters, and then Lift.
 - The bubbles give each guest's topic and word lengths. Some letters show their speaker's color and mark, and more do as the room gets quieter.
 - A word that nobody said can strand other letters, which turn red. Click that word, below the field, to put it back.
+- A spoken word is whole only while it has all its own letters, even if others could stand in for those it has lost.
 - Lean in, or click a guest's head or bubble, to be given a letter. Shift+Tab goes from the field to the bubbles.
 - Each hint is a slip, and so is each misheard word that you put back. Up to one slip earns three stars, and up to six earn two.
 
-Every room of the evening is open from the start, and winning an after-party opens the next. The browser saves each one's moves and best stars. Sound is off until you turn it on.
+Every room of the evening is open from the start, and winning an after-party opens the next. The browser saves each one's moves and best stars, though its crash may lose the last minute of moves. Sound is off until you turn it on.
 
 ## The rules
 
@@ -64,7 +58,7 @@ The sound is only tested to run without an error. Nobody has listened to it.
 ## Where the brief was silent
 
 - The built-in words are about 9,600 everyday words of three letters or more, written for this game, so some real words are missing. Add them in site/src/words.
-- The "intended remainder" is the spoken words that still have all their own letters. A word isn't counted as whole just because other letters could stand in for those it has lost.
+- The "intended remainder" is the spoken words that are still whole.
 - Tapped letters only spell the word. The game still chooses which letters to lift.
 - Winning with your own words still shows what everyone really said.
 - All the tabs of a browser show the same game. If a tab has missed another's moves, its next move is played on the newest save, in the room that it shows. If that move puts a word back, the tab only catches up, since the word may have gone. So does Play it again, if a new game has been begun there.
