@@ -3,6 +3,8 @@ import test_tabs { BrowserTab, css, open_tab, role, wait }
 
 import ./game { Move, replay }
 import ./party { PartyNumber, deal }
+import ./scene/folds { Folds }
+import ./scene/geometry { Point }
 import ./scene/scene { Scene }
 
 pub const hall_ribbon = "winiccoleglapedyodyournigfeeuhacamhttet"
@@ -39,4 +41,19 @@ pub fn scene_in(tab: BrowserTab, number: PartyNumber, moves: [Move]) -> Scene {
   wait(2s)
   canvas = tab.bounding_box(css("canvas"))
   Scene(replay(deal(number), moves), canvas.width, canvas.height)
+}
+
+pub fn click_at(tab: BrowserTab, point: Point) {
+  tab.point_at(css("canvas"), point.x, point.y)
+  tab.pointer_down()
+  tab.pointer_up()
+}
+
+// Taps letters in this party, which are counted from 1 along those that are left.
+pub fn tap_letters(tab: BrowserTab, number: PartyNumber, letters: [Int]) {
+  wait(1s)
+  canvas = tab.bounding_box(css("canvas"))
+  folds = Folds(canvas.width, canvas.height, deal(number).letters.size)
+  cells = folds.cells(ribbon_text(tab).size)
+  for letter in letters { click_at(tab, cells[letter - 1].middle()) }
 }

@@ -1,16 +1,10 @@
 import test_tabs { BrowserTab, css }
 
-import ./helpers { go_to, lift, open_party, scene_in, status }
+import ./helpers { click_at, go_to, lift, open_party, scene_in, status }
 import ./scene/geometry { Point }
 import ./scene/scene { Scene, Target }
 
 with test_tabs
-
-fn click_at(tab: BrowserTab, point: Point) {
-  tab.point_at(css("canvas"), point.x, point.y)
-  tab.pointer_down()
-  tab.pointer_up()
-}
 
 test "tapped letters spell a word from left to right, and a second tap takes one out" {
   tab = open_party()
