@@ -1,9 +1,21 @@
 // The promise that a party can be won. The page doesn't call these functions. They play a game as
 // a player would, so that their claims can say how it ends.
+import ./dictionary { built_in }
 import ./game { Game, replay }
 import ./party { Party }
 import ./ribbon { Ribbon }
-import ./word { Word }
+import ./word { Word, is_separation }
+
+// Any complete separation into built-in words can be entered, in any order, and earns three stars.
+pub fn separate(party: Party, words: [Word]) -> Game {
+  proved require is_separation(party.chars(), words)
+  proved require every word in words { built_in.has(word.text) }
+  claim result.ribbon.lifted == words and result.is_won() and result.stars() == 3
+
+  var game = replay(party, [])
+  for word in words { _ = game.play(:lift(word.text)) }
+  game
+}
 
 // The guests' own words win any party, in any order, and earn three stars.
 pub fn play_through(party: Party, words: [Text]) -> Game {
