@@ -7,19 +7,27 @@ import ./party { Party }
 import ./ribbon { Refusal, Ribbon }
 import ./word { Word, is_in_one_of }
 
-pub type Move = lift(text: Text) | put_back(index: Int) | lean_in(speaker: Int)
+// The game chooses the letters for `lift`, and the player does for `insist`.
+pub type Move =
+  | lift(text: Text)
+  | put_back(index: Int)
+  | lean_in(speaker: Int)
+  | insist(text: Text, places: List<Int>)
+
 Move is Json
 
 pub type Outcome =
   | heard(text: Text, speaker: Int)
   | part_of_word(text: Text)
   | wrong_letters(text: Text, taken_by: Text)
+  | said_with_others(text: Text)
   | accident(text: Text)
   | too_short
   | not_a_word(text: Text)
   | not_in_order(text: Text)
   | already_lifted(text: Text)
   | blocked(text: Text, taken_by: Text)
+  | letters_gone
   | returned(text: Text)
   | hinted(speaker: Int, char: u8)
   | no_hint(speaker: Int)
@@ -29,9 +37,9 @@ pub type Outcome =
 pub fn Outcome.took_effect(self) -> Bool {
   match self {
     :heard(_, _) | :part_of_word(_) | :wrong_letters(_, _) | :accident(_) => true
-    :returned(_) | :hinted(_, _) => true
+    :said_with_others(_) | :returned(_) | :hinted(_, _) => true
     :too_short | :not_a_word(_) | :not_in_order(_) | :already_lifted(_) | :blocked(_, _) => false
-    :no_hint(_) | :ignored => false
+    :letters_gone | :no_hint(_) | :ignored => false
   }
 }
 
@@ -124,6 +132,7 @@ pub fn Game.play(edit self, move: Move) -> Outcome {
   } else {
     match move {
       :lift(text) => follows_lift(before, text, result, self)
+      :insist(text, places) => follows_insist(before, Word { text, places }, result, self)
       :put_back(index) => follows_put_back(before, index, result, self)
       :lean_in(speaker) => follows_lean_in(before, speaker, result, self)
     }
@@ -132,6 +141,7 @@ pub fn Game.play(edit self, move: Move) -> Outcome {
   if @is_won() { return :ignored }
   match move {
     :lift(text) => @lift(text)
+    :insist(text, places) => @insist(Word { text, places })
     :put_back(index) => @put_back(index)
     :lean_in(speaker) => @lean_in(speaker)
   }
@@ -174,10 +184,43 @@ fn Game.lift(edit self, text: Str) -> Outcome {
 
   taken_by = @blocker_of(text)
   word = @ribbon.lift(text, built_in) catch refusal { return @explain(refusal, text) }
-  if @speaker_of(word) is some(speaker) { return :heard(text, speaker) }
-  if taken_by is some(other) { return :wrong_letters(text, other) }
+  @judge(word, taken_by)
+}
+
+// The player's own letters are taken just when they're all on the ribbon, and spell a built-in word
+// in order. No others ever are, and it's no slip.
+spec fn follows_insist(before: Game, word: Word, outcome: Outcome, after: Game) -> Bool {
+  fits = is_fit(before.ribbon.slots(), word.text.bytes, word.places)
+  if not (built_in.has(word.text) and fits) { return not outcome.took_effect() }
+  was_said_with_others = before.ribbon.is_waiting(word.text) and not before.ribbon.spoken.has(word)
+  outcome.took_effect()
+    and after.ribbon.lifted == before.ribbon.lifted + [word]
+    and is_credited(before, word, outcome)
+    and (outcome == :said_with_others(word.text)) == was_said_with_others
+    and after.hinted == before.hinted
+    and after.retractions == before.retractions
+}
+
+fn Game.insist(edit self, word: Word) -> Outcome {
+  claim follows_insist(old self, word, result, self)
+
+  // Lifting the word may break the one that was said, so these are asked first.
+  was_whole = @ribbon.spoken.any(spoken => spoken.text == word.text and @ribbon.is_intact(spoken))
+  taken_by = @blocker_of(word.text)
+  @ribbon.lift_exactly(word, built_in) catch refusal {
+    return if refusal == :not_a_word { :not_a_word(word.text) } else { :letters_gone }
+  }
+
+  if was_whole and @speaker_of(word) is none { return :said_with_others(word.text) }
+  @judge(word, taken_by)
+}
+
+// What a word that has just been lifted turns out to be. `taken_by` is the blocker that it had.
+fn Game.judge(self, word: Word, taken_by: Text?) -> Outcome {
+  if @speaker_of(word) is some(speaker) { return :heard(word.text, speaker) }
+  if taken_by is some(other) { return :wrong_letters(word.text, other) }
   is_part = @ribbon.spoken.any(spoken => word.places.all(place => spoken.places.has(place)))
-  if is_part { :part_of_word(text) } else { :accident(text) }
+  if is_part { :part_of_word(word.text) } else { :accident(word.text) }
 }
 
 fn Game.explain(self, refusal: Refusal, text: Str) -> Outcome {

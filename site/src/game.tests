@@ -85,3 +85,30 @@ test "an accident doesn't swallow a spoken word when stranded letters would do" 
   var game = replay(deal(2), [:lift("mine"), :lift("these")])
   expect game.play(:lift("the")) == :heard("the", seat_of(game, "the smoke"))
 }
+
+test "an insisted word is credited just when it's on a guest's own letters" {
+  var game = hall([])
+  expect game.play(:insist("nice", [2, 3, 4, 13])) == :said_with_others("nice")
+  expect game.slips() == 0 and game.stranded_count() == 4
+  expect game.play(:put_back(0)) == :returned("nice") and game.slips() == 1
+  expect game.play(:insist("nice", [2, 3, 4, 8])) == :heard("nice", seat_of(game, "clothes"))
+}
+
+test "a save can't insist on letters that have gone, or that don't spell a built-in word in order" {
+  var game = hall([:lift("wipe")])
+  before = game
+  expect game.play(:insist("nice", [2, 3, 4, 13])) == :letters_gone
+  expect game.play(:insist("nic", [2, 3, 4])) == :not_a_word("nic")
+  expect game.play(:insist("", [])) == :not_a_word("")
+  forged: List<List<Int>> = [
+    [],
+    [2, 3, 4],
+    [2, 3, 4, 9],
+    [22, 3, 4, 8],
+    [-1, 3, 4, 8],
+    [2, 3, 4, 39],
+  ]
+  for places in forged { expect not game.play(:insist("nice", places)).took_effect() }
+  expect not game.play(:insist("fee", [25, 26, 26])).took_effect()
+  expect game == before
+}

@@ -75,19 +75,26 @@ fn Model.choice(self, text: Str) -> Run? {
   })
 }
 
-fn Model.lift(edit self, text: Str) -> Outcome {
-  blockers = @said.filter(said => said.run.text == text).flat_map(said => {
+fn Model.blockers(self, text: Str) -> List<Run> {
+  @said.filter(said => said.run.text == text).flat_map(said => {
     @lifted.filter(run => run != said.run and run.overlaps(said.run))
   })
+}
 
-  run = @choice(text) else {
-    if blockers.first() is some(blocker) { return :blocked(text, blocker.text) }
-    if @lifted.any(other => other.text == text) { return :already_lifted(text) }
-    return :not_in_order(text)
-  }
+fn Model.lift(edit self, text: Str) -> Outcome {
+  if @choice(text) is some(run) { return @insist(run) }
+  if @blockers(text).first() is some(blocker) { return :blocked(text, blocker.text) }
+  if @lifted.any(other => other.text == text) { :already_lifted(text) } else { :not_in_order(text) }
+}
 
+fn Model.insist(edit self, run: Run) -> Outcome {
+  if @lifted.any(other => other.overlaps(run)) { return :letters_gone }
+  text = run.text
+  blockers = @blockers(text)
+  is_whole = @whole().any(said => said.run.text == text)
   @lifted.push(run)
   if @speaker_of(run) is some(speaker) { return :heard(text, speaker) }
+  if is_whole { return :said_with_others(text) }
   if blockers.first() is some(blocker) { return :wrong_letters(text, blocker.text) }
   if @said.any(said => said.run.contains(run)) { :part_of_word(text) } else { :accident(text) }
 }
@@ -158,7 +165,15 @@ fn guess_at(chars: [u8], pick: u16) -> Text {
   "the"
 }
 
-type Step = say(u8) | guess(u16) | put_back(u8) | lean_in(u8) | say_the_rest
+type Step =
+  | say(u8)
+  | guess(u16)
+  | insist_on_said(word: u8, fit: u16)
+  | insist_on_guess(word: u16, fit: u16)
+  | put_back(u8)
+  | lean_in(u8)
+  | say_the_rest
+
 type Steps = List<Step> where it.size <= 24
 
 fn lift_in_both(edit progress: Progress, edit model: Model, text: Str) {
@@ -167,6 +182,15 @@ fn lift_in_both(edit progress: Progress, edit model: Model, text: Str) {
   expect lit == model.choice(text)?.places
   outcome = progress.play(number, :lift(text))
   expect outcome == if model.is_won() { :ignored } else { model.lift(text) }
+}
+
+// The letters are picked on the fresh ribbon, as a tab that's behind would, so some may have gone.
+fn insist_in_both(edit progress: Progress, edit model: Model, text: Str, pick: u16) {
+  fits = Model { ..model, lifted: [] }.fits(text.bytes, 0)
+  if fits.is_empty() { return }
+  places = fits[Int(pick) % fits.size]
+  outcome = progress.play(progress.current, :insist(text, places))
+  expect outcome == if model.is_won() { :ignored } else { model.insist(Run { text, places }) }
 }
 
 test "a saved game agrees with a plain model" (number: PartyNumber, steps: Steps) {
@@ -182,6 +206,14 @@ test "a saved game agrees with a plain model" (number: PartyNumber, steps: Steps
       :guess(pick) => {
         text = guess_at(model.chars, pick)
         lift_in_both(edit progress, edit model, text)
+      }
+      :insist_on_said(pick, fit) => {
+        text = copy model.said[Int(pick) % model.said.size].run.text
+        insist_in_both(edit progress, edit model, text, fit)
+      }
+      :insist_on_guess(pick, fit) => {
+        text = guess_at(model.chars, pick)
+        insist_in_both(edit progress, edit model, text, fit)
       }
       :say_the_rest => for said in model.whole() {
         lift_in_both(edit progress, edit model, said.run.text)

@@ -236,19 +236,39 @@ pub fn Ribbon.lift(edit self, text: Str, dictionary: Set<Text>) -> Word {
     if @are_stranded(other) { @stranded_letters_cost_nothing(other) }
   }
 
-  // A fit has only letters that are still on the ribbon.
-  prove every place in places { not @is_lifted(place) }
-  prove every other in @lifted {
-    every place in places { not other.places.has(place) }
-  }
-
-  prove every other in @lifted {
-    every place in other.places { not places.has(place) }
-  }
-
   word = Word { text, places }
-  @lifted.push(word)
+  @add_lifted(word)
   word
+}
+
+// Lifts a word on just these letters, whichever ones `best_fit` would have chosen.
+pub fn Ribbon.lift_exactly(edit self, word: Word, dictionary: Set<Text>) {
+  spec before = old self
+  claim succeeds
+    == (dictionary.has(word.text) and is_fit(before.slots(), word.text.bytes, word.places))
+  claim if fails { identical(self, before) } else { @lifted == before.lifted + [word] }
+  claim @chars == before.chars and @spoken == before.spoken
+
+  if not dictionary.has(word.text) { fail Refusal.not_a_word }
+  if not all_fits(@slots(), word.text.bytes).has(word.places) { fail Refusal.does_not_fit }
+  @add_lifted(word)
+}
+
+fn Ribbon.add_lifted(edit self, word: Word) {
+  proved require is_fit(@slots(), word.text.bytes, word.places)
+  claim @lifted == old @lifted + [word] and @chars == old @chars and @spoken == old @spoken
+
+  // A fit has only letters that are still on the ribbon.
+  prove every place in word.places { not @is_lifted(place) }
+  prove every other in @lifted {
+    every place in word.places { not other.places.has(place) }
+  }
+
+  prove every other in @lifted {
+    every place in other.places { not word.places.has(place) }
+  }
+
+  @lifted.push(word)
 }
 
 // Returns a lifted word's letters to their places. It's none if there's no such word.

@@ -1,6 +1,7 @@
 // The promise that a party can be won. The page doesn't call these functions. They play a game as
 // a player would, so that their claims can say how it ends.
 import ./dictionary { built_in }
+import ./fit { is_fit }
 import ./game { Game, replay }
 import ./party { Party }
 import ./ribbon { Ribbon }
@@ -13,8 +14,25 @@ pub fn separate(party: Party, words: [Word]) -> Game {
   claim result.ribbon.lifted == words and result.is_won() and result.stars() == 3
 
   var game = replay(party, [])
-  for word in words { _ = game.play(:lift(word.text)) }
+  for done, word in words {
+    invariant game.ribbon.lifted == words[..done] and game.ribbon.chars == party.chars()
+    invariant game.slips() == 0
+
+    enter(edit game, word)
+  }
+
   game
+}
+
+// The page lets the player insist only on letters that the game wouldn't choose.
+fn enter(edit game: Game, word: Word) {
+  proved require built_in.has(word.text) and word.text.size > 0
+  proved require is_fit(game.ribbon.slots(), word.text.bytes, word.places)
+  claim game.ribbon.lifted == old game.ribbon.lifted + [word]
+  claim game.ribbon.chars == old game.ribbon.chars and game.slips() == old game.slips()
+
+  is_games_choice = game.ribbon.best_fit(word.text) == word.places
+  _ = game.play(if is_games_choice { :lift(word.text) } else { :insist(word.text, word.places) })
 }
 
 // The guests' own words win any party, in any order, and earn three stars.

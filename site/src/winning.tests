@@ -17,3 +17,13 @@ test "so is one whose stranded letters have been used up by other accidents" {
   expect game.stranded_count() == 0
   expect finish(game, ["hat", "your", "glad", "came", "night", "you", "cold"]).is_won()
 }
+
+test "so is a separation that the game wouldn't choose" {
+  // These two have swapped their last letters.
+  swapped = [
+    Word { text: "feet", places: [25, 26, 27, 38] },
+    Word { text: "hat", places: [29, 30, 36] },
+  ]
+  others = deal(1).ribbon().spoken.filter(word => word.text != "feet" and word.text != "hat")
+  expect separate(deal(1), swapped + others).is_won()
+}

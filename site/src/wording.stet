@@ -6,6 +6,7 @@ pub fn describe(outcome: Outcome, game: Game) -> Text {
     :heard(text, speaker) => "{name(game, speaker)} said “{text}”. The room gets a little quieter."
     :part_of_word(text) => "“{text}” is only part of somebody’s word. {stranding(game)}"
     :wrong_letters(text, other) => "“{text}” was said, but “{other}” has some of its letters, so it took others. Try putting both back."
+    :said_with_others(text) => "“{text}” was said, but with other letters. {stranding(game)}"
     :accident(text) if game.ribbon.spoken.any(word => word.text == text) =>
       "You’ve already heard “{text}”, and this one is an accident. {stranding(game)}"
     :accident(text) => "“{text}” is there, but nobody said it. {stranding(game)}"
@@ -15,6 +16,7 @@ pub fn describe(outcome: Outcome, game: Game) -> Text {
     :already_lifted(text) => "You’ve already lifted “{text}”."
     :blocked(text, other) =>
       "Somebody did say “{text}”, but “{other}” has some of its letters. Put that back first."
+    :letters_gone => "Some of those letters have already been lifted."
     :returned(text) => "“{text}” is back on the ribbon."
     :hinted(speaker, char) =>
       "You lean toward {name(game, speaker)}, and catch the letter “{Char(char)}”."
