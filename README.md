@@ -12,6 +12,7 @@ It's written in Stet, whose pages are experimental. It has been tried only in Ch
 ## Playing
 
 - Type a word that runs left to right along the ribbon, and press Enter or Space. Or tap its letters, and then Lift.
+- The game chooses the letters for a word, even a tapped one. If it would choose other letters than those you picked, "Lift these letters" is offered too, and takes just yours. That's no slip, and the word is then like any other.
 - The bubbles give each guest's topic and word lengths. Some letters show their speaker's color and mark, and more do as the room gets quieter.
 - A word that nobody said can strand other letters, which turn red. Click that word, below the field, to put it back.
 - A spoken word is whole only while it has all its own letters, even if others could stand in for those it has lost.
@@ -59,9 +60,8 @@ The sound is only tested to run without an error. Nobody has listened to it.
 
 - The built-in words are about 9,600 everyday words of three letters or more, written for this game, so some real words are missing. Add them in site/src/words.
 - The "intended remainder" is the spoken words that are still whole.
-- Tapped letters only spell the word. The game still chooses which letters to lift.
 - Winning with your own words still shows what everyone really said.
-- All the tabs of a browser show the same game. If a tab has missed another's moves, its next move is played on the newest save, in the room that it shows. If that move puts a word back, the tab only catches up, since the word may have gone. So does Play it again, if a new game has been begun there.
+- All the tabs of a browser show the same game. If a tab has missed another's moves, its next move is played on the newest save, in the room that it shows. If that move puts a word back, the tab only catches up, since the word may have gone. So does Play it again, if a new game has been begun there, and so does insisting on a letter that has gone.
 
 ## The code
 

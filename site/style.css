@@ -73,6 +73,7 @@ main > footer {
 main > footer p { margin: 0; font-size: 1rem }
 
 .entry {
+  position: relative;
   display: flex;
   flex-flow: row;
   gap: 0.5rem;
@@ -82,6 +83,8 @@ main > footer p { margin: 0; font-size: 1rem }
 .entry > * { height: 3rem }
 .entry button:not(.primary, :hover) { background: var(--raised) }
 .entry .primary { padding-inline: 1.25rem; font-weight: bold }
+
+.entry .insist { border-color: var(--gold); color: var(--gold); white-space: nowrap }
 
 .entry input {
   flex: 1;
@@ -163,6 +166,12 @@ dialog h2 { font-size: 1.5rem; font-style: italic; font-weight: normal; outline:
 @media (max-width: 600px) {
   main > header { gap: 0; padding-inline: 0.75rem 0.25rem }
   main > header button { padding-inline: 0.5rem }
+
+  /* There's no room for this beside the field, so it covers the count, and nothing has to move. */
+  .entry .insist { position: absolute; top: calc(100% + 0.6rem); height: 2rem; min-height: 0; padding-block: 0 }
+  .insist, .letters-left { width: 8.5rem }
+  .misheard { justify-content: start; width: min(100%, 38rem) }
+  footer:has(.insist) .letters-left { visibility: hidden }
 
   /* Buttons show only their icons, and keep their words for screen readers. */
   .caption { position: absolute; clip-path: inset(50%); width: 1px; overflow: hidden; white-space: nowrap }

@@ -3,6 +3,11 @@ import icons { Icon }
 
 import ./session
 
+// On a touch screen, the focus would bring up a keyboard over the ribbon.
+pub fn offer_field() {
+  if not Window.matches_media("(pointer: coarse)") and not session.game.is_won() { Window.focus("word") }
+}
+
 pub view Controls() {
   <form class="entry" on.submit={session.lift()}>
     <input
@@ -19,6 +24,16 @@ pub view Controls() {
       on.input={session.set_typed(value)}
       on.keydown.escape={session.set_typed("")}
     />
+    if session.disputed is not none {
+      <button
+        type="button"
+        class="insist"
+        on.click={
+          session.insist()
+          offer_field()
+        }
+      >"Lift these letters"</button>
+    }
     <button class="primary">"Lift"</button>
     <button
       type="button"

@@ -2,6 +2,7 @@
 import ./dictionary { begins_a_word, built_in }
 import ./fit { first_fit, is_fit }
 import ./ribbon { Ribbon }
+import ./word { Word }
 
 pub type Draft = typed(Text) | tapped(places: List<Int>)
 
@@ -30,6 +31,24 @@ spec fn is_lit_right(ribbon: Ribbon, text: Str, lit: [Int]?) -> Bool {
   places = lit else return every other: List<Int> { not is_fit(ribbon.slots(), text.bytes, other) }
   is_fit(ribbon.slots(), text.bytes, places)
     and if built_in.has(text) { ribbon.best_fit(text) == places }
+}
+
+// The word that the player can insist on. It's there just when they've picked letters that spell a
+// built-in word, and the game would choose other letters for it.
+pub fn Draft.disputed(self, ribbon: Ribbon) -> Word? {
+  claim if self is :tapped(picked)
+      and built_in.has(@word(ribbon))
+      and ribbon.best_fit(@word(ribbon)) is some(chosen)
+      and chosen != picked {
+    result is some(word) and word.text == @word(ribbon) and word.places == picked
+  } else {
+    result is none
+  }
+
+  :tapped(places) = self else return none
+  text = @word(ribbon)
+  if not built_in.has(text) or (try ribbon.best_fit(text)) == places { return none }
+  Word { text, places }
 }
 
 // A tap lights a letter or puts it out. The word is read from left to right, whatever the order of

@@ -89,7 +89,8 @@ test "an accident doesn't swallow a spoken word when stranded letters would do" 
 test "an insisted word is credited just when it's on a guest's own letters" {
   var game = hall([])
   expect game.play(:insist("nice", [2, 3, 4, 13])) == :said_with_others("nice")
-  expect game.slips() == 0 and game.stranded_count() == 4
+  expect game.ribbon.remaining().filter(place => game.ribbon.is_stranded(place)) == [0, 1, 8, 12]
+  expect game.slips() == 0
   expect game.play(:put_back(0)) == :returned("nice") and game.slips() == 1
   expect game.play(:insist("nice", [2, 3, 4, 8])) == :heard("nice", seat_of(game, "clothes"))
 }

@@ -25,6 +25,11 @@ pub view Help(on.close) {
           " Lifting one can strand other letters, which turn red. Click the word to put it back."
         </li>
         <li><b>"Use every letter to win,"</b>" with the guests’ words or with your own."</li>
+        <li>
+          <b>"The game chooses the letters"</b>
+          " for a word, unless you insist. Tap the ones that you want, and if it would choose "
+          "others, press “Lift these letters”."
+        </li>
         <li><b>"Stuck?"</b>" Lean in, or choose a guest’s bubble, to catch one letter."</li>
       </ul>
       <p class="muted">

@@ -1,7 +1,7 @@
 // Lifting the very letters that were picked. Letters are counted from 1, as a player would.
 import test_tabs { BrowserTab, css }
 
-import ./helpers { go_to, lift, open_party, ribbon_text, tap_letters }
+import ./helpers { go_to, hall_ribbon, lift, open_party, ribbon_text, status, tap_letters }
 import ./party { PartyNumber }
 
 with test_tabs
@@ -52,4 +52,73 @@ test "a separation of the whole hall wins in either order, and outlasts a reload
   expect has_three_stars(tab)
   tab.reload()
   expect has_three_stars(tab)
+}
+
+test "Lift, Enter and Space still let the game choose, whichever letters were tapped" {
+  set_time_limit(120s)
+  tab = open_party()
+  tap_letters(tab, 1, [3, 4, 5, 14])
+  expect tab.is_visible(insist)
+  match each(0..3) {
+    0 => tab.click("Lift")
+    1 => tab.press("enter")
+    else => tab.press("space")
+  }
+
+  expect ribbon_text(tab) == "wicolglapedyodyournigfeeuhacamhttet"
+  expect status(tab) == "Yuki said “nice”. The room gets a little quieter."
+}
+
+test "insisting is offered only for a picked word that the game would take from other letters" {
+  set_time_limit(120s)
+  tab = open_party()
+  tab.type(css("#word"), "nice")
+  expect not tab.is_visible(insist)
+  tab.press("escape")
+  tap_letters(tab, 1, [3, 4, 5])
+  expect not tab.is_visible(insist)
+  tap_letters(tab, 1, [9])
+  expect tab.value(css("#word")) == "nice" and not tab.is_visible(insist)
+  tap_letters(tab, 1, [9, 14])
+  expect tab.is_visible(insist)
+}
+
+test "an insisted word is misheard, keeps its letters through a reload, and is a slip to put back" {
+  set_time_limit(120s)
+  tab = open_party()
+  insist_on(tab, 1, [3, 4, 5, 14])
+  expect status(tab) == "“nice” was said, but with other letters. 4 letters are stranded."
+  expect tab.is_visible("Yuki, on clothes: (4 letters) (3 letters)")
+  expect tab.is_focused(css("#word")) and tab.value(css("#word")) == ""
+  tab.reload()
+  expect ribbon_text(tab) == "wicoleglapdyodyournigfeeuhacamhttet"
+  tab.click("Put back nice")
+  expect ribbon_text(tab) == hall_ribbon
+  lift(tab, helpers.hall_words)
+  expect tab.texts(css(".score")) == ["★★★ 0 hints, 1 misheard word put back"]
+}
+
+test "a tab that insists on a letter which another has lifted only catches up" {
+  set_time_limit(120s)
+  tab = open_party()
+  save = `{"current":1,"visits":[[1,{"moves":[{"lift":"wipe"}],"best":0}]]}`
+  tab.store(:local, "progress", save, is_heard: false)
+  insist_on(tab, 1, [3, 4, 5, 14])
+  expect status(tab) == "Some of those letters have already been lifted."
+  expect ribbon_text(tab) == "niccolegladyodyournigfeeuhacamhttet"
+  lift(tab, helpers.hall_words.replace(" wipe", ""))
+  expect has_three_stars(tab)
+}
+
+test "neither the ribbon nor a button moves when insisting is offered, or when it's done" {
+  set_time_limit(120s)
+  tab = open_party()
+  (width, height) = each((390, 844), (1280, 800))
+  tab.resize(width, height)
+  fixed = css("canvas, .entry button:not(.insist)")
+  before = tab.bounding_boxes(fixed)
+  tap_letters(tab, 1, [3, 4, 5, 14])
+  expect tab.is_visible(insist) and tab.bounding_boxes(fixed) == before
+  tab.click(insist)
+  expect not tab.is_visible(insist) and tab.bounding_boxes(fixed) == before
 }

@@ -15,6 +15,7 @@ pub live progress = @saved.value
 pub live game = @progress.game(@progress.current)
 pub live typed = @draft.text(@game.ribbon)
 pub live lit = @draft.lit(@game.ribbon)
+pub live disputed = @draft.disputed(@game.ribbon)
 
 pub live message = match @outcome {
   _ if @game.is_won() => wording.victory(@game)
@@ -34,6 +35,12 @@ pub fn lift() {
   word = @draft.word(@game.ribbon)
   @draft = :typed("")
   if not word.is_empty() { play(:lift(word)) }
+}
+
+pub fn insist() {
+  word = copy @disputed else return
+  @draft = :typed("")
+  play(:insist(word.text, word.places))
 }
 
 pub fn lean_in() {

@@ -1,6 +1,7 @@
 // The canvas, and the loop that paints it.
 import browser
 
+import ./controls { offer_field }
 import ./paint/frame { paint_frame }
 import ./scene/geometry { Area, Point }
 import ./scene/motion { Motion }
@@ -54,8 +55,7 @@ fn press(event: PointerEvent) {
     none => {}
   }
 
-  // On a touch screen, the focus would bring up a keyboard over the ribbon.
-  if not Window.matches_media("(pointer: coarse)") and not @shown.is_won { Window.focus("word") }
+  offer_field()
 }
 
 pub view Stage() {
