@@ -57,3 +57,17 @@ pub fn tap_letters(tab: BrowserTab, number: PartyNumber, letters: [Int]) {
   cells = folds.cells(ribbon_text(tab).size)
   for letter in letters { click_at(tab, cells[letter - 1].middle()) }
 }
+
+// Picks the same letters as `tap_letters`, by the keys alone, from the field and back to it.
+pub fn pick_letters(tab: BrowserTab, letters: [Int]) {
+  tab.press("up")
+  tab.press("home")
+  var at = 1
+  for letter in letters {
+    for _ in at..letter { tab.press("right") }
+    tab.press("space")
+    at = letter
+  }
+
+  tab.press("down")
+}

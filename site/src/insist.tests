@@ -1,7 +1,9 @@
 // Lifting the very letters that were picked. Letters are counted from 1, as a player would.
 import test_tabs { BrowserTab, css }
 
-import ./helpers { go_to, hall_ribbon, lift, open_party, ribbon_text, status, tap_letters }
+import ./helpers {
+  go_to, hall_ribbon, lift, open_party, pick_letters, ribbon_text, status, tap_letters,
+}
 import ./party { PartyNumber }
 
 with test_tabs
@@ -49,6 +51,20 @@ test "a separation of the whole hall wins in either order, and outlasts a reload
   tab = open_party()
   words = if each(true, false) { hall_separation } else { hall_separation.reversed() }
   separate(tab, words, letters => insist_on(tab, 1, letters))
+  expect has_three_stars(tab)
+  tab.reload()
+  expect has_three_stars(tab)
+}
+
+test "the keyboard alone can enter that separation" {
+  set_time_limit(120s)
+  tab = open_party()
+  separate(tab, hall_separation, letters => {
+    pick_letters(tab, letters)
+    if tab.is_visible(insist) { tab.press("tab") }
+    tab.press("enter")
+  })
+
   expect has_three_stars(tab)
   tab.reload()
   expect has_three_stars(tab)
