@@ -1,6 +1,6 @@
 import test_tabs { BrowserTab, css }
 
-import ./helpers { click_at, go_to, lift, open_party, scene_in, status }
+import ./helpers { click_at, go_to, lift, open_party, pick_letters, scene_in, status }
 import ./scene/geometry { Point }
 import ./scene/scene { Scene, Target }
 
@@ -79,7 +79,10 @@ fn targets_in(scene: Scene) -> Map<Target, Point> {
 
 fn use_keys_for(tab: BrowserTab, scene: Scene, target: Target) {
   match target {
-    :letter(place) => tab.press("{Char(scene.tiles[place].char)}")
+    :letter(place) => {
+      :on_ribbon(position) = scene.tiles[place].whereabouts else panic("it has been lifted")
+      pick_letters(tab, [position + 1])
+    }
     :guest(speaker) => {
       for _ in speaker..scene.seats.size { tab.press("shift+tab") }
       tab.press("enter")
