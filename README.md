@@ -13,6 +13,7 @@ It's written in Stet, whose pages are experimental. It has been tried only in Ch
 
 - Type a word that runs left to right along the ribbon, and press Enter or Space. Or tap its letters, and then Lift.
 - The game chooses the letters for a word, even a tapped one. If it would choose other letters than those you picked, "Lift these letters" is offered too, and takes just yours. That's no slip, and the word is then like any other.
+- To pick letters by keyboard, press Up in the field. Left, Right, Home and End move along the ribbon, Space or Enter picks a letter, and Down goes back to the field.
 - The bubbles give each guest's topic and word lengths. Some letters show their speaker's color and mark, and more do as the room gets quieter.
 - A word that nobody said can strand other letters, which turn red. Click that word, below the field, to put it back.
 - A spoken word is whole only while it has all its own letters, even if others could stand in for those it has lost.
@@ -75,8 +76,8 @@ It's all in site/src.
 | scene/ | Where things are on the canvas, and how they move |
 | paint/ | The drawing |
 | session, sound | The page's state, and its sound |
-| app, stage, controls, result, rooms, help | The views |
+| app, stage, letters, controls, result, rooms, help | The views |
 
 A party is dealt from its number, and a save is a list of moves to replay. So if you change the remarks, the shuffle or the choice of letters, a game in progress loses the words that no longer fit, though its best stars are kept. A test in party.tests notices a change to the ribbons.
 
-The page uses Stet's look, icons, dialogs, tooltips and storage. It leaves out toasts, since each move's message belongs beside the field; shortcuts, since every letter is for spelling; menus, since the list of rooms also tells the story, and needs a dialog's space; and extra/undo, since words go back in any order, and undoing mustn't erase a slip.
+The page uses Stet's look, icons, dialogs, tooltips, list keys and storage. It leaves out toasts, since each move's message belongs beside the field; shortcuts, since every letter is for spelling; menus, since the list of rooms also tells the story, and needs a dialog's space; and extra/undo, since words go back in any order, and undoing mustn't erase a slip.

@@ -56,8 +56,11 @@ canvas {
 .stage.clickable { cursor: pointer }
 
 /* These are for the keyboard. A pointer goes through them, to the canvas. */
-.stage .guest { position: absolute; border-radius: 14px; pointer-events: none }
+.stage button { position: absolute; pointer-events: none }
+.stage .guest { border-radius: 14px }
 .stage .guest:focus-visible { outline: 3px solid #fff; outline-offset: 2px }
+.stage .letter { border-radius: 6px }
+.stage .letter:focus-visible { outline: 2px solid #fff; outline-offset: 3px; box-shadow: 0 0 0 3px var(--night) }
 
 /* This has room for either the controls or the result, so that a win doesn't resize the canvas. */
 main > footer {

@@ -1,11 +1,14 @@
 // The field and the buttons below the canvas.
 import icons { Icon }
 
+import ./letters { focus_ribbon }
 import ./session
 
 // On a touch screen, the focus would bring up a keyboard over the ribbon.
 pub fn offer_field() {
-  if not Window.matches_media("(pointer: coarse)") and not session.game.is_won() { Window.focus("word") }
+  if not Window.matches_media("(pointer: coarse)") and not session.game.is_won() {
+    Window.focus("word")
+  }
 }
 
 pub view Controls() {
@@ -23,6 +26,7 @@ pub view Controls() {
       value={session.typed}
       on.input={session.set_typed(value)}
       on.keydown.escape={session.set_typed("")}
+      on.keydown.up.prevent={focus_ribbon()}
     />
     if session.disputed is not none {
       <button
@@ -32,7 +36,9 @@ pub view Controls() {
           session.insist()
           offer_field()
         }
-      >"Lift these letters"</button>
+      >
+        "Lift these letters"
+      </button>
     }
     <button class="primary">"Lift"</button>
     <button

@@ -30,6 +30,11 @@ pub view Help(on.close) {
           " for a word, unless you insist. Tap the ones that you want, and if it would choose "
           "others, press “Lift these letters”."
         </li>
+        <li>
+          <b>"To pick letters by keyboard,"</b>
+          " press Up in the field. Left and Right move along the ribbon, Space picks a letter, and "
+          "Down goes back. Tab then reaches “Lift these letters”."
+        </li>
         <li><b>"Stuck?"</b>" Lean in, or choose a guest’s bubble, to catch one letter."</li>
       </ul>
       <p class="muted">

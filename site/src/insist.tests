@@ -138,3 +138,40 @@ test "neither the ribbon nor a button moves when insisting is offered, or when i
   tab.click(insist)
   expect not tab.is_visible(insist) and tab.bounding_boxes(fixed) == before
 }
+
+test "the ribbon is one stop for Tab, which keeps its place as letters are lifted" {
+  set_time_limit(120s)
+  tab = open_party()
+  pick_letters(tab, [3, 4, 5, 9])
+  expect tab.count(css(".letter[aria-pressed=true]")) == 4
+  tab.press("enter")
+
+  // The "e" has gone, and the "g" of "glad" came next. The four guests lie between.
+  for _ in 0..5 { tab.press("shift+tab") }
+  tab.press("enter")
+  expect tab.value(css("#word")) == "g"
+  tab.press("shift+tab")
+  expect tab.is_focused("How to play")
+}
+
+test "the ribbon can still be reached after its last letter is lifted, or in a shorter room" {
+  set_time_limit(120s)
+  tab = open_party()
+  go_to(tab, "The Roof")
+  tab.press_in(css("#word"), "up")
+  tab.press("end")
+  go_to(tab, "The Hall")
+  tab.press_in(css("#word"), "up")
+  tab.press("left")
+  tab.press("space")
+  expect tab.value(css("#word")) == "t"
+  lift(tab, "hat")
+  for key in ["up", "space"] { tab.press(key) }
+  expect tab.value(css("#word")) == "w"
+}
+
+test "How to play explains insisting, by tapping and by the keys" {
+  tab = open_party()
+  tab.click("How to play")
+  expect tab.count(css(".help li"), showing: insist) == 2
+}

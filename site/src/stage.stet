@@ -2,6 +2,7 @@
 import browser
 
 import ./controls { offer_field }
+import ./letters { Letters }
 import ./paint/frame { paint_frame }
 import ./scene/geometry { Area, Point }
 import ./scene/motion { Motion }
@@ -63,7 +64,7 @@ pub view Stage() {
   live ribbon = session.game.ribbon
   live letters = @ribbon.remaining().map(place => "{Char(@ribbon.chars[place])}").join(" ")
 
-  // In place of these clicks, the keyboard has the field, and a button for each guest.
+  // In place of these clicks, the keyboard has a button for each letter and each guest.
   <div
     class="stage"
     role="presentation"
@@ -82,6 +83,7 @@ pub view Stage() {
       }
     </ul>
     if not @shown.is_won {
+      <Letters scene={@shown}/>
       for speaker, seat in @shown.seats key speaker {
         <GuestButton speaker={speaker} bubble={seat.bubble}/>
       }
