@@ -129,7 +129,7 @@ test "a tab that insists on a letter which another has lifted only catches up" {
 test "neither the ribbon nor a button moves when insisting is offered, or when it's done" {
   set_time_limit(120s)
   tab = open_party()
-  (width, height) = each((390, 844), (1280, 800))
+  (width, height) = each((320, 568), (390, 844), (844, 390), (1280, 800))
   tab.resize(width, height)
   fixed = css("canvas, .entry button:not(.insist)")
   before = tab.bounding_boxes(fixed)
