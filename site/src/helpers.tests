@@ -71,3 +71,8 @@ pub fn pick_letters(tab: BrowserTab, letters: [Int]) {
 
   tab.press("down")
 }
+
+// The moves that lift these words, as they're saved.
+pub fn saved_lifts(words: Str) -> Text {
+  "[" + words.words().list().map(word => `{"lift":"` + word + `"}`).join(",") + "]"
+}

@@ -2,7 +2,7 @@
 import test_tabs { BoundingBox, BrowserTab, css, wait }
 
 import ./fit { all_fits }
-import ./helpers { open_party, tap_letters }
+import ./helpers { lift, open_party, saved_lifts, status, tap_letters }
 import ./party { PartyNumber, deal }
 
 with test_tabs
@@ -15,9 +15,14 @@ const sideways = Screen { width: 844, height: 390 }
 fn open_on(screen: Screen, number: PartyNumber) -> BrowserTab {
   tab = open_party()
   tab.resize(screen.width, screen.height)
-  tab.store(:local, "progress", `{"current":` + "{number}" + `,"visits":[]}`)
-  wait(1s)
+  show_save(tab, number, "")
   tab
+}
+
+fn show_save(tab: BrowserTab, number: PartyNumber, words: Str) {
+  visit = "[{number}," + `{"moves":` + saved_lifts(words) + `,"best":0}]`
+  tab.store(:local, "progress", `{"current":` + "{number}" + `,"visits":[` + visit + "]}")
+  wait(1s)
 }
 
 // The guests' and the letters' buttons lie just over their bubbles and their tiles. The header is
@@ -60,5 +65,39 @@ test "the hall, the roof and the longest after-party fit a small screen, with le
   expect letters.all(letter => letter.width >= letter_width)
   tap_letters(tab, number, other_letters(number))
   expect tab.is_visible("Lift these letters")
+  expect_all_in_sight(tab, screen)
+}
+
+test "every room fits a small screen, and its canvas has the height that the picture needs" {
+  set_time_limit(120s)
+  (screen, least_height) = each((upright, 384.0), (sideways, 272.0))
+  tab = open_on(screen, 1)
+  for number in 2..=9 {
+    show_save(tab, number, "")
+    expect_all_in_sight(tab, screen)
+    expect tab.bounding_box(css("canvas")).height >= least_height
+  }
+}
+
+test "a long message, many misheard words and a win all fit, on any screen that's no smaller" {
+  set_time_limit(120s)
+  screen = each(
+    upright,
+    sideways,
+    Screen { width: 390, height: 664 },
+    Screen { width: 600, height: 568 },
+    Screen { width: 601, height: 568 },
+    Screen { width: 800, height: 652 },
+    Screen { width: 1280, height: 600 },
+  )
+
+  tab = open_on(screen, 10)
+  show_save(tab, 10, "meant boy tent hand cost note went hero")
+  lift(tab, "this")
+  expect status(tab).size > 90 and tab.count(css(".misheard button")) >= 7
+  expect_all_in_sight(tab, screen)
+
+  show_save(tab, 1, "win ice glad cold you your came hat night pet fee")
+  expect tab.is_visible("Play it again")
   expect_all_in_sight(tab, screen)
 }

@@ -1,6 +1,6 @@
 import test_tabs { BrowserTab, css, wait }
 
-import ./helpers { go_to, hall_ribbon, hall_words, lift, open_party, ribbon_text, status }
+import ./helpers { go_to, hall_ribbon, hall_words, lift, open_party, ribbon_text, saved_lifts, status }
 
 with test_tabs
 
@@ -111,11 +111,6 @@ test "a save from the first release still gives its game" {
   expect tab.is_visible("Wren, on seeing you: g(4 letters) (3 letters) (4 letters)")
   tab.click(css(".whereabouts"))
   expect tab.texts(css(".rooms li"))[0] == "7 pm The Hall “Glad you came.” ★★☆"
-}
-
-// The moves that lift these words, as they're saved.
-fn saved_lifts(words: Str) -> Text {
-  "[" + words.words().list().map(word => `{"lift":"` + word + `"}`).join(",") + "]"
 }
 
 // A tab that's frozen, or in the back/forward cache, misses what the others save.

@@ -1,5 +1,5 @@
 type Width = Int where 280 <= it <= 3000
-type Height = Int where 380 <= it <= 2000
+type Height = Int where 272 <= it <= 2000
 type Count = Int where 1 <= it <= 100
 
 test "every letter has a cell on the canvas, in reading order" (
