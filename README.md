@@ -20,6 +20,8 @@ It's written in Stet, whose pages are experimental. It has been tried only in Ch
 - Lean in, or click a guest's head or bubble, to be given a letter. Shift+Tab goes from the field to the bubbles.
 - Each hint is a slip, and so is each misheard word that you put back. Up to one slip earns three stars, and up to six earn two.
 
+On a screen of at least 320x568 or 844x390, the bubbles, the ribbon, the message and the field with its buttons are in sight together. Only the misheard words may need a scroll. On a small screen, "Lift these letters" takes the place of the count of letters while it's offered.
+
 Every room of the evening is open from the start, and winning an after-party opens the next. The browser saves each one's moves and best stars, though its crash may lose the last minute of moves. Sound is off until you turn it on.
 
 ## The rules

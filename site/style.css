@@ -73,7 +73,7 @@ main > footer {
   text-align: center;
 }
 
-main > footer p { margin: 0; font-size: 1rem }
+main > footer p { margin: 0; font-size: 1rem; overflow-wrap: anywhere }
 
 .entry {
   position: relative;
@@ -87,7 +87,7 @@ main > footer p { margin: 0; font-size: 1rem }
 .entry button:not(.primary, :hover) { background: var(--raised) }
 .entry .primary { padding-inline: 1.25rem; font-weight: bold }
 
-.entry .insist { border-color: var(--gold); color: var(--gold); white-space: nowrap }
+.entry .insist { color: var(--gold); white-space: nowrap }
 
 .entry input {
   flex: 1;
@@ -166,16 +166,50 @@ dialog h2 { font-size: 1.5rem; font-style: italic; font-weight: normal; outline:
   main > footer [role="status"] { min-height: 2.7em; font-size: 0.875rem; line-height: 1.35 }
 }
 
-@media (max-width: 600px) {
-  main > header { gap: 0; padding-inline: 0.75rem 0.25rem }
-  main > header button { padding-inline: 0.5rem }
+/* On a small screen, the bubbles, the ribbon and the field have to be in sight together. */
+@media (max-width: 600px), (max-height: 651px) {
+  main > header { min-height: 2.25rem }
+  main > footer { gap: 4px; min-height: 0; padding-block: 2px 4px }
+
+  main > footer [role="status"] {
+    display: grid;
+    align-content: center;
+    min-height: 3.6em;
+    font-size: 0.875rem;
+    line-height: 1.2;
+  }
+
+  .entry > * { height: 2.75rem; min-height: 0 }
+  .score { justify-content: center; min-height: 2rem; font-size: 0.875rem }
 
   /* There's no room for this beside the field, so it covers the count, and nothing has to move. */
-  .entry .insist { position: absolute; top: calc(100% + 0.6rem); height: 2rem; min-height: 0; padding-block: 0 }
+  .entry .insist { position: absolute; top: calc(100% + 4px); height: 2rem; padding: 0 }
   .insist, .letters-left { width: 8.5rem }
   .misheard { justify-content: start; width: min(100%, 38rem) }
   footer:has(.insist) .letters-left { visibility: hidden }
+}
+
+/* The tests in scene/seats.tests check that the picture fits this height, and the next rule's. */
+@media (max-width: 600px) {
+  main { grid-template-rows: auto minmax(384px, 1fr) auto }
+  main > header { gap: 0; padding-inline: 0.75rem 0.25rem }
+  main > header button { padding-inline: 0.5rem }
 
   /* Buttons show only their icons, and keep their words for screen readers. */
   .caption { position: absolute; clip-path: inset(50%); width: 1px; overflow: hidden; white-space: nowrap }
+}
+
+/* On a phone that's held sideways, the message goes beside the field. */
+@media (min-width: 601px) and (max-height: 651px) {
+  main { grid-template-rows: auto minmax(272px, 1fr) auto }
+
+  main > footer {
+    display: grid;
+    grid-template-columns: minmax(0, 24rem) minmax(25rem, 32rem);
+    justify-content: center;
+    column-gap: 0.75rem;
+  }
+
+  main > footer [role="status"] { grid-row: span 2; align-self: start; min-height: 4.75rem }
+  .entry > * { height: 2.5rem }
 }

@@ -72,7 +72,9 @@ test "every room fits a small screen, and its canvas has the height that the pic
   set_time_limit(120s)
   (screen, least_height) = each((upright, 384.0), (sideways, 272.0))
   tab = open_on(screen, 1)
-  for number in 2..=9 {
+
+  // The last of these has a long title.
+  for number in [2, 3, 4, 5, 6, 7, 8, 9, 110] {
     show_save(tab, number, "")
     expect_all_in_sight(tab, screen)
     expect tab.bounding_box(css("canvas")).height >= least_height

@@ -4,6 +4,7 @@ import ./geometry { Area, Point }
 // A guest is drawn in these units, from the waist up.
 const figure_width = 165.0
 const figure_height = 265.0
+const bust_height = 170.0
 pub const head_height = 185.0
 
 // `blanks` has a point for each character of the remark, and `cell` is the width of one.
@@ -19,18 +20,24 @@ const line_pitch = 1.85
 
 // `floor` is where the guests end and the ribbon begins.
 pub fn seats_for(remarks: [Text], width: F64, floor: F64) -> List<Seat> {
-  column_width = min(width - 4.0, floor * 3.2) / F64(remarks.size)
+  column_width = min(width - 4.0, max(floor * 3.2, 720.0)) / F64(remarks.size)
   margin = (width - column_width * F64(remarks.size)) / 2.0
   bubble_width = min(column_width - 4.0, 60.0 + column_width * 0.62)
-  cell = min(bubble_width / 10.0, max(bubble_width / 17.0, 11.5))
+  tallest_cell = max(floor / 19.0, 7.5)
+  cell = min(min(bubble_width / 10.0, tallest_cell), max(bubble_width / 17.0, 11.5))
   columns = (bubble_width / cell - 0.99).to_int_clamped(9, 15)
   wrapped = remarks.map(remark => wrap(remark, columns))
   tallest = bubble_height(wrapped.map(lines => lines.size).max() else 0, cell)
-  scale = min(column_width / figure_width, max((floor * 0.9 - tallest - 14.0) / figure_height, 0.2))
+
+  // A guest who would be tiny stands lower instead, and shows from the chest up.
+  room = floor - tallest - 14.0
+  least_scale = (room / bust_height).clamp(0.2, 0.32)
+  scale = min(column_width / figure_width, max((room - floor * 0.1) / figure_height, least_scale))
+  waist_level = floor + max(figure_height * scale - room, 0.0)
   List.filled_by(remarks.size, i => {
-    waist = Point { x: margin + (F64(i) + 0.5) * column_width, y: floor }
+    waist = Point { x: margin + (F64(i) + 0.5) * column_width, y: waist_level }
     height = bubble_height(wrapped[i].size, cell)
-    middle = Point { x: waist.x, y: floor - figure_height * scale - 12.0 - height / 2.0 }
+    middle = Point { x: waist.x, y: waist_level - figure_height * scale - 12.0 - height / 2.0 }
     bubble = Area.around(middle, bubble_width, height)
     Seat { waist, scale, bubble, cell, blanks: blanks_for(wrapped[i], bubble, cell) }
   })
