@@ -1,0 +1,36 @@
+import test_tabs { BrowserTab, css }
+
+import ./helpers { go_to, lift, open_party }
+
+with test_tabs
+
+// What a screen reader is told of each letter that's left, in order.
+fn told(tab: BrowserTab) -> List<Text> {
+  List.filled_by(tab.count(css(".letter")), i => tab.name_of(css(".letter:nth-child({i + 1})")))
+}
+
+test "a screen reader is told which letters are stranded" {
+  set_time_limit(120s)
+  tab = open_party()
+  lift(tab, "glad win")
+
+  // These are letters 4, 5, 9, 13 and 14 of the fresh ribbon, with the three of "cold" among them.
+  names = told(tab)
+  expect names[..8] == [
+    "i, Yuki’s, stranded", "c, Yuki’s, stranded", "c, Hugo’s", "o, Hugo’s", "l, Hugo’s",
+    "e, Yuki’s, stranded", "p, Otto’s, stranded", "e, Otto’s, stranded",
+  ]
+  expect names.size == 32 and names.count(name => name.ends_with("stranded")) == 5
+}
+
+test "a screen reader is told the speakers of just the letters that show a color" {
+  set_time_limit(120s)
+  tab = open_party()
+  go_to(tab, "The Roof")
+  names = told(tab)
+  expect names.size == 74
+    and names.filter(name => name.size > 1) == [
+      "m, Wren’s", "n, Ines’s", "e, Ines’s", "e, Zadie’s",
+      "e, Wren’s", "h, Zadie’s", "e, Ines’s", "e, Mabel’s",
+    ]
+}
