@@ -1,6 +1,10 @@
+import json
 import test_tabs { BrowserTab, css }
 
+import ./game { Game }
 import ./helpers { go_to, lift, open_party }
+import ./progress { Progress }
+import ./scene/tiles { tiles_of }
 
 with test_tabs
 
@@ -33,4 +37,31 @@ test "a screen reader is told the speakers of just the letters that show a color
       "m, Wren’s", "n, Ines’s", "e, Ines’s", "e, Zadie’s",
       "e, Wren’s", "h, Zadie’s", "e, Ines’s", "e, Mabel’s",
     ]
+}
+
+// What someone who can see the canvas reads from it. A stranded tile is red, but keeps its mark.
+fn seen(game: Game) -> List<Text> {
+  tiles_of(game).filter(tile => tile.whereabouts is :on_ribbon(_)).map(tile => {
+    var name = "{Char(tile.char)}"
+    for guest in game.party.guests {
+      if tile.is_clear and guest.voice == tile.voice { name.add(", {guest.person.label()}’s") }
+    }
+
+    if tile.is_stranded { name.add(", stranded") }
+    name
+  })
+}
+
+test "a screen reader is told all that the tiles show and no more, after hints and accidents" {
+  set_time_limit(120s)
+  number = each(2, 7, 10, 55)
+  var progress = Progress()
+  progress.go_to(number)
+  for speaker in 0..4 { _ = progress.play(number, :lean_in(speaker)) }
+  for word in ["the", "stone", "heat", "ten"] { _ = progress.play(number, :lift(word)) }
+  expect progress.game(number).stranded_count() > 0
+
+  tab = open_party()
+  tab.store(:local, "progress", json.encode(progress))
+  expect told(tab) == seen(progress.game(number))
 }
