@@ -17,6 +17,7 @@ It's written in Stet, whose pages are experimental. It has been tried only in Ch
 - The bubbles give each guest's topic and word lengths. Some letters show their speaker's color and mark, and more do as the room gets quieter.
 - A word that nobody said can strand other letters, which turn red. Click that word, below the field, to put it back.
 - A spoken word is whole only while it has all its own letters, even if others could stand in for those it has lost.
+- A screen reader is told what each letter's tile shows: whose it is, if it shows that, and whether it's stranded or picked. A stranded letter keeps its speaker's mark, so it keeps their name too.
 - Lean in, or click a guest's head or bubble, to be given a letter. Shift+Tab goes from the field to the bubbles.
 - Each hint is a slip, and so is each misheard word that you put back. Up to one slip earns three stars, and up to six earn two.
 

@@ -1,9 +1,10 @@
-// A button over each letter of the ribbon, for the keyboard.
+// A button over each letter of the ribbon, for the keyboard and for screen readers.
 import widgets/list_keys
 
 import ./scene/geometry { Area }
 import ./scene/scene { Scene }
 import ./session
+import ./wording
 
 // The place of the letter that last had the focus. It may have been lifted since.
 var last_focused = 0
@@ -42,7 +43,7 @@ view LetterButton(place: Int, cell: Area, is_cursor: Bool) {
     id="letter-{place}"
     class="plain letter"
     tabindex={if is_cursor { 0 } else { -1 }}
-    aria-label="{Char(session.game.ribbon.chars[place])}"
+    aria-label={wording.tile(session.game, place)}
     aria-pressed={(session.lit else []).has(place)}
     style.left="{cell.left}px"
     style.top="{cell.top}px"

@@ -57,6 +57,14 @@ pub fn bubble(game: Game, speaker: Int) -> Text {
   "{name(game, speaker)}, on {game.party.guests[speaker].remark.topic}: {words.join(" ")}"
 }
 
+// A letter's tile, for those who can't see the canvas.
+pub fn tile(game: Game, place: Int) -> Text {
+  letter = game.party.letters[place]
+  whose = if game.is_clear(place) { ", {name(game, letter.speaker)}’s" } else { "" }
+  state = if game.ribbon.is_stranded(place) { ", stranded" } else { "" }
+  "{Char(letter.char)}{whose}{state}"
+}
+
 fn name(game: Game, speaker: Int) -> Text { game.party.guests[speaker].person.label() }
 
 fn stranding(game: Game) -> Text {
