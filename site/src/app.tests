@@ -150,3 +150,15 @@ test "random clicks and keys never panic" {
   set_time_limit(120s)
   open_party().run_random_steps(60)
 }
+
+test "an everyday word that runs along the ribbon is lifted" {
+  tab = open_party()
+  lift(tab, "clod")
+  expect status(tab) == "“clod” is there, but nobody said it. 4 letters are stranded."
+}
+
+test "How to play warns that a real word may be missing" {
+  tab = open_party()
+  tab.click("How to play")
+  expect tab.has_text(css(".help"), "a real word may be missing")
+}
