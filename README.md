@@ -62,7 +62,7 @@ The sound is only tested to run without an error. Nobody has listened to it.
 
 ## Where the brief was silent
 
-- The built-in words are about 9,600 everyday words of three letters or more, written for this game, so some real words are missing. Add them in site/src/words.
+- The built-in words are about 9,900 everyday words of three letters or more, written for this game. No list is complete, so a real word may be missing. Add it in site/src/words.
 - The "intended remainder" is the spoken words that are still whole.
 - Winning with your own words still shows what everyone really said.
 - All the tabs of a browser show the same game. If a tab has missed another's moves, its next move is played on the newest save, in the room that it shows. If that move puts a word back, the tab only catches up, since the word may have gone. So does Play it again, if a new game has been begun there, and so does insisting on a letter that has gone.

@@ -52,7 +52,7 @@ fn with_e(word: Str) -> Text {
 
 fn with_ing(verb: Str) -> Text {
   if verb.ends_with("ie") { return without_last(verb, 2) + "ying" }
-  has_silent_e = verb.ends_with("e") and not verb.ends_with("ee") and not verb.ends_with("ye")
+  has_silent_e = verb.ends_with("e") and not ["ee", "oe", "ye"].any(end => verb.ends_with(end))
   if has_silent_e { without_last(verb, 1) + "ing" } else { verb + "ing" }
 }
 

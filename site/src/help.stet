@@ -14,7 +14,8 @@ pub view Help(on.close) {
         <li>
           <b>"Type a word"</b>
           " that runs from left to right, skipping letters as you need, or tap its letters. It "
-          "needs at least three. The bubbles give each guest’s topic and word lengths."
+          "needs at least three. The bubbles give each guest’s topic and word lengths. No word "
+          "list is complete, so a real word may be missing."
         </li>
         <li>
           <b>"Each word quiets the room,"</b>
