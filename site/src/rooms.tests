@@ -1,6 +1,8 @@
 import test_tabs { BrowserTab, css, wait }
 
-import ./helpers { go_to, hall_ribbon, hall_words, lift, open_party, ribbon_text, saved_lifts, status }
+import ./helpers {
+  go_to, hall_ribbon, hall_words, lift, open_party, ribbon_text, saved_lifts, status,
+}
 
 with test_tabs
 
@@ -168,7 +170,7 @@ test "a tab that missed another's change of room shows the room that its move wa
   expect tab.texts(css(".whereabouts")) == ["The Hall"]
 }
 
-type Act = lift_word | lift_nonsense | undo | put_back | lean_in | play_again
+type Act = lift_word | lift_nonsense | insist | undo | put_back | lean_in | play_again
 
 // What the page shows after this is done in the hall, when the save says that it's in `current`.
 fn screen_after(tab: BrowserTab, act: Act, current: Int) -> Text {
@@ -179,6 +181,11 @@ fn screen_after(tab: BrowserTab, act: Act, current: Int) -> Text {
   match act {
     :lift_word => lift(tab, "cold")
     :lift_nonsense => lift(tab, "zzz")
+    :insist => {
+      // This is "cold", with the "c" of "nice".
+      helpers.tap_letters(tab, 1, [2, 4, 5, 11])
+      tab.click("Lift these letters")
+    }
     :undo => tab.click("Undo")
     :put_back => tab.click("Put back win")
     :lean_in => tab.click("Lean in")
