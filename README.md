@@ -32,11 +32,12 @@ These are **proved**, for every party and every move:
 - **Dealing** (merge.stet, party.stet). Merging keeps all of each speaker's letters, once each and in order, and never runs forever. Each room of the evening has the remarks that were written for it. Wren is always there, with the friend's remark.
 - **The spoken words** (party.stet, word.stet). They're the words of the guests' remarks, each on its own speaker's letters and in the order that it was said. Every letter is in just one of them.
 - **Lifting** (fit.stet, ribbon.stet, game.stet). Until it's won, a game accepts a word just when it's built in, and appears in order among the letters that are left. A refusal changes nothing. Every lifted word is spelled, in order, by its letters, and no letter belongs to two.
-- **The choice of letters.** Of all the ways that a word fits, the one that's taken breaks the fewest spoken words that were still whole, and of those it swallows the fewest, as "these" can swallow "the". If stranded letters could spell the word, no other spoken word loses a letter to it. A spoken word that's still whole takes its own letters, and strands none. A word is credited to a guest just when it's that guest's word, on its own letters.
+- **The choice of letters.** Unless the player insists, of all the ways that a word fits, the one that's taken breaks the fewest spoken words that were still whole, and of those it swallows the fewest, as "these" can swallow "the". If stranded letters could spell the word, no other spoken word loses a letter to it. A spoken word that's still whole takes its own letters, and strands none. A word is credited to a guest just when it's that guest's word, on its own letters.
+- **Insisting** (draft.stet, game.stet). A draft can be insisted on just when its letters were picked, its word is built in, and the game would choose other letters for it. Until the game is won, insisting lifts just the letters that it names, if they're all on the ribbon and spell that built-in word in order, and otherwise it changes nothing. It's no slip, and the word is credited as any other is. It's reported as said with other letters just when it isn't a guest's own, and somebody's word of that spelling was still whole. Reading the word off the picked letters is only tested.
 - **Lighting** (draft.stet, app.stet). Typed text is lit just when it appears in order, and a built-in word is lit on the letters that it would take. Only a word, or the start of one, has all of its fits weighed, since other text can have hundreds of thousands.
 - **Putting back.** Until the game is won, any lifted word can be put back, which removes that word and no other.
 - **Stranded letters.** A letter counts as stranded just when it's on the ribbon and another letter of its spoken word isn't.
-- **Winning** (game.stet, winning.stet). A game is won just when every letter is in a lifted word, whichever words those are, and no move changes it after that. The guests' words win in any order, with three stars. Whenever no letter is stranded, the spoken words that are left win in any order, with no further slip.
+- **Winning** (game.stet, winning.stet). A game is won just when every letter is in a lifted word, whichever words those are, and no move changes it after that. Any complete separation into built-in words can be entered in any order, insisting only where the game would choose other letters, and wins with three stars. The guests' words do so in any order, with no insisting. Whenever no letter is stranded, the spoken words that are left win in any order, with no further slip.
 - **Hints.** A hint is a letter of the guest who was asked, from a spoken word that's still whole, and never one that was given before. Until the game is won, a guest who has such a letter gives one, and a word's letters come from its start. Lean in chooses a guest who has one, if any does.
 - **Stars.** Only a hint, or putting back a word that nobody said with those letters, is a slip, and no move wipes one out. A win earns three stars with up to one slip, two with up to six, and otherwise one. A game that isn't won has none.
 - **No crashes in a move.** `Game.play` never panics, whatever move a save holds. That leaves out the count of slips overflowing, and running out of stack.
@@ -55,7 +56,9 @@ These are **only tested**:
 - That dealing and the page don't panic, and that the evening's rooms and two after-parties still get the ribbons that saves depend on.
 - That among equally harmless accidents, the one whose letters are closest together is taken, and that hints start with the earliest word. These, the reason for each outcome and the tiles that are handed to the picture are compared with a plain model (model.tests).
 - That each key, tap and button makes the right move, that the keyboard can do whatever a click does, that a save outlasts a reload, and that tabs keep each other's moves.
-- The word list, the messages, which letters show their color, and the layout.
+- The word list, the messages, and which letters show their color.
+- That a screen reader is told what the tiles show, and no more. Tests read the names that the browser gives it, and nobody has tried a real one.
+- The layout. Tests measure it in Chromium on screens down to 320x568 and 844x390, with one set of fonts, and work out the picture for drawn parties and canvases.
 - The picture. Tests read back the tiles' colors, a bubble's blanks, the turned heads and the golden ribbon. The shapes of the letters and the scenery were checked by eye.
 
 The sound is only tested to run without an error. Nobody has listened to it.
@@ -74,13 +77,13 @@ It's all in site/src.
 | Files | What they have |
 |-|-|
 | merge, fit, word, ribbon, game, draft, progress | The rules, with no vars or views |
-| winning | The proof that a party can be won, which the page doesn't call |
+| winning | The proofs that a party can be won, which the page doesn't call |
 | dictionary, script, party, wording | The words, the remarks, the dealing of a party and the messages |
 | scene/ | Where things are on the canvas, and how they move |
 | paint/ | The drawing |
 | session, sound | The page's state, and its sound |
 | app, stage, letters, controls, result, rooms, help | The views |
 
-A party is dealt from its number, and a save is a list of moves to replay. So if you change the remarks, the shuffle or the choice of letters, a game in progress loses the words that no longer fit, though its best stars are kept. A test in party.tests notices a change to the ribbons.
+A party is dealt from its number, and a save is a list of moves to replay. So if you change the remarks, the shuffle or the choice of letters, a game in progress loses the words that no longer fit, though its best stars are kept. A test in party.tests notices a change to the ribbons. A build from before "Lift these letters" can't read a save in which it was used.
 
 The page uses Stet's look, icons, dialogs, tooltips, list keys and storage. It leaves out toasts, since each move's message belongs beside the field; shortcuts, since every letter is for spelling; menus, since the list of rooms also tells the story, and needs a dialog's space; and extra/undo, since words go back in any order, and undoing mustn't erase a slip.
