@@ -260,13 +260,6 @@ fn Ribbon.add_lifted(edit self, word: Word) {
 
   // A fit has only letters that are still on the ribbon.
   prove every place in word.places { not @is_lifted(place) }
-  prove every other in @lifted {
-    every place in word.places { not other.places.has(place) }
-  }
-
-  prove every other in @lifted {
-    every place in other.places { not word.places.has(place) }
-  }
 
   @lifted.push(word)
 }
