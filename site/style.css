@@ -168,7 +168,8 @@ dialog h2 { font-size: 1.5rem; font-style: italic; font-weight: normal; outline:
 
 /* On a small screen, the bubbles, the ribbon and the field have to be in sight together. */
 @media (max-width: 600px), (max-height: 651px) {
-  main > header { min-height: 2.25rem }
+  main > header, main > header button { min-height: 2.25rem }
+  main > :is(header, footer) button { font-size: 0.875rem }
   main > footer { gap: 4px; min-height: 0; padding-block: 2px 4px }
 
   main > footer [role="status"] {

@@ -1,8 +1,8 @@
 // Everything that's needed for a word is on a small screen together.
-import test_tabs { BoundingBox, BrowserTab, css, wait }
+import test_tabs { BoundingBox, BrowserTab, css, open_blank_tab, wait }
 
 import ./fit { all_fits }
-import ./helpers { lift, open_party, saved_lifts, status, tap_letters }
+import ./helpers { lift, saved_lifts, status, tap_letters }
 import ./party { PartyNumber, deal }
 
 with test_tabs
@@ -12,9 +12,13 @@ data Screen { width: Int, height: Int }
 const upright = Screen { width: 320, height: 568 }
 const sideways = Screen { width: 844, height: 390 }
 
-fn open_on(screen: Screen, number: PartyNumber) -> BrowserTab {
-  tab = open_party()
+// Stet's look gives a touch screen larger buttons, so that's the tighter fit.
+fn open_on(screen: Screen, number: PartyNumber, has_touch: Bool = true) -> BrowserTab {
+  tab = open_blank_tab()
+  if has_touch { tab.add_touch_screen() }
   tab.resize(screen.width, screen.height)
+  tab.set_frame_rate(2)
+  tab.visit("/")
   show_save(tab, number, "")
   tab
 }
@@ -58,13 +62,13 @@ test "the hall, the roof and the longest after-party fit a small screen, with le
   set_time_limit(120s)
   screen = each(upright, sideways)
   (number, letter_width) = each((1, 23.0), (10, 17.55), (55, 16.45))
-  tab = open_on(screen, number)
+  tab = open_on(screen, number, has_touch: each(true, false))
   expect_all_in_sight(tab, screen)
   letters = tab.bounding_boxes(css(".letter"))
   expect letters.size == deal(number).letters.size and tab.count(css(".guest")) == 4
   expect letters.all(letter => letter.width >= letter_width)
   tap_letters(tab, number, other_letters(number))
-  expect tab.is_visible("Lift these letters")
+  expect tab.is_visible("Lift these letters") and not tab.overflows_horizontally(css(".insist"))
   expect_all_in_sight(tab, screen)
 }
 
@@ -79,6 +83,15 @@ test "every room fits a small screen, and its canvas has the height that the pic
     expect_all_in_sight(tab, screen)
     expect tab.bounding_box(css("canvas")).height >= least_height
   }
+
+  tap_letters(tab, 110, other_letters(110))
+  expect tab.is_visible("Lift these letters")
+  expect_all_in_sight(tab, screen)
+
+  // The button after this win has that title too.
+  show_save(tab, 109, deal(109).guests.map(guest => guest.remark.text).join(" "))
+  expect tab.is_visible("On to After-party 100")
+  expect_all_in_sight(tab, screen)
 }
 
 test "a long message, many misheard words and a win all fit, on any screen that's no smaller" {
