@@ -25,6 +25,24 @@ On a screen of at least 320x568 or 844x390, the bubbles, the ribbon, the message
 
 Every room of the evening is open from the start, and winning an after-party opens the next. The browser saves each one's moves and best stars, though its crash may lose the last minute of moves. Sound is off until you turn it on.
 
+## Sending a remark
+
+"Send a remark" hides your own words in a party, and gives you a link to it. Its form asks for a name (1 to 12 characters), a topic (1 to 15), the remark (up to 30) and one of the ten rooms, which sets the scenery and the difficulty.
+
+- Spaces are trimmed from the ends of each, and a run of them becomes one, before counting. Any character that prints will do, and "José" is four.
+- Spaces divide the remark into words. A word is **hidden** if it's built in, ignoring capitals and any . , ! or ? at its end. Everything else is **given**. The form shows which words will be hidden, and at least one must be.
+- If anything is wrong, the form says what, keeps the text and makes no link. Making a link changes no game.
+- The link holds the whole party, with no server, and always opens the same one. The remark can't be read from it at a glance, but it isn't encrypted.
+
+The link opens straight into the party, where every rule of a room holds.
+
+- The sender takes Wren's place, in gold, under their own name and topic. Three other guests make small talk, and none has the sender's name.
+- The hidden words are the sender's spoken words. What's given is in the bubble from the start, puts nothing on the ribbon, and is never a hint. A long word may break across a bubble's lines.
+- Until the party is won, nothing gives away a hidden word that play hasn't uncovered. Then the sender says the remark as it was written, and you're offered "Play it again", "Send one back" and "Back to the evening".
+- Each party that you've opened is listed with the rooms, under "Sent to you", newest first, with its sender, topic and best stars, and its remark once it's been won.
+- It's saved as a room is, and opening its link again resumes it. Different parties never share moves or stars, and no link takes any from a game. Once you've left it for another room, a reload stays in that room.
+- A link that's cut short, has a character changed or couldn't have come from the form opens no party. The page says that it's damaged, and shows the room that you were in.
+
 ## The rules
 
 These are **proved**, for every party and every move:
