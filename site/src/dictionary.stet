@@ -8,8 +8,13 @@ const verbs: Str = embed "words/verbs.txt"
 const doubling_verbs: Str = embed "words/doubling_verbs.txt"
 const adjectives: Str = embed "words/adjectives.txt"
 const others: Str = embed "words/others.txt"
+const later: Str = embed "words/later.txt"
 
 pub const built_in: Set<Text> = all_words()
+
+// A link has to hide the same words for good, so it says how many of these there were when it was
+// made. New words go at the end of later.txt, with each of their forms spelled out.
+pub const later_words: List<Text> = later.words().list().map(word => Text(word))
 
 // Whether this is a built-in word, or the start of one.
 pub fn begins_a_word(text: Str) -> Bool {
@@ -35,7 +40,7 @@ fn all_words() -> Set<Text> {
   }
 
   for word in others.words() { words.push(word) }
-  Set.of(words)
+  Set.of(words + later_words)
 }
 
 fn with_s(word: Str) -> Text {

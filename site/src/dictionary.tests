@@ -1,3 +1,5 @@
+import crc
+
 test "regular words come in all their forms" {
   forms = "cat cats parties keys boxes stomachs baked baking carried played tying agreeing dyeing"
   for word in "{forms} hopped hopping happier nicest longer went mice".words() {
@@ -45,4 +47,10 @@ const short_words = """
 
 test "short everyday words are built in, with each of their forms" {
   expect short_words.words().list().filter(word => not built_in.has(word)).is_empty()
+}
+
+// Links that have been sent rely on these lists, so add words to the end of later.txt and no other.
+test "the words that the first links were made with are still just the same" {
+  first = built_in.keys().filter(word => not later_words.has(word)).sorted()
+  expect (first.size, crc.crc32(0, first.join(" "))) == (9949, 3747056789)
 }
