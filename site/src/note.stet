@@ -1,4 +1,5 @@
 // What a sender writes in the form: whether it can be sent, and which of its words are hidden.
+import json { Json }
 import unicode
 
 import ./dictionary { built_in, later_words, shortest_word }
@@ -6,6 +7,9 @@ import ./script { Room }
 
 // `edition` is how many words had been added to the word list when the note was written.
 pub data Note { name: Text, topic: Text, remark: Text, room: Room, edition: Int }
+
+// Links hold this, so the names are short and mustn't change.
+Note is Json { name as "n"; topic as "t"; remark as "r"; room as "p"; edition as "e" }
 
 pub fn Note.new(name: Str, topic: Str, remark: Str, room: Room) -> Note {
   Note {

@@ -1,4 +1,6 @@
 // Who is at the party, and everything that they say.
+import json { Json }
+
 import ./dictionary { built_in, shortest_word }
 
 pub type Person = wren | otto | priya | mabel | kofi | ines | hugo | yuki | basil | zadie
@@ -21,6 +23,8 @@ pub table Room | title: Str     | hour: Str  | clarity: Int | burst: Int {
   balcony      | "The Balcony"  | "4 am"     | 20           | 1
   roof         | "The Roof"     | "dawn"     | 10           | 1
 }
+
+Room is Json
 
 // The topic is shown as a clue.
 pub data Remark { topic: Text, text: Typable }

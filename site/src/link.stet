@@ -1,0 +1,45 @@
+// The part of a link that holds a party. It's a note's JSON in base64, and then a checksum of that.
+import codec
+import crc
+import json
+
+import ./note { Note }
+
+// Equal codes hold equal notes, so a save can know a party by its code.
+pub type Link { pub readonly code: Text, pub readonly note: Note }
+  claim note_in(@code) == @note
+  // Only what the form could have made is ever opened.
+  claim @note.can_be_sent() and @code == code_for(@note)
+
+// It's none if the code is damaged.
+pub fn Link.read(code: Str) -> Link? {
+  claim if result is some(link) { link.code == code }
+
+  note = try note_in(code)
+  if code_for(note) != code or not note.can_be_sent() { return none }
+  Link { code, note }
+}
+
+// It's none if the note can't be sent.
+pub fn Link.to(note: Note) -> Link? {
+  claim if note.can_be_sent() { result is some(link) and link.note == note } else { result is none }
+
+  proof codec.base64_round_trip(json.encode(note).bytes, codec.base64_url_safe)
+  Link.read(code_for(note))
+}
+
+const checksum_size = 8
+
+fn code_for(note: Note) -> Text {
+  body = codec.base64_url(json.encode(note))
+  body + crc.crc32(0, body).hex(checksum_size)
+}
+
+fn note_in(code: Str) -> Note? {
+  body = try code.bytes.slice(0, code.size - checksum_size)
+  bytes = try codec.from_base64_exact(body, codec.base64_url_safe)
+  json.try_decode<Note>(try bytes.utf8())
+}
+
+// The party is dealt from this.
+pub fn Link.seed(self) -> Int { crc.crc32(0, @code) }
