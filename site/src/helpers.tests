@@ -1,11 +1,15 @@
 // Steps and questions that the page tests share.
 import test_tabs { BrowserTab, css, open_tab, role, wait }
 
+import ./dictionary
 import ./game { Move, replay }
+import ./link { Link }
+import ./note { Note }
 import ./party { PartyNumber, deal }
 import ./scene/folds { Folds }
 import ./scene/geometry { Point }
 import ./scene/scene { Scene }
+import ./script { Room }
 
 pub const hall_ribbon = "winiccoleglapedyodyournigfeeuhacamhttet"
 pub const hall_words = "glad you came nice hat cold night wipe your feet"
@@ -75,4 +79,25 @@ pub fn pick_letters(tab: BrowserTab, letters: [Int]) {
 // The moves that lift these words, as they're saved.
 pub fn saved_lifts(words: Str) -> Text {
   "[" + words.words().list().map(word => `{"lift":"` + word + `"}`).join(",") + "]"
+}
+
+pub fn link_to(remark: Str, room: Room = :hall, name: Str = "Sam", topic: Str = "a question") -> Link {
+  Link.to(Note(name, topic, remark, room)) else panic("that can't be sent")
+}
+
+pub const proposal = "Will you marry me?"
+pub const homecoming = "  I'm   HOME at 7,  José! "
+
+// A remark of these built-in words, with capitals and given words among them, for as many as fit.
+pub fn drawn_remark(first: u16, rest: [u16]) -> Text {
+  words = dictionary.built_in.keys()
+  given = ["I", "me?", "José", "7,", "語語語", "Zzyzxqqqqqq", "👋"]
+  var remark = words[Int(first) % words.size].upper_ascii()
+  for pick in rest {
+    word = words[Int(pick) * 97 % words.size] + ["", "", ",", "?!"][Int(pick) % 4]
+    longer = "{remark} {if pick % 3 == 0 { given[Int(pick) % given.size] } else { word }}"
+    if longer.char_count() <= 30 { remark = longer }
+  }
+
+  remark
 }

@@ -1,8 +1,11 @@
 // Deals a party: four guests, their remarks, and the ribbon that those are merged into.
 import random { Rng }
+import unicode
 
 import ./dictionary { built_in }
+import ./link { Link }
 import ./merge { Burst, Letter, merge, said_by, without_spaces }
+import ./note { Piece }
 import ./ribbon { Ribbon }
 import ./script { FourRemarks, Person, Remark, Room, friend }
 import ./word { Word, are_apart, are_in_order, is_in_one_of, joined, share_out, spells }
@@ -12,14 +15,17 @@ pub type PartyNumber = Int where it >= 1
 
 pub const rooms_in_evening = Room.all.size
 
+pub type PartyId = numbered(PartyNumber) | sent(Link)
+
 // A voice is a color and a mark, which a guest's clothes and letters share. The friend's is gold.
 pub type Voice = gold | coral | teal | violet
 
+// Whoever sends a party plays the friend's part, and has just their hidden words as a remark.
 pub data Guest { person: Person, voice: Voice, remark: Remark }
 
 // A letter's `speaker` is a position in `guests`, who stand from left to right.
 pub type Party {
-  pub readonly number: PartyNumber,
+  pub readonly id: PartyId,
   pub readonly room: Room,
   pub readonly guests: List<Guest>,
   pub readonly letters: List<Letter>,
@@ -33,7 +39,7 @@ pub type Party {
 
 // The same number always gives the same party.
 pub fn deal(number: PartyNumber) -> Party {
-  claim result.number == number
+  claim result.id == :numbered(number)
 
   // Each room of the evening has the remarks that were written for it.
   claim if number <= rooms_in_evening {
@@ -54,11 +60,54 @@ pub fn deal(number: PartyNumber) -> Party {
   }
 
   var rng = random.new(number)
-  room = room_of(number)
-  guests = invite(remarks_of(number, edit rng), edit rng)
+  others = Person.all.filter(person => person != friend)
+  guests = invite(remarks_of(number, edit rng), others, edit rng)
+  mingle(:numbered(number), room_of(number), guests, edit rng)
+}
+
+// The same link always gives the same party.
+pub fn deal_sent(link: Link) -> Party {
+  claim result.id == :sent(link) and result.room == link.note.room
+
+  // The sender is there, and their letters on the ribbon are just the hidden words, in order.
+  claim any guest in result.guests { guest.person == friend }
+  claim every speaker, guest in result.guests {
+    if guest.person == friend {
+      guest.remark.topic == link.note.topic
+        and guest.remark.text == link.note.hidden_words().join(" ")
+        and said_by(result.letters, speaker) == without_spaces(guest.remark.text.bytes)
+    } else {
+      not is_called(guest.person, link.note.name)
+    }
+  }
+
+  var rng = random.new(link.seed())
+  note = link.note
+  remark = Remark { topic: note.topic, text: note.hidden_words().join(" ") }
+  others = Person.all.filter(person => person != friend and not is_called(person, note.name))
+  guests = invite([remark] + rng.sample(script.small_talk, 3), others, edit rng)
+  mingle(:sent(link), note.room, guests, edit rng)
+}
+
+fn is_called(person: Person, name: Str) -> Bool {
+  unicode.name_key(person.label()) == unicode.name_key(name)
+}
+
+pub fn PartyId.party(self) -> Party {
+  claim result.id == self
+
+  match self {
+    :numbered(number) => deal(number)
+    :sent(link) => deal_sent(link)
+  }
+}
+
+fn mingle(id: PartyId, room: Room, guests: [Guest], edit rng: Rng) -> Party {
+  proved require guests.size == 4
+
   burst = Burst { shortest: room.burst, longest: 3 }
   letters = merge(guests.map(guest => guest.remark.text), burst, edit rng)
-  Party { number, room, guests, letters }
+  Party { id, room, guests, letters }
 }
 
 // The after-party leaves out the hall, which gives every letter away.
@@ -72,10 +121,12 @@ fn remarks_of(number: PartyNumber, edit rng: Rng) -> FourRemarks {
   rng.sample(script.asides, 1) + rng.sample(script.small_talk, 3)
 }
 
-fn invite(remarks: FourRemarks, edit rng: Rng) -> List<Guest> {
+// The friend has the first remark, and three of the others have the rest.
+fn invite(remarks: FourRemarks, others: [Person], edit rng: Rng) -> List<Guest> {
+  proved require not others.has(friend)
   claim any guest in result { guest.person == friend }
   claim every guest in result {
-    if guest.person == friend { guest.remark == remarks[0] }
+    if guest.person == friend { guest.remark == remarks[0] } else { others.has(guest.person) }
   }
 
   claim result.size == remarks.size
@@ -83,7 +134,7 @@ fn invite(remarks: FourRemarks, edit rng: Rng) -> List<Guest> {
     any guest in result { guest.remark == remark }
   }
 
-  people = [friend] + rng.sample(Person.all.filter(person => person != friend), 3)
+  people = [friend] + rng.sample(others, 3)
   var guests = List<Guest>()
   for i, remark in remarks {
     guests.push(Guest { person: people[i], voice: Voice.all[i], remark })
@@ -93,10 +144,14 @@ fn invite(remarks: FourRemarks, edit rng: Rng) -> List<Guest> {
   guests
 }
 
-pub fn Party.is_after_party(self) -> Bool { @number > rooms_in_evening }
+pub fn Party.is_after_party(self) -> Bool { @id is :numbered(number) and number > rooms_in_evening }
 
 pub fn Party.title(self) -> Text {
-  if @is_after_party() { "After-party {@number - rooms_in_evening}" } else { @room.title }
+  match @id {
+    :sent(link) => "From {link.note.name}"
+    :numbered(number) if @is_after_party() => "After-party {number - rooms_in_evening}"
+    :numbered(_) => @room.title
+  }
 }
 
 pub fn Party.hour(self) -> Str {
@@ -109,8 +164,21 @@ pub fn Party.friend_seat(self) -> Int {
 
 // The friend's remark, as a sentence.
 pub fn Party.friends_remark(self) -> Text {
+  if @id is :sent(link) { return link.note.remark }
   text = @guests[@friend_seat()].remark.text
   "{text[..1].upper_ascii()}{text[1..]}."
+}
+
+pub fn Party.name_of(self, speaker: Int) -> Text {
+  person = @guests[speaker].person
+  if @id is :sent(link) and person == friend { link.note.name } else { person.label() }
+}
+
+// What's in a guest's speech bubble. The pieces that hide something are that guest's spoken words.
+pub fn Party.pieces_of(self, speaker: Int) -> List<Piece> {
+  guest = @guests[speaker]
+  if @id is :sent(link) and guest.person == friend { return link.note.pieces() }
+  guest.remark.text.split(' ').list().map(word => Piece { hidden: word, given: "" })
 }
 
 pub fn Party.chars(self) -> List<u8> { @letters.map(letter => letter.char) }

@@ -1,9 +1,10 @@
+import crc
 import random
 
 import ./dictionary { built_in }
+import ./helpers { drawn_remark, homecoming, link_to, proposal }
 
-fn check_can_be_won(number: PartyNumber, seed: Int) {
-  party = deal(number)
+fn check_can_be_won(party: Party, seed: Int) {
   var ribbon = party.ribbon()
   var words = party.guests.flat_map(guest => guest.remark.text.words().list())
   var rng = random.new(seed)
@@ -17,10 +18,14 @@ fn check_can_be_won(number: PartyNumber, seed: Int) {
 }
 
 test "each room of the evening is won by its guests' words, in a shuffled order" {
-  check_can_be_won(each(1..=10), each(0..3))
+  check_can_be_won(deal(each(1..=10)), each(0..3))
 }
 
-test "so is any party" (number: PartyNumber, seed: u16) { check_can_be_won(number, seed) }
+test "so is any party" (number: PartyNumber, seed: u16) { check_can_be_won(deal(number), seed) }
+
+test "so is any sent party" (first: u16, rest: List<u16>, room: Room, seed: u16) {
+  check_can_be_won(deal_sent(link_to(drawn_remark(first, rest), room)), seed)
+}
 
 test "a party has four different guests, and the gold voice is the friend's" (number: PartyNumber) {
   party = deal(number)
@@ -54,4 +59,51 @@ test chatter {
   10   => "mheeanetbesyoreyocountrepwamearntynetwseneggsthantdhiigcofsehbofeeysreuanr"
   11   => "nethcomedelefoveesquetenmortheforcahaslunlerreuphsalchftillt"
   1000 => "ourboubdrgevhtrtwoeumbaenbywasadthencaectestogdsoatmouresletidmenised"
+}
+
+fn gold_letters(party: Party) -> Text {
+  gold = party.letters.filter(letter => party.guests[letter.speaker].voice == :gold)
+  gold.map(letter => letter.char).utf8_lossy()
+}
+
+test "the sender's letters are gold, and are just the hidden words" {
+  (remark, letters) = each(
+    (proposal, "willyoumarry"),
+    (homecoming, "home"),
+    ("Thank you for everything, Otto", "thankyouforeverything"),
+  )
+
+  room = each(Room.all)
+  party = deal_sent(link_to(remark, room))
+  expect gold_letters(party) == letters and party.room == room
+  expect party.name_of(party.friend_seat()) == "Sam"
+}
+
+test "three other guests make small talk, and none has the sender's name" {
+  name = each("otto", "OTTO", "Zadie", "Wren")
+  for room in Room.all {
+    for remark in [proposal, homecoming, "hello", "good night"] {
+      party = deal_sent(link_to(remark, room, name))
+      names = List.filled_by(4, speaker => party.name_of(speaker).lower_ascii())
+      expect Set.of(names).size == 4 and names.has(name.lower_ascii())
+      expect party.guests.count(guest => script.small_talk.has(guest.remark)) == 3
+    }
+  }
+}
+
+fn sent_chatter(remark: Str, room: Room) -> Text {
+  party = deal_sent(link_to(remark, room))
+  names = List.filled_by(4, speaker => party.name_of(speaker))
+  "{names.join(" ")} {party.chars().utf8_lossy()}"
+}
+
+// People have links, and a link always opens the same party. So these lines can't be changed.
+test sent_chatter {
+  proposal, :hall   => "Sam Priya Otto Yuki yocagaugnehuwirtedbotsllhthyouonemoolmarknereessadltboryot"
+  homecoming, :roof => "Sam Yuki Basil Zadie thetheourbyirlodscattknopeowsnstoouhordbagooromemuscsh"
+}
+
+test "the small talk that links draw from is still just the same" {
+  lines = script.small_talk.map(remark => "{remark.topic}: {remark.text}")
+  expect crc.crc32(0, lines.join("\n")) == 548418995
 }

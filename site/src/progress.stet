@@ -33,7 +33,7 @@ pub proof fn reads_back(progress: Progress) {
 pub fn Progress.visit(self, number: Int) -> Visit { @visits.get(number) else Visit {} }
 
 pub fn Progress.game(self, number: PartyNumber) -> Game {
-  claim result.party.number == number
+  claim result.party.id == :numbered(number)
 
   replay(deal(number), @visit(number).moves)
 }

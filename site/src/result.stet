@@ -7,7 +7,7 @@ import ./session
 import ./wording
 
 pub view Result() {
-  live next = deal(session.progress.first_unwon_after(session.progress.current))
+  live next = session.progress.first_unwon_after(session.progress.current)
 
   // The focus waits, so that a stray Enter after the last word doesn't skip the finale. If the
   // player has chosen a button meanwhile, it stays there.
@@ -21,8 +21,8 @@ pub view Result() {
   </p>
   <div class="entry result">
     <button on.click={session.start_over()}>"Play it again"</button>
-    <button id="next" class="primary" on.click={session.go_to(@next.number)}>
-      "On to {@next.title()}"
+    <button id="next" class="primary" on.click={session.go_to(@next)}>
+      "On to {deal(@next).title()}"
     </button>
   </div>
 }

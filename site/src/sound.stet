@@ -39,9 +39,9 @@ task chime {
 
   context = @audio else return
   loop {
-    (number, quiet) = (session.game.party.number, session.game.quiet())
-    await until session.game.party.number != number or session.game.quiet() != quiet
-    if session.game.party.number != number or session.game.quiet() <= quiet { continue }
+    (id, quiet) = (session.game.party.id, session.game.quiet())
+    await until session.game.party.id != id or session.game.quiet() != quiet
+    if session.game.party.id != id or session.game.quiet() <= quiet { continue }
     for i, frequency in notes_for_lift() {
       tone = OscillatorNode(context, frequency: frequency, type: :sine)
       sound_note(context, tone, tone, F64(i) * 0.12, 1.1, 0.1)

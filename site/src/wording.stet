@@ -1,5 +1,6 @@
 // What the page says about each move.
 import ./game { Game, Outcome }
+import ./word { Word }
 
 pub fn describe(outcome: Outcome, game: Game) -> Text {
   match outcome {
@@ -29,7 +30,7 @@ pub fn describe(outcome: Outcome, game: Game) -> Text {
 pub fn prompt(game: Game) -> Text {
   if game.stranded_count() > 0 { return "{stranding(game)} Carry on, or put a word back." }
   if game.party.room.clarity == 100 {
-    return "Your friend Wren is being drowned out. Follow one color along the ribbon, and type a word it spells."
+    return "Your friend {friend(game)} is being drowned out. Follow one color along the ribbon, and type a word it spells."
   }
 
   "Only some letters show whose they are. Each word that you lift brings out more."
@@ -38,7 +39,7 @@ pub fn prompt(game: Game) -> Text {
 pub fn victory(game: Game) -> Text {
   is_own_way = game.ribbon.lifted.any(word => game.speaker_of(word) is none)
   opening = if is_own_way { "You cleared it your own way!" } else { "The room falls quiet." }
-  "{opening} Wren turns around: “{game.party.friends_remark()}”"
+  "{opening} {friend(game)} turns around: “{game.party.friends_remark()}”"
 }
 
 pub fn score(game: Game) -> Text {
@@ -48,13 +49,26 @@ pub fn score(game: Game) -> Text {
 
 // A guest's speech bubble, for those who can't see the canvas.
 pub fn bubble(game: Game, speaker: Int) -> Text {
-  words = game.party.words_of(speaker).map(word => {
-    if game.is_won() or game.ribbon.lifted.has(word) { return word.text }
-    known = word.places.count(place => game.hinted.has(place))
-    "{word.text[..known]}({word.text.size} letters)"
-  })
+  spoken = game.party.words_of(speaker)
+  var words = List<Text>(), next = 0
+  for piece in game.party.pieces_of(speaker) {
+    if piece.hidden.is_empty() {
+      words.push(piece.given)
+    } else {
+      words.push(
+        (if game.is_won() { piece.hidden } else { blanks(game, spoken[next]) }) + piece.given
+      )
+      next += 1
+    }
+  }
 
   "{name(game, speaker)}, on {game.party.guests[speaker].remark.topic}: {words.join(" ")}"
+}
+
+fn blanks(game: Game, word: Word) -> Text {
+  if game.ribbon.lifted.has(word) { return word.text }
+  known = word.places.count(place => game.hinted.has(place))
+  "{word.text[..known]}({word.text.size} letters)"
 }
 
 // A letter's tile, for those who can't see the canvas.
@@ -65,7 +79,9 @@ pub fn tile(game: Game, place: Int) -> Text {
   "{Char(letter.char)}{whose}{state}"
 }
 
-fn name(game: Game, speaker: Int) -> Text { game.party.guests[speaker].person.label() }
+fn name(game: Game, speaker: Int) -> Text { game.party.name_of(speaker) }
+
+fn friend(game: Game) -> Text { name(game, game.party.friend_seat()) }
 
 fn stranding(game: Game) -> Text {
   match game.stranded_count() {

@@ -1,5 +1,6 @@
 import ./game { Move, replay }
-import ./party { deal }
+import ./helpers { homecoming, link_to }
+import ./party { deal, deal_sent }
 
 // What the page says about the last of these moves, in the hall.
 fn message_after(moves: [Move]) -> Text {
@@ -31,4 +32,28 @@ test "a guest with nothing left to give is named" {
 test "a bubble reads out the hinted start of each word, and no more" {
   game = replay(deal(1), [:lean_in(1), :lean_in(1), :lift("glad"), :lean_in(1), :put_back(0)])
   expect bubble(game, 1) == "Wren, on seeing you: gl(4 letters) y(3 letters) (4 letters)"
+}
+
+test "a sender is named, and their given words are read out in their places, but are never hints" {
+  var game = replay(deal_sent(link_to(homecoming)), [])
+  sam = game.party.friend_seat()
+  expect prompt(game).starts_with("Your friend Sam is being drowned out.")
+  expect bubble(game, sam) == "Sam, on a question: I'm (4 letters) at 7, José!"
+  for letter in ["h", "o", "m", "e"] {
+    outcome = game.play(:lean_in(sam))
+    expect describe(outcome, game) == "You lean toward Sam, and catch the letter “{letter}”."
+  }
+
+  expect game.play(:lean_in(sam)) == :no_hint(sam) and game.slips() == 4
+  for word in copy game.ribbon.spoken { _ = game.play(:lift(word.text)) }
+  expect game.stars() == 2
+  expect victory(game) == "The room falls quiet. Sam turns around: “I'm HOME at 7, José!”"
+  expect bubble(game, sam) == "Sam, on a question: I'm HOME at 7, José!"
+}
+
+test "punctuation stays with a hidden word, whether or not that has been heard" {
+  party = deal_sent(link_to("Yes, I said YES!?"))
+  game = replay(party, [:lift("said"), :lean_in(party.friend_seat())])
+  expect bubble(game, party.friend_seat())
+    == "Sam, on a question: y(3 letters), I said (3 letters)!?"
 }

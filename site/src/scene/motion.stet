@@ -1,4 +1,5 @@
 // Eases the picture toward the scene. The game never waits for it.
+import ../party { PartyId }
 import ./geometry { Area, Point, ease, mix }
 import ./scene { Scene }
 
@@ -15,7 +16,7 @@ pub fn Pose.is_facing(self) -> Bool { @turn > 0.5 }
 
 // `seconds` is the clock for everything that sways or twinkles, and `since_win` for the finale.
 pub data Motion {
-  party_number: Int,
+  party_id: PartyId,
   sprites: List<Sprite>,
   bands: List<Band>,
   poses: List<Pose>,
@@ -29,7 +30,7 @@ const long_enough = 60.0
 
 pub fn Motion.new(scene: Scene) -> Motion {
   var motion = Motion {
-    party_number: scene.party.number,
+    party_id: scene.party.id,
     sprites: List.filled_by(scene.tiles.size, place => Sprite { at: scene.home_of(place) }),
     bands: scene.folds.rows(scene.tiles.size).map(area => Band { area, opacity: 1.0 }),
     poses: List.filled_by(scene.seats.size, speaker => Pose { seconds: F64(speaker) * 2.3 }),
@@ -41,7 +42,7 @@ pub fn Motion.new(scene: Scene) -> Motion {
 
 // Whether this has the scene's letters and rows, which another party or another size may change.
 pub fn Motion.suits(self, scene: Scene) -> Bool {
-  @party_number == scene.party.number and @bands.size == scene.folds.rows(scene.tiles.size).size
+  @party_id == scene.party.id and @bands.size == scene.folds.rows(scene.tiles.size).size
 }
 
 pub fn Motion.settle(edit self, scene: Scene, lit: [Int]) { @follow(scene, lit, long_enough) }
