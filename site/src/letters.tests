@@ -3,6 +3,7 @@ import test_tabs { BrowserTab, css }
 
 import ./game { Game }
 import ./helpers { go_to, lift, open_party }
+import ./party { PartyId }
 import ./progress { Progress }
 import ./scene/tiles { tiles_of }
 
@@ -54,14 +55,14 @@ fn seen(game: Game) -> List<Text> {
 
 test "a screen reader is told all that the tiles show and no more, after hints and accidents" {
   set_time_limit(120s)
-  number = each(2, 7, 10, 55)
+  id = PartyId.numbered(each(2, 7, 10, 55))
   var progress = Progress()
-  progress.go_to(number)
-  for speaker in 0..4 { _ = progress.play(number, :lean_in(speaker)) }
-  for word in ["the", "stone", "heat", "ten"] { _ = progress.play(number, :lift(word)) }
-  expect progress.game(number).stranded_count() > 0
+  progress.go_to(id)
+  for speaker in 0..4 { _ = progress.play(id, :lean_in(speaker)) }
+  for word in ["the", "stone", "heat", "ten"] { _ = progress.play(id, :lift(word)) }
+  expect progress.game(id).stranded_count() > 0
 
   tab = open_party()
   tab.store(:local, "progress", json.encode(progress))
-  expect told(tab) == seen(progress.game(number))
+  expect told(tab) == seen(progress.game(id))
 }

@@ -4,9 +4,11 @@
 import ./dictionary { built_in }
 import ./draft { Draft }
 import ./game { Game, Outcome }
-import ./party { Party, PartyNumber, deal }
+import ./helpers { drawn_remark, link_to }
+import ./party { Party, PartyId, PartyNumber }
 import ./progress { Progress }
 import ./scene/tiles { Whereabouts, tiles_of }
+import ./script { Room }
 
 data Run { text: Text, places: List<Int> }
 data Said { run: Run, speaker: Int }
@@ -177,10 +179,10 @@ type Step =
 type Steps = List<Step> where it.size <= 24
 
 fn lift_in_both(edit progress: Progress, edit model: Model, text: Str) {
-  number = progress.current
-  lit = Draft.typed(text).lit(progress.game(number).ribbon)
+  id = progress.showing()
+  lit = Draft.typed(text).lit(progress.game(id).ribbon)
   expect lit == model.choice(text)?.places
-  outcome = progress.play(number, :lift(text))
+  outcome = progress.play(id, :lift(text))
   expect outcome == if model.is_won() { :ignored } else { model.lift(text) }
 }
 
@@ -189,14 +191,23 @@ fn insist_in_both(edit progress: Progress, edit model: Model, text: Str, pick: u
   fits = Model { ..model, lifted: [] }.fits(text.bytes, 0)
   if fits.is_empty() { return }
   places = fits[Int(pick) % fits.size]
-  outcome = progress.play(progress.current, :insist(text, places))
+  outcome = progress.play(progress.showing(), :insist(text, places))
   expect outcome == if model.is_won() { :ignored } else { model.insist(Run { text, places }) }
 }
 
 test "a saved game agrees with a plain model" (number: PartyNumber, steps: Steps) {
   set_time_limit(120s)
-  var progress = Progress(), model = model_of(deal(number))
-  progress.go_to(number)
+  play_in_both(:numbered(number), steps)
+}
+
+test "so does a sent party's" (first: u16, rest: List<u16>, room: Room, steps: Steps) {
+  set_time_limit(120s)
+  play_in_both(:sent(link_to(drawn_remark(first, rest), room)), steps)
+}
+
+fn play_in_both(id: PartyId, steps: [Step]) {
+  var progress = Progress(), model = model_of(id.party())
+  progress.go_to(id)
   for step in steps {
     match step {
       :say(pick) => {
@@ -221,17 +232,17 @@ test "a saved game agrees with a plain model" (number: PartyNumber, steps: Steps
       :put_back(pick) => {
         index = Int(pick) % (model.lifted.size + 1)
         expected = if model.is_won() { Outcome.ignored } else { model.put_back(index) }
-        expect progress.play(number, :put_back(index)) == expected
+        expect progress.play(id, :put_back(index)) == expected
       }
       :lean_in(pick) => {
         speaker = Int(pick) % 4
         expected = if model.is_won() { Outcome.ignored } else { model.lean_in(speaker) }
-        expect progress.play(number, :lean_in(speaker)) == expected
+        expect progress.play(id, :lean_in(speaker)) == expected
       }
     }
 
-    game = progress.game(number)
+    game = progress.game(id)
     expect_alike(game, model)
-    expect progress.visit(number).best == game.stars()
+    expect progress.visit(id).best == game.stars()
   }
 }

@@ -2,24 +2,33 @@
 import json { Json }
 
 import ./game { Game, Move, Outcome, Stars, replay, replay_goes_on }
-import ./party { PartyNumber, deal, rooms_in_evening }
+import ./link { Link }
+import ./party { PartyId, PartyNumber, rooms_in_evening }
 
 // `best` is 0 until the party has been won.
 pub data Visit { moves: List<Move> = [], best: Stars = 0 }
 Visit is Json
 
-pub type Progress { pub readonly current: PartyNumber = 1, visits: Map<Int, Visit> = Map() }
-  // Nothing lowers a room's best stars.
+// `sent` has each party that has been opened from a link, by its code and oldest first. While one
+// of them is showing, `current` is the room to go back to.
+pub type Progress {
+  pub readonly current: PartyNumber = 1,
+  visits: Map<Int, Visit> = Map(),
+  current_code: Text? = none,
+  sent: Map<Text, Visit> = Map(),
+}
+  // Nothing lowers a party's best stars.
   claim every method {
-    every number: Int { @visit(number).best >= (old self).visit(number).best }
+    every id: PartyId { @visit(id).best >= (old self).visit(id).best }
   }
   // Nothing takes a move away from a game that hasn't been won.
   claim every method {
-    every number: PartyNumber {
-      @visit(number).moves.starts_with((old self).visit(number).moves)
-        or (old self).game(number).is_won()
+    every id: PartyId {
+      @visit(id).moves.starts_with((old self).visit(id).moves) or (old self).game(id).is_won()
     }
   }
+  // Nothing takes a sent party off the list, or changes its place there.
+  claim every method { @sent.keys().starts_with((old @sent).keys()) }
 
 pub Progress is Json
 
@@ -30,76 +39,108 @@ pub proof fn reads_back(progress: Progress) {
   claim json.try_decode<Progress>(json.encode(progress)) == progress
 }
 
-pub fn Progress.visit(self, number: Int) -> Visit { @visits.get(number) else Visit {} }
-
-pub fn Progress.game(self, number: PartyNumber) -> Game {
-  claim result.party.id == :numbered(number)
-
-  replay(deal(number), @visit(number).moves)
+pub fn Progress.showing(self) -> PartyId {
+  if @current_code is some(code) and Link.read(code) is some(link) { return :sent(link) }
+  :numbered(@current)
 }
 
-// Plays a move in one room's saved game, and keeps it if it took effect.
-pub fn Progress.play(edit self, number: PartyNumber, move: Move) -> Outcome {
+pub fn Progress.visit(self, id: PartyId) -> Visit {
+  match id {
+    :numbered(number) => @visits.get(number) else Visit {}
+    :sent(link) => @sent.get(link.code) else Visit {}
+  }
+}
+
+pub fn Progress.game(self, id: PartyId) -> Game {
+  claim result.party.id == id
+
+  replay(id.party(), @visit(id).moves)
+}
+
+// Plays a move in one party's saved game, and keeps it if it took effect.
+pub fn Progress.play(edit self, id: PartyId, move: Move) -> Outcome {
   spec before = old self
-  spec played = before.game(number).after(move)
+  spec played = before.game(id).after(move)
 
   // Replaying the saved moves gives the game that was played.
-  claim if @game(number) returns replayed { replayed == played }
+  claim if @game(id) returns replayed { replayed == played }
   claim if result.took_effect() {
-    @visit(number).moves == before.visit(number).moves + [move]
-      and @visit(number).best == max(before.visit(number).best, played.stars())
+    @visit(id).moves == before.visit(id).moves + [move]
+      and @visit(id).best == max(before.visit(id).best, played.stars())
   } else {
     identical(self, before)
   }
 
-  claim every other: Int { other == number or @visit(other) == before.visit(other) }
-  claim @current == before.current
+  claim every other: PartyId { other == id or @visit(other) == before.visit(other) }
+  claim @current == before.current and @current_code == before.current_code
 
-  var game = @game(number)
+  var game = @game(id)
   outcome = game.play(move)
   if outcome.took_effect() {
-    @record(number, move, game.stars())
-    prove @visit(number).moves[..@visit(number).moves.size - 1] == before.visit(number).moves
-    proof replay_goes_on(deal(number), @visit(number).moves)
+    @record(id, move, game.stars())
+    prove @visit(id).moves[..@visit(id).moves.size - 1] == before.visit(id).moves
+    proof replay_goes_on(id.party(), @visit(id).moves)
   }
 
   outcome
 }
 
 // `stars` is what the move earned, which is 0 unless it won.
-fn Progress.record(edit self, number: Int, move: Move, stars: Stars) {
-  claim @visit(number).moves == old @visit(number).moves + [move]
-  claim @visit(number).best == max(stars, old @visit(number).best)
-  claim every other: Int { other == number or @visit(other) == (old self).visit(other) }
+fn Progress.record(edit self, id: PartyId, move: Move, stars: Stars) {
+  claim @visit(id).moves == old @visit(id).moves + [move]
+  claim @visit(id).best == max(stars, old @visit(id).best)
+  claim every other: PartyId { other == id or @visit(other) == (old self).visit(other) }
 
-  edit visit = @visits.get_or_insert(number, Visit {})
+  edit visit = match id {
+    :numbered(number) => @visits.get_or_insert(number, Visit {})
+    :sent(link) => @sent.get_or_insert(link.code, Visit {})
+  }
+
   visit.moves.push(move)
   visit.best = max(visit.best, stars)
 }
 
-pub fn Progress.go_to(edit self, number: PartyNumber) {
-  claim @current == number and identical(@visits, old @visits)
+// This is also how a link is opened.
+pub fn Progress.go_to(edit self, id: PartyId) {
+  claim @showing() == id and identical(@visits, old @visits)
+  claim every other: PartyId { @visit(other) == (old self).visit(other) }
+  claim if id is :sent(link) { @current == old @current and @sent.has(link.code) }
 
-  @current = number
+  match id {
+    :numbered(number) => {
+      @current = number
+      @current_code = none
+    }
+    :sent(link) => {
+      @current_code = link.code
+      if not @sent.has(link.code) { @sent[link.code] = Visit {} }
+    }
+  }
 }
 
 // Only a won game starts over. A tab that's behind can ask after another has begun a new one.
-pub fn Progress.start_over(edit self, number: PartyNumber) {
-  claim @current == old @current and @visit(number).best == old @visit(number).best
-  claim if (old self).game(number).is_won() { @visit(number).moves.is_empty() }
-  claim every other: Int { other == number or @visit(other) == (old self).visit(other) }
+pub fn Progress.start_over(edit self, id: PartyId) {
+  claim @current == old @current and @current_code == old @current_code
+  claim @visit(id).best == old @visit(id).best
+  claim if (old self).game(id).is_won() { @visit(id).moves.is_empty() }
+  claim every other: PartyId { other == id or @visit(other) == (old self).visit(other) }
 
-  if not @game(number).is_won() { return }
-  if edit @visits.get(number) is some(visit) { visit.moves.clear() }
+  if not @game(id).is_won() { return }
+  match id {
+    :numbered(number) => if edit @visits.get(number) is some(visit) { visit.moves.clear() }
+    :sent(link) => if edit @sent.get(link.code) is some(visit) { visit.moves.clear() }
+  }
 }
 
 // The first party after `number` that hasn't been won.
 pub fn Progress.first_unwon_after(self, number: PartyNumber) -> PartyNumber {
-  claim result > number and @visit(result).best == 0
-  claim every skipped in number + 1..result { @visit(skipped).best > 0 }
+  claim result > number and @visit(:numbered(result)).best == 0
+  claim every skipped: PartyNumber {
+    if number < skipped < result { @visit(:numbered(skipped)).best > 0 }
+  }
 
   var next = number + 1
-  while @visit(next).best > 0 { next += 1 }
+  while @visit(:numbered(next)).best > 0 { next += 1 }
   next
 }
 
@@ -107,7 +148,7 @@ pub fn Progress.first_unwon_after(self, number: PartyNumber) -> PartyNumber {
 pub fn Progress.rooms(self) -> List<PartyNumber> {
   // No moves or stars are ever out of reach.
   claim every number: PartyNumber {
-    if @visit(number) != Visit {} { result.has(number) }
+    if @visit(:numbered(number)) != Visit {} { result.has(number) }
   }
 
   claim every number in 1..=rooms_in_evening { result.has(number) }
@@ -122,4 +163,11 @@ pub fn Progress.rooms(self) -> List<PartyNumber> {
   next = @first_unwon_after(rooms_in_evening)
   if not numbers.has(next) { numbers.push(next) }
   numbers.sorted()
+}
+
+// The parties that have been opened from links, with the one that was first opened last.
+pub fn Progress.links(self) -> List<Link> {
+  claim every link: Link { result.has(link) == @sent.has(link.code) }
+
+  @sent.keys().filter_map(code => Link.read(code)).reversed()
 }

@@ -21,7 +21,7 @@ pub view Result() {
   </p>
   <div class="entry result">
     <button on.click={session.start_over()}>"Play it again"</button>
-    <button id="next" class="primary" on.click={session.go_to(@next)}>
+    <button id="next" class="primary" on.click={session.go_to(:numbered(@next))}>
       "On to {deal(@next).title()}"
     </button>
   </div>

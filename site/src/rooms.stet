@@ -7,7 +7,7 @@ import ./session
 
 pub view Rooms(on.close) {
   fn choose(number: PartyNumber) {
-    session.go_to(number)
+    session.go_to(:numbered(number))
     on.close()
   }
 
@@ -22,8 +22,8 @@ pub view Rooms(on.close) {
 
 view Row(number: PartyNumber, on.choose) {
   live dealt = deal(number)
-  live best = session.progress.visit(number).best
-  live is_current = number == session.progress.current
+  live best = session.progress.visit(:numbered(number)).best
+  live is_current = session.showing == :numbered(number)
 
   <li>
     <button class="plain" aria-current={@is_current} autofocus={@is_current} on.click={on.choose()}>

@@ -3,7 +3,7 @@ import storage
 
 import ./draft { Draft }
 import ./game { Move, Outcome }
-import ./party { PartyNumber }
+import ./party { PartyId }
 import ./progress { Progress }
 import ./wording
 
@@ -12,7 +12,8 @@ var outcome: Outcome? = none
 var draft = Draft.typed("")
 
 pub live progress = @saved.value
-pub live game = @progress.game(@progress.current)
+pub live showing = @progress.showing()
+pub live game = @progress.game(@showing)
 pub live typed = @draft.text(@game.ribbon)
 pub live lit = @draft.lit(@game.ribbon)
 pub live disputed = @draft.disputed(@game.ribbon)
@@ -52,29 +53,29 @@ pub fn undo() { play(:put_back(@game.ribbon.lifted.size - 1)) }
 // This tab may have missed what another did. So the move is played on the newest save, which is
 // brought back to the room that the player is looking at.
 pub fn play(move: Move) {
-  number = @progress.current
-  seen = @progress.visit(number).moves
+  id = @showing
+  seen = @progress.visit(id).moves
   @outcome = @saved.change(it => {
-    it.go_to(number)
+    it.go_to(id)
 
     // A word is put back by its position, which may now be another word's.
-    if move is :put_back(_) and it.visit(number).moves != seen { return Outcome.ignored }
-    it.play(number, move)
+    if move is :put_back(_) and it.visit(id).moves != seen { return Outcome.ignored }
+    it.play(id, move)
   })
 }
 
 pub fn start_over() {
-  number = @progress.current
+  id = @showing
   @saved.change(it => {
-    it.go_to(number)
-    it.start_over(number)
+    it.go_to(id)
+    it.start_over(id)
   })
 
   forget_turn()
 }
 
-pub fn go_to(number: PartyNumber) {
-  @saved.change(it => it.go_to(number))
+pub fn go_to(id: PartyId) {
+  @saved.change(it => it.go_to(id))
   forget_turn()
 }
 
