@@ -62,12 +62,18 @@ pub fn line(pen: Pen, color: Str, width: F64, trace_path: fn()) {
   pen.stroke()
 }
 
-pub fn write(pen: Pen, color: Str, font: Str, text: Str, x: F64, y: F64) {
+// Text that's wider than `most_width` is squeezed to fit.
+pub fn write(pen: Pen, color: Str, font: Str, text: Str, x: F64, y: F64, most_width: F64? = none) {
   pen.fill_style = color
   pen.font = font
   pen.text_align = :center
   pen.text_baseline = :middle
-  pen.fill_text(text, x, y)
+  if most_width is some(width) { pen.fill_text(text, x, y, max_width: width) } else { pen.fill_text(text, x, y) }
+}
+
+pub fn measure(pen: Pen, font: Str, text: Str) -> F64 {
+  pen.font = font
+  pen.measure_text(text).width
 }
 
 // Paints with the origin moved to a point, and then puts the pen back as it was.

@@ -5,20 +5,26 @@ import ../party { Guest }
 import ../scene/geometry { Area, Point, ease }
 import ../scene/motion { Motion, Sprite }
 import ../scene/scene { Scene }
-import ../scene/seats { Seat, has_stacked_heading, heading_height }
+import ../scene/seats { Seat, has_stacked_heading, heading_pitch, mark_width }
 import ../scene/tiles { Tile }
 import ./brush {
-  Pen, alarm, block, color_of, ink, mark, monospace, panel, paper, polygon, serif, write,
+  Pen, alarm, block, color_of, ink, mark, measure, monospace, panel, paper, polygon, serif, write,
 }
 
 pub fn paint_bubble(pen: Pen, scene: Scene, motion: Motion, speaker: Int) {
   seat = scene.seats[speaker]
   paint_balloon(pen, seat, scene.party.guests[speaker])
   paint_heading(pen, seat, scene.party.guests[speaker])
+  for given in seat.given {
+    font = "bold {seat.cell * 1.6}px {monospace}"
+    write(pen, ink, font, given.text, given.middle.x, given.middle.y, most_width: given.width)
+  }
+
   for place, letter in scene.party.letters {
     if letter.speaker != speaker { continue }
     blank = seat.blanks[letter.offset]
-    paint_blank(pen, blank, seat.cell, scene.tiles[place], motion.sprites[place])
+    char = if scene.is_won { seat.spelling[letter.offset] } else { letter.char }
+    paint_blank(pen, blank, seat.cell, Tile { ..scene.tiles[place], char }, motion.sprites[place])
   }
 }
 
@@ -31,22 +37,29 @@ fn paint_balloon(pen: Pen, seat: Seat, guest: Guest) {
   pen.fill_style = color_of(guest.voice)
   pen.begin_path()
   corners = [seat.cell, seat.cell, 0.0, 0.0]
-  pen.round_rect(bubble.left, bubble.top, bubble.width, heading_height(seat.cell), corners)
+  pen.round_rect(bubble.left, bubble.top, bubble.width, seat.heading.height, corners)
   pen.fill()
 }
 
 fn paint_heading(pen: Pen, seat: Seat, guest: Guest) {
-  (bubble, x) = (seat.bubble, seat.bubble.middle().x)
-  if has_stacked_heading(seat.cell) {
-    size = min(12.0, seat.cell * 1.3)
+  (bubble, heading, cell) = (seat.bubble, seat.heading, seat.cell)
+  is_stacked = has_stacked_heading(cell)
+  top = bubble.top + if is_stacked { 10.5 } else { cell * 1.05 }
+  if is_stacked {
     mark(pen, ink, guest.voice, Point { x: bubble.left + 13.0, y: bubble.top + 10.0 }, 3.2)
-    write(pen, ink, "bold {size}px {serif}", guest.person.label(), x, bubble.top + 10.5)
-    write(pen, ink, "italic {size}px {serif}", guest.remark.topic, x, bubble.top + 23.5)
   } else {
-    y = bubble.top + seat.cell * 1.05
-    heading = "{guest.person.label()}, on {guest.remark.topic}"
-    mark(pen, ink, guest.voice, Point { x: bubble.left + seat.cell * 1.1, y }, seat.cell * 0.3)
-    write(pen, ink, "italic {seat.cell * 1.05}px {serif}", heading, x + seat.cell * 0.3, y)
+    mark(pen, ink, guest.voice, Point { x: bubble.left + cell * 1.1, y: top }, cell * 0.3)
+  }
+
+  for row, text in heading.lines {
+    font = "{if row < heading.name_lines { "bold" } else { "italic" }} {heading.size}px {serif}"
+    (left, right) = (bubble.left + if row == 0 { mark_width(cell) } else { 1.0 }, bubble.right() - 1.0)
+    width = min(measure(pen, font, text), right - left)
+
+    // A long line moves over to clear the mark.
+    x = max(bubble.middle().x + if is_stacked { 0.0 } else { cell * 0.3 }, left + width / 2.0)
+    y = top + F64(row) * heading_pitch(cell)
+    write(pen, ink, font, text, min(x, right - width / 2.0), y, most_width: right - left)
   }
 }
 

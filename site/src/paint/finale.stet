@@ -1,11 +1,12 @@
 // Paints the win: a spotlight on the friend, their remark on a golden ribbon, and confetti.
 import browser
+import unicode
 
 import ../party { Voice }
 import ../scene/geometry { Area, Point, ease }
 import ../scene/motion { Motion }
 import ../scene/scene { Scene }
-import ./brush { Pen, block, color_of, ink, night, panel, placed, polygon, scatter, serif, write }
+import ./brush { Pen, block, color_of, ink, measure, night, panel, placed, polygon, scatter, serif, write }
 
 // This dims whatever has been painted so far.
 pub fn paint_spotlight(pen: Pen, scene: Scene, motion: Motion) {
@@ -29,8 +30,9 @@ pub fn paint_remark(pen: Pen, scene: Scene, motion: Motion) {
   unrolled = ease(motion.since_win, 1.6, 2.5)
   text = "“{scene.party.friends_remark()}”"
 
-  // The ribbon is measured in the height of its letters.
-  length = F64(text.char_count()) * 0.56 + 1.5
+  // The ribbon is measured in the height of its letters. A sender's may be wider than most.
+  measured = measure(pen, "italic 100px {serif}", text) / 100.0
+  length = max(F64(unicode.grapheme_count(text)) * 0.56 + 1.5, measured + 1.0)
   size = min(scene.width / (length + 2.5), scene.folds.area.height / 4.0)
   cloth = Area.around(Point { x: 0.0, y: 0.0 }, length * size * unrolled, 1.9 * size)
   placed(pen, scene.folds.area.middle(), 1.0, () => {

@@ -29,7 +29,7 @@ pub fn Scene.new(game: Game, width: F64, height: F64) -> Scene {
     height,
     party: game.party,
     tiles: tiles_of(game),
-    seats: seats_for(game.party.guests.map(guest => guest.remark.text), width, folds.area.top),
+    seats: seats_for(game.party, width, folds.area.top),
     folds,
     rows: folds.rows(left),
     cells: folds.cells(left),

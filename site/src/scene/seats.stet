@@ -1,5 +1,7 @@
 // Places the guests side by side, each with a speech bubble that has a blank for every letter.
+import ../party { Party }
 import ./geometry { Area, Point }
+import ./lines { Glyph, fits_a_line, one_or_two_lines, width_of, wrap }
 
 // A guest is drawn in these units, from the waist up.
 const figure_width = 165.0
@@ -7,8 +9,21 @@ const figure_height = 265.0
 const bust_height = 170.0
 pub const head_height = 185.0
 
-// `blanks` has a point for each character of the remark, and `cell` is the width of one.
-pub data Seat { waist: Point, scale: F64, bubble: Area, cell: F64, blanks: List<Point> }
+// Text that's in a bubble from the start.
+pub data Given { text: Text, middle: Point, width: F64 }
+
+// `spelling` is the spoken words with their capitals. `blanks` has a point for each of its
+// characters, and `cell` is the width of one.
+pub data Seat {
+  waist: Point,
+  scale: F64,
+  bubble: Area,
+  heading: Heading,
+  cell: F64,
+  spelling: Text,
+  blanks: List<Point>,
+  given: List<Given> = [],
+}
 
 // Only the bubble and the head count, so that a tap meant for the ribbon doesn't cost a hint.
 pub fn Seat.has(self, point: Point) -> Bool {
@@ -19,15 +34,21 @@ pub fn Seat.has(self, point: Point) -> Bool {
 const line_pitch = 1.85
 
 // `floor` is where the guests end and the ribbon begins.
-pub fn seats_for(remarks: [Text], width: F64, floor: F64) -> List<Seat> {
+pub fn seats_for(party: Party, width: F64, floor: F64) -> List<Seat> {
+  remarks = List.filled_by(party.guests.size, speaker => party.pieces_of(speaker))
   column_width = min(width - 4.0, max(floor * 3.2, 720.0)) / F64(remarks.size)
   margin = (width - column_width * F64(remarks.size)) / 2.0
   bubble_width = min(column_width - 4.0, 60.0 + column_width * 0.62)
   tallest_cell = max(floor / 19.0, 7.5)
   cell = min(min(bubble_width / 10.0, tallest_cell), max(bubble_width / 17.0, 11.5))
   columns = (bubble_width / cell - 0.99).to_int_clamped(9, 15)
-  wrapped = remarks.map(remark => wrap(remark, columns))
-  tallest = bubble_height(wrapped.map(lines => lines.size).max() else 0, cell)
+  wrapped = remarks.map(remark => wrap(remark, F64(columns)))
+  headings = List.filled_by(remarks.size, i => {
+    heading_for(party.name_of(i), party.guests[i].remark.topic, bubble_width, cell)
+  })
+
+  heights = List.filled_by(remarks.size, i => bubble_height(headings[i], wrapped[i].size, cell))
+  tallest = heights.max() else 0.0
 
   // A guest who would be tiny stands lower instead, and shows from the chest up.
   room = floor - tallest - 14.0
@@ -36,47 +57,71 @@ pub fn seats_for(remarks: [Text], width: F64, floor: F64) -> List<Seat> {
   waist_level = floor + max(figure_height * scale - room, 0.0)
   List.filled_by(remarks.size, i => {
     waist = Point { x: margin + (F64(i) + 0.5) * column_width, y: waist_level }
-    height = bubble_height(wrapped[i].size, cell)
+    height = heights[i]
     middle = Point { x: waist.x, y: waist_level - figure_height * scale - 12.0 - height / 2.0 }
     bubble = Area.around(middle, bubble_width, height)
-    Seat { waist, scale, bubble, cell, blanks: blanks_for(wrapped[i], bubble, cell) }
+    spelling = remarks[i].map(piece => piece.hidden).filter(word => not word.is_empty()).join(" ")
+    blanks = List.filled(spelling.size, middle)
+    var seat = Seat { waist, scale, bubble, heading: headings[i], cell, spelling, blanks }
+    seat.set_out(wrapped[i])
+    seat
   })
 }
 
 // A narrow bubble has its guest's name on one line and the topic on the next.
 pub fn has_stacked_heading(cell: F64) -> Bool { cell <= 11.5 }
 
-pub fn heading_height(cell: F64) -> F64 {
-  if has_stacked_heading(cell) { 32.0 } else { cell * 2.0 }
+// The first `name_lines` of the lines are the guest's name, and `size` is the height of the
+// letters.
+pub data Heading { lines: List<Text>, name_lines: Int, size: F64, height: F64 }
+
+// The voice's mark takes this much of the name's line.
+pub fn mark_width(cell: F64) -> F64 {
+  if has_stacked_heading(cell) { 18.0 } else { cell * 1.7 }
 }
 
-fn bubble_height(lines: Int, cell: F64) -> F64 {
-  heading_height(cell) + (F64(lines) * line_pitch + 1.1) * cell
+pub fn heading_pitch(cell: F64) -> F64 {
+  if has_stacked_heading(cell) { 13.0 } else { cell * 1.3 }
 }
 
-fn wrap(remark: Str, columns: Int) -> List<Text> {
-  var lines = List<Text>()
-  for word in remark.words() {
-    if edit lines.last() is some(line) and line.size + 1 + word.size <= columns {
-      line.add(" {word}")
-    } else {
-      lines.push(word)
-    }
+fn heading_for(name: Str, topic: Str, width: F64, cell: F64) -> Heading {
+  is_stacked = has_stacked_heading(cell)
+  size = if is_stacked { min(12.0, cell * 1.3) } else { cell * 1.05 }
+  beside_mark = (width - mark_width(cell)) / size
+  both = "{name}, on {topic}"
+  if not is_stacked and fits_a_line(both, beside_mark * 0.85) {
+    return Heading { lines: [both], name_lines: 0, size, height: cell * 2.0 }
   }
 
-  lines
+  names = one_or_two_lines(name, beside_mark)
+  lines = names + one_or_two_lines(topic, width / size)
+  padding = if is_stacked { 6.0 } else { cell * 0.7 }
+  height = F64(lines.size) * heading_pitch(cell) + padding
+  Heading { lines, name_lines: names.size, size, height }
 }
 
-fn blanks_for(lines: [Text], bubble: Area, cell: F64) -> List<Point> {
-  var blanks = List<Point>()
+fn bubble_height(heading: Heading, lines: Int, cell: F64) -> F64 {
+  heading.height + (F64(lines) * line_pitch + 1.1) * cell
+}
+
+// Gives each glyph its place, with every line in the middle of the bubble.
+fn Seat.set_out(edit self, lines: [List<Glyph>]) {
   for row, line in lines {
-    y = bubble.top + heading_height(cell) + (F64(row) * line_pitch + 1.25) * cell
+    y = @bubble.top + @heading.height + (F64(row) * line_pitch + 1.25) * @cell
+    var left = @bubble.middle().x - width_of(line) * @cell / 2.0
 
-    // The space at which a line was broken has a point too, so that offsets in the remark match.
-    for i in 0..=line.size {
-      blanks.push(Point { x: bubble.middle().x + (F64(i) - F64(line.size - 1) / 2.0) * cell, y })
+    // Given text is written a run at a time, so that a script that joins up still does.
+    for run in line.chunks_by(glyph => glyph.offset) {
+      width = width_of(run) * @cell
+      text = run.map(glyph => glyph.text).join("")
+      middle = Point { x: left + width / 2.0, y }
+      if run[0].offset is some(offset) {
+        @blanks[offset] = middle
+      } else if not text.is_blank() {
+        @given.push(Given { text, middle, width })
+      }
+
+      left += width
     }
   }
-
-  blanks
 }

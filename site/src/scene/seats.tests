@@ -1,9 +1,8 @@
 import ../game { replay }
-import ../party { PartyNumber, deal }
+import ../helpers { drawn_remark, homecoming, link_to }
+import ../party { PartyNumber, deal, deal_sent }
+import ../script { Room }
 import ./scene { Scene }
-
-expect wrap("saved you some cake", 9) == ["saved you", "some cake"]
-expect wrap("saved you some cake", 8) == ["saved", "you some", "cake"]
 
 // The least height that the style sheet gives the canvas.
 fn least_height(width: Int) -> Int {
@@ -23,8 +22,8 @@ table least_cell(letter_count: Int) -> F64 {
   else    => 15.34
 }
 
-fn expect_readable(number: PartyNumber, width: Int, height: Int) {
-  scene = Scene(replay(deal(number), []), F64(width), F64(height))
+fn expect_readable(party: Party, width: Int, height: Int, shows_heads: Bool = true) {
+  scene = Scene(replay(party, []), F64(width), F64(height))
   expect scene.folds.cell >= least_cell(scene.cells.size)
   for i, seat in scene.seats {
     expect seat.bubble.top >= 0.0 and seat.bubble.left >= 0.0 and seat.bubble.right() <= F64(width)
@@ -34,7 +33,13 @@ fn expect_readable(number: PartyNumber, width: Int, height: Int) {
     // A head is 100 units across, and shows whole between its bubble and the ribbon.
     (middle, radius) = (seat.waist.y - head_height * seat.scale, 50.0 * seat.scale)
     expect radius >= 10.0
-    expect seat.bubble.bottom() < middle - radius and middle + radius < scene.folds.area.top
+    expect seat.bubble.bottom() < min(middle - radius, scene.folds.area.top)
+    if shows_heads { expect middle + radius < scene.folds.area.top }
+    for given in seat.given {
+      expect seat.bubble.has(given.middle)
+      expect (given.middle.x - seat.bubble.middle().x).abs() + given.width / 2.0
+        < seat.bubble.width / 2.0
+    }
   }
 
   for letter in scene.party.letters {
@@ -51,10 +56,41 @@ test "bubbles fit on the canvas, keep apart and hold their blanks, above whole h
   width: Width,
   spare_height: Spare,
 ) {
-  expect_readable(number, width, least_height(width) + spare_height)
+  expect_readable(deal(number), width, least_height(width) + spare_height)
 }
 
 test "so they do on the shortest canvases, in every room and a hundred after-parties" {
   width = each(320, 360, 480, 600, 601, 667, 740, 844, 1280)
-  for number in 1..=110 { expect_readable(number, width, least_height(width)) }
+  for number in 1..=110 { expect_readable(deal(number), width, least_height(width)) }
+}
+
+test "so they do in a sent party" (first: u16, rest: List<u16>, room: Room) {
+  link = link_to(drawn_remark(first, rest), room, "Christabella", "our anniversary")
+  for width in [320, 360, 600, 601, 844, 1280] {
+    expect_readable(deal_sent(link), width, least_height(width))
+  }
+}
+
+// The guests may then stand so low that the ribbon hides their chins.
+test "the widest characters that the form takes still fit above the ribbon" {
+  wide = each("W", "語", "😀")
+  remark = each(
+    "you " + "#".repeat(26),
+    "### ### ### ### ### ### ## you",
+    "a ##### a ##### a ##### you ##",
+  )
+  for room in Room.all {
+    link = link_to(remark.replace("#", wide), room, wide.repeat(12), wide.repeat(15))
+    for width in [320, 360, 600, 601, 844, 1280] {
+      expect_readable(deal_sent(link), width, least_height(width), shows_heads: false)
+    }
+  }
+}
+
+test "what's given is in its place among the blanks" {
+  party = deal_sent(link_to(homecoming))
+  seat = seats_for(party, 1280.0, 450.0)[party.friend_seat()]
+  expect seat.given.map(given => given.text) == ["I'm ", " at 7,", "José!"]
+  expect seat.given[0].middle.x < seat.blanks[0].x and seat.blanks[3].x < seat.given[1].middle.x
+  expect seat.heading.lines == ["Sam, on a question"] and seat.spelling == "HOME"
 }

@@ -1,0 +1,93 @@
+// Breaks what's in a speech bubble into lines.
+import unicode
+
+import ../note { Piece }
+
+// One character of a remark. A blank has its letter's `offset` in the guest's spoken words, and
+// anything else is given. `width` is in cells.
+pub data Glyph { text: Text, width: F64 = 1.0, offset: Int? = none }
+
+pub fn width_of(glyphs: [Glyph]) -> F64 { glyphs.sum(glyph => glyph.width) }
+
+// A small screen has no room for more lines than this, if breaking short words would save some.
+const most_lines = 5
+
+pub fn wrap(pieces: [Piece], columns: F64) -> List<List<Glyph>> {
+  words = glyphs_of(pieces)
+  lines = fill(words, columns, columns)
+  if lines.size <= most_lines { lines } else { fill(words, columns, 0.0) }
+}
+
+fn glyphs_of(pieces: [Piece]) -> List<List<Glyph>> {
+  var words = List<List<Glyph>>(), start = 0
+  for piece in pieces {
+    var word = List.filled_by(piece.hidden.size, i => {
+      Glyph { text: piece.hidden[i..i + 1], offset: start + i }
+    })
+
+    if not word.is_empty() { start += word.size + 1 }
+    for text in unicode.graphemes(piece.given) {
+      word.push(Glyph { text, width: if is_wide(text) { 1.5 } else { 1.0 } })
+    }
+
+    words.push(word)
+  }
+
+  words
+}
+
+// Such as an emoji, or a Chinese character.
+fn is_wide(character: Str) -> Bool { unicode.display_width(character) > 1 }
+
+// A word is kept on one line unless it's wider than `widest_whole`.
+fn fill(words: [List<Glyph>], columns: F64, widest_whole: F64) -> List<List<Glyph>> {
+  var lines = List<List<Glyph>>(), line = List<Glyph>()
+  for word in words {
+    var rest = word[..]
+    while not rest.is_empty() {
+      gap: List<Glyph> = if line.is_empty() { [] } else { [Glyph { text: " " }] }
+      space = columns - width_of(line) - width_of(gap)
+      is_kept_whole = width_of(rest) > space and width_of(word) <= widest_whole
+      count = if is_kept_whole { 0 } else { count_that_fit(rest, space) }
+      if count > 0 { line += gap + rest[..count] }
+      if splits_blanks(rest, count) { line.push(Glyph { text: "-" }) }
+      rest = rest[count..]
+      if not rest.is_empty() { lines.push(replace(edit line, [])) }
+    }
+  }
+
+  lines + [line]
+}
+
+fn count_that_fit(word: [Glyph], space: F64) -> Int {
+  var count = 0
+  while count < word.size and width_of(word[..count + 1]) <= space { count += 1 }
+  if splits_blanks(word, count) { count - 1 } else { count }
+}
+
+// Such a break needs a hyphen, or one hidden word would look like two.
+fn splits_blanks(word: [Glyph], count: Int) -> Bool {
+  0 < count < word.size and word[count].offset is not none
+}
+
+// A name or a topic, on two lines if it would have to be squeezed much to fit on one. `ems` is the
+// width that there is, in the height of the letters.
+pub fn one_or_two_lines(text: Str, ems: F64) -> List<Text> {
+  if fits_a_line(text, ems) { return [text] }
+  start = unicode.first_graphemes(text, unicode.grapheme_count(text).ceil_div(2))
+  [start.trim(), text[start.size..].trim()]
+}
+
+pub fn fits_a_line(text: Str, ems: F64) -> Bool {
+  var guess = 0.0
+  for character in unicode.graphemes(text) {
+    guess += match character[0] {
+      _ if is_wide(character) => 1.2
+      'M' | 'W' | 'm' | 'w' | '@' | '%' => 1.0
+      'a'..='z' | ' ' => 0.55
+      else => 0.75
+    }
+  }
+
+  guess <= ems * 1.35
+}
