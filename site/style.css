@@ -40,6 +40,10 @@ h1 {
   line-height: 1.15;
 }
 
+/* A sender's name is whole in their bubble, so here it can give way. */
+.whereabouts { min-width: 0 }
+.whereabouts span { overflow: hidden; text-overflow: ellipsis; white-space: nowrap }
+
 .stage {
   position: relative;
   overflow: clip;
@@ -158,6 +162,7 @@ dialog h2 { font-size: 1.5rem; font-style: italic; font-weight: normal; outline:
 }
 
 .rooms button:is(:hover, [aria-current="true"]) { background: var(--raised) }
+.rooms button > span:not(.stars) { overflow-wrap: anywhere }
 .rooms small { color: var(--dim) }
 .rooms i { display: block; color: var(--gold); font-family: var(--font-heading) }
 

@@ -1,5 +1,6 @@
 // A word game, in which four guests' remarks are pulled out of one ribbon of letters.
 import icons { Icon }
+import router
 import widgets/tooltips
 
 import ./controls { Controls }
@@ -29,11 +30,24 @@ view Page() {
   var shows_rooms = false
   var shows_help = false
 
+  // A link's code is all that follows its #. It's then taken out of the address, so that a reload
+  // goes by the save, and stays in whichever room the player has gone on to.
+  task follow_link {
+    restart on router.url
+
+    (page, some(code)) = router.url.cut('#') else return
+    if code.is_empty() { return }
+    session.open_link(code)
+    @shows_rooms = false
+    @shows_help = false
+    router.replace(Href.on_this_site(page) else "/")
+  }
+
   <main class="dark" on.keydown={catch_letter(event)}>
     <header>
       <h1>"A Voice Across the Party"</h1>
       <button class="ghost whereabouts" aria-haspopup="dialog" on.click={@shows_rooms = true}>
-        {session.game.party.title()}<Icon name={icons.chevron_down}/>
+        <span>{session.game.party.title()}</span><Icon name={icons.chevron_down}/>
       </button>
       <button class="ghost" aria-pressed={sound.is_on} on.click={sound.toggle()}>
         <Icon name={if sound.is_on { icons.volume_2 } else { icons.volume_x }}/>

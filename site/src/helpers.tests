@@ -5,7 +5,7 @@ import ./dictionary
 import ./game { Move, replay }
 import ./link { Link }
 import ./note { Note }
-import ./party { PartyNumber, deal }
+import ./party { PartyNumber, deal, deal_sent }
 import ./scene/folds { Folds }
 import ./scene/geometry { Point }
 import ./scene/scene { Scene }
@@ -15,8 +15,8 @@ pub const hall_ribbon = "winiccoleglapedyodyournigfeeuhacamhttet"
 pub const hall_words = "glad you came nice hat cold night wipe your feet"
 
 // A small window and few frames keep the tests quick, since they paint without a GPU.
-pub fn open_party() -> BrowserTab {
-  tab = open_tab("/")
+pub fn open_party(address: Str = "/", browser: Str = "tab") -> BrowserTab {
+  tab = open_tab(address, browser: browser)
   tab.resize(720, 660)
   tab.set_frame_rate(2)
   tab
@@ -101,3 +101,7 @@ pub fn drawn_remark(first: u16, rest: [u16]) -> Text {
 
   remark
 }
+
+pub fn address_of(link: Link) -> Text { "/#{link.code}" }
+
+pub fn words_in(link: Link) -> Text { deal_sent(link).guests.map(guest => guest.remark.text).join(" ") }

@@ -7,7 +7,9 @@ import ./session
 import ./wording
 
 pub view Result() {
-  live next = session.progress.first_unwon_after(session.progress.current)
+  live is_sent = session.showing is :sent(_)
+  live room = session.progress.current
+  live next = if @is_sent { @room } else { session.progress.first_unwon_after(@room) }
 
   // The focus waits, so that a stray Enter after the last word doesn't skip the finale. If the
   // player has chosen a button meanwhile, it stays there.
@@ -22,7 +24,7 @@ pub view Result() {
   <div class="entry result">
     <button on.click={session.start_over()}>"Play it again"</button>
     <button id="next" class="primary" on.click={session.go_to(:numbered(@next))}>
-      "On to {deal(@next).title()}"
+      if @is_sent { "Back to the evening" } else { "On to {deal(@next).title()}" }
     </button>
   </div>
 }

@@ -1,35 +1,49 @@
-// The dialog that lists the evening's rooms, and tells as much of the story as has been heard.
+// The dialog that lists the evening's rooms and the sent parties, with the remarks that were heard.
 import widgets/dialog
 
-import ./party { PartyNumber, deal }
+import ./party { PartyId }
 import ./result { StarRow }
 import ./session
 
 pub view Rooms(on.close) {
-  fn choose(number: PartyNumber) {
-    session.go_to(:numbered(number))
+  live links = session.progress.links()
+
+  fn choose(id: PartyId) {
+    session.go_to(id)
     on.close()
   }
 
   <dialog.Dialog aria-label="The evening" on.close={on.close()}>
     <h2>"The evening"</h2>
     <ol class="rooms">
-      for number in session.progress.rooms() { <Row number={number} on.choose={choose(number)}/> }
+      for number in session.progress.rooms() {
+        <Row id={:numbered(number)} on.choose={choose(:numbered(number))}/>
+      }
     </ol>
+    if not @links.is_empty() {
+      <h2 id="sent">"Sent to you"</h2>
+      <ol class="rooms sent" aria-labelledby="sent">
+        for link in @links key link.code { <Row id={:sent(link)} on.choose={choose(:sent(link))}/> }
+      </ol>
+    }
     <footer><button on.click={on.close()}>"Close"</button></footer>
   </dialog.Dialog>
 }
 
-view Row(number: PartyNumber, on.choose) {
-  live dealt = deal(number)
-  live best = session.progress.visit(:numbered(number)).best
-  live is_current = session.showing == :numbered(number)
+view Row(id: PartyId, on.choose) {
+  live dealt = id.party()
+  live best = session.progress.visit(id).best
+  live is_current = id == session.showing
 
   <li>
     <button class="plain" aria-current={@is_current} autofocus={@is_current} on.click={on.choose()}>
       <small>{@dealt.hour()}</small>
       <span>
-        <b>{@dealt.title()}</b>
+        if id is :sent(link) {
+          <b><bdi>{link.note.name}</bdi>", on "<bdi>{link.note.topic}</bdi></b>
+        } else {
+          <b>{@dealt.title()}</b>
+        }
         if @best > 0 { <i>"“{@dealt.friends_remark()}”"</i> }
       </span>
       <StarRow stars={@best}/>

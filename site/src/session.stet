@@ -3,12 +3,14 @@ import storage
 
 import ./draft { Draft }
 import ./game { Move, Outcome }
+import ./link { Link }
 import ./party { PartyId }
 import ./progress { Progress }
 import ./wording
 
 live saved = storage.slot("progress", Progress(), on.outside_change: follow_other_tab())
 var outcome: Outcome? = none
+var is_link_damaged = false
 var draft = Draft.typed("")
 
 pub live progress = @saved.value
@@ -19,6 +21,7 @@ pub live lit = @draft.lit(@game.ribbon)
 pub live disputed = @draft.disputed(@game.ribbon)
 
 pub live message = match @outcome {
+  _ if @is_link_damaged => wording.damaged_link
   _ if @game.is_won() => wording.victory(@game)
   some(last) => wording.describe(last, @game)
   none => wording.prompt(@game)
@@ -55,6 +58,7 @@ pub fn undo() { play(:put_back(@game.ribbon.lifted.size - 1)) }
 pub fn play(move: Move) {
   id = @showing
   seen = @progress.visit(id).moves
+  @is_link_damaged = false
   @outcome = @saved.change(it => {
     it.go_to(id)
 
@@ -79,8 +83,14 @@ pub fn go_to(id: PartyId) {
   forget_turn()
 }
 
+// A damaged link saves nothing.
+pub fn open_link(code: Str) {
+  if Link.read(code) is some(link) { go_to(:sent(link)) } else { @is_link_damaged = true }
+}
+
 fn forget_turn() {
   @outcome = none
+  @is_link_damaged = false
   @draft = :typed("")
 }
 

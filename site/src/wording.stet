@@ -2,6 +2,8 @@
 import ./game { Game, Outcome }
 import ./word { Word }
 
+pub const damaged_link = "That link is damaged, so you’re still in the room that you were in."
+
 pub fn describe(outcome: Outcome, game: Game) -> Text {
   match outcome {
     :heard(text, speaker) => "{name(game, speaker)} said “{text}”. The room gets a little quieter."

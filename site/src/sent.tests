@@ -1,0 +1,177 @@
+// Opening, playing and keeping a party that someone has sent.
+import test_tabs { BrowserTab, css, open_blank_tab, wait }
+
+import ./helpers {
+  address_of, go_to, hall_words, homecoming, lift, link_to, open_party, proposal, ribbon_text,
+  saved_lifts, status, words_in,
+}
+
+with test_tabs
+
+fn bubble_of(tab: BrowserTab, name: Str) -> Text {
+  tab.texts(css(".stage li")).filter(text => text.starts_with(name)).join("|")
+}
+
+fn sent_rows(tab: BrowserTab) -> List<Text> {
+  tab.click(css(".whereabouts"))
+  rows = tab.texts(css(".sent li"))
+  tab.press("escape")
+  rows
+}
+
+fn letters_of(tab: BrowserTab, name: Str) -> Text {
+  names = List.filled_by(ribbon_text(tab).size, i => tab.name_of(css(".letter:nth-child({i + 1})")))
+  names.filter(told => told.ends_with("{name}’s")).map(told => Text(told[..1])).join("")
+}
+
+test "a link opens the same party in any browser, and its guests' words win it" {
+  set_time_limit(120s)
+  link = link_to(proposal)
+  (tab, other) = (open_party(address_of(link)), open_party(address_of(link), browser: "phone"))
+  expect tab.screen() == other.screen()
+  expect bubble_of(tab, "Sam") == "Sam, on a question: (4 letters) (3 letters) (5 letters) me?"
+  expect letters_of(tab, "Sam") == "willyoumarry"
+  expect status(tab).starts_with("Your friend Sam is being drowned out.")
+  expect not tab.screen().contains("Wren") and not tab.screen().contains("marry")
+  lift(tab, words_in(link))
+  expect status(tab) == "The room falls quiet. Sam turns around: “Will you marry me?”"
+  expect tab.name_of(css(".score .stars")) == "3 of 3 stars"
+  expect sent_rows(tab) == ["7 pm Sam, on a question “Will you marry me?” ★★★"]
+  tab.click("Play it again")
+  expect tab.texts(css(".stage li")) == other.texts(css(".stage li"))
+  expect ribbon_text(tab) == ribbon_text(other)
+}
+
+test "only a sender's hidden letters are hints, and a win leads back to the room that was left" {
+  set_time_limit(120s)
+  tab = open_party()
+  go_to(tab, "The Gallery")
+  tab.visit(address_of(link_to(homecoming)))
+  expect bubble_of(tab, "Sam") == "Sam, on a question: I'm (4 letters) at 7, José!"
+  for letter in ["h", "o", "m", "e"] {
+    tab.press_in("Lean toward Sam", "enter")
+    expect status(tab) == "You lean toward Sam, and catch the letter “{letter}”."
+  }
+
+  tab.press_in("Lean toward Sam", "enter")
+  expect status(tab) == "There’s nothing more to catch from Sam just now."
+  lift(tab, words_in(link_to(homecoming)))
+  expect tab.texts(css(".score")) == ["★★☆ 4 hints, 0 misheard words put back"]
+  expect status(tab) == "The room falls quiet. Sam turns around: “I'm HOME at 7, José!”"
+  tab.click("Back to the evening")
+  expect tab.texts(css(".whereabouts")) == ["The Gallery"]
+}
+
+test "a name that looks like markup is shown as it was typed" {
+  tab = open_party(address_of(link_to(proposal, name: "<b>Al</b>")))
+  expect tab.texts(css(".whereabouts")) == ["From <b>Al</b>"]
+    and tab.is_visible("Lean toward <b>Al</b>")
+  expect sent_rows(tab) == ["7 pm <b>Al</b>, on a question ☆☆☆"]
+}
+
+// The save is from before there were links. Then "marry" is lifted and a hint is taken.
+fn begin_two_games() -> BrowserTab {
+  tab = open_party()
+  visits = `[[1,{"moves":` + saved_lifts("glad") + `,"best":0}]]`
+  tab.store(:local, "progress", `{"current":1,"visits":` + visits + "}")
+  tab.visit(address_of(link_to(proposal)))
+  lift(tab, "marry")
+  tab.press_in("Lean toward Sam", "enter")
+  tab
+}
+
+const begun = "Sam, on a question: w(4 letters) (3 letters) marry me?"
+
+test "a sent party is kept apart from the rooms, and its link resumes it" {
+  set_time_limit(120s)
+  tab = begin_two_games()
+  tab.reload()
+  expect bubble_of(tab, "Sam") == begun
+  go_to(tab, "The Hall")
+  tab.reload()
+  expect tab.texts(css(".whereabouts")) == ["The Hall"] and tab.is_visible("35 letters left")
+  expect sent_rows(tab) == ["7 pm Sam, on a question ☆☆☆"]
+  lift(tab, hall_words.replace("glad ", ""))
+  expect tab.texts(css(".score")) == ["★★★ 0 hints, 0 misheard words put back"]
+
+  tab.visit(address_of(link_to(proposal)))
+  expect bubble_of(tab, "Sam") == begun and sent_rows(tab).size == 1
+  tab.visit(address_of(link_to(proposal, :roof)))
+  expect bubble_of(tab, "Sam") == "Sam, on a question: (4 letters) (3 letters) (5 letters) me?"
+  expect sent_rows(tab) == ["dawn Sam, on a question ☆☆☆", "7 pm Sam, on a question ☆☆☆"]
+
+  tab.click(css(".whereabouts"))
+  tab.click(css(".sent button", showing: "7 pm"))
+  lift(tab, words_in(link_to(proposal)).replace("marry", ""))
+  expect tab.texts(css(".score")) == ["★★★ 1 hint, 0 misheard words put back"]
+}
+
+const damaged = "That link is damaged, so you’re still in the room that you were in."
+
+// link.tests tries every cut and every change.
+test "a damaged link says so, changes nothing, and leaves the room to be played" {
+  set_time_limit(120s)
+  tab = begin_two_games()
+  go_to(tab, "The Hall")
+  save = tab.stored(:local, "progress")
+  code = link_to(proposal).code
+  changed = ["A", "%", "#", "?", "é"].map(char => code[..20] + char + code[21..])
+  for broken in changed + [code[..1], code[..40], code[..code.size - 1], "a".repeat(10_000)] {
+    tab.reload()
+    expect status(tab) != damaged
+    tab.visit("/#{broken}")
+    expect status(tab) == damaged and tab.is_visible("35 letters left")
+    expect tab.stored(:local, "progress") == save
+  }
+
+  lift(tab, "you")
+  expect status(tab) == "Wren said “you”. The room gets a little quieter."
+}
+
+test "a damaged link says so over a room that has been won" {
+  tab = open_party()
+  visits = `[[1,{"moves":` + saved_lifts(hall_words) + `,"best":3}]]`
+  tab.store(:local, "progress", `{"current":1,"visits":` + visits + "}")
+  other = open_party("/#x")
+  expect status(other) == damaged
+  other.click("Play it again")
+  expect status(other).starts_with("Your friend Wren")
+}
+
+test "a tab that missed another's link plays in the party that it shows, and both are kept" {
+  set_time_limit(120s)
+  first = open_party(address_of(link_to(proposal)))
+
+  // The second tab is in another browser, so that the first hears nothing of what it saves.
+  second = open_party(address_of(link_to(proposal)), browser: "elsewhere")
+  second.visit(address_of(link_to(homecoming, name: "Jo")))
+  lift(second, "home")
+  first.store(:local, "progress", second.stored(:local, "progress"), is_heard: false)
+  lift(first, "will")
+  expect bubble_of(first, "Sam") == "Sam, on a question: will (3 letters) (5 letters) me?"
+  expect ribbon_text(first).size == words_in(link_to(proposal)).replace(" ", "").size - 4
+  expect sent_rows(first) == ["7 pm Jo, on a question ☆☆☆", "7 pm Sam, on a question ☆☆☆"]
+  go_to(first, "Jo, on")
+  expect bubble_of(first, "Jo") == "Jo, on a question: I'm home at 7, José!"
+  expect ribbon_text(first) == ribbon_text(second)
+}
+
+test "two tabs keep each other's words in a sent party" {
+  set_time_limit(120s)
+  address = address_of(link_to(proposal))
+  (first, second) = (open_party(address), open_party(address))
+  first.type(css("#word"), "will")
+  second.type(css("#word"), "marry")
+  first.press("enter")
+  second.press("enter")
+  expect bubble_of(first, "Sam") == "Sam, on a question: will (3 letters) marry me?"
+  expect ribbon_text(first) == ribbon_text(second)
+}
+
+test "a link can be played with no room to save it" {
+  tab = open_party()
+  tab.set_storage_full(true)
+  tab.visit(address_of(link_to(proposal)))
+  lift(tab, "will marry")
+  expect bubble_of(tab, "Sam") == "Sam, on a question: will (3 letters) marry me?"
+}
