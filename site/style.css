@@ -14,7 +14,7 @@
 }
 
 html, body, main { background: var(--night); color: var(--paper) }
-dialog, input { background: #241833; color: var(--paper) }
+dialog, input, select { background-color: #241833; color: var(--paper) }
 button.primary { background: var(--gold); color: var(--night) }
 button.primary:hover { background: #ffda7a }
 
@@ -34,7 +34,8 @@ main > header {
 
 h1 {
   margin: 0 auto 0 0;
-  font-size: clamp(0.9rem, 3.4vw, 1.35rem);
+  min-width: 7.4em;
+  font-size: clamp(0.75rem, 3.4vw, 1.35rem);
   font-style: italic;
   font-weight: normal;
   line-height: 1.15;
@@ -166,7 +167,17 @@ dialog h2 { font-size: 1.5rem; font-style: italic; font-weight: normal; outline:
 .rooms small { color: var(--dim) }
 .rooms i { display: block; color: var(--gold); font-family: var(--font-heading) }
 
+.send { gap: 0.75rem }
+.send small { color: var(--dim) }
+.send .problem { color: #ff9aa8 }
+.preview { margin: 0; color: var(--dim); overflow-wrap: anywhere }
+.preview mark { padding: 0 0.3em; border-radius: 5px; background: var(--gold); color: var(--night) }
+.share { display: grid; grid-template-columns: minmax(0, 1fr) auto; align-items: end; gap: 0.25rem 0.5rem }
+
 @media (max-width: 800px) {
+  /* Buttons show only their icons, and keep their words for screen readers. */
+  header .caption { position: absolute; clip-path: inset(50%); width: 1px; overflow: hidden; white-space: nowrap }
+
   main > footer { min-height: 10rem }
   main > footer [role="status"] { min-height: 2.7em; font-size: 0.875rem; line-height: 1.35 }
 }
@@ -199,7 +210,9 @@ dialog h2 { font-size: 1.5rem; font-style: italic; font-weight: normal; outline:
 @media (max-width: 600px) {
   main { grid-template-rows: auto minmax(384px, 1fr) auto }
   main > header { gap: 0; padding-inline: 0.75rem 0.25rem }
-  main > header button { padding-inline: 0.5rem }
+  main > header button { padding-inline: 0.4rem }
+  main > header .whereabouts { gap: 2px; padding-inline: 0.25rem }
+  .three button, .three .primary { padding-inline: 0.5rem; white-space: normal; line-height: 1.15 }
 
   /* Buttons show only their icons, and keep their words for screen readers. */
   .caption { position: absolute; clip-path: inset(50%); width: 1px; overflow: hidden; white-space: nowrap }

@@ -9,6 +9,7 @@ import ./help { Help }
 import ./result { Result }
 import ./ribbon { Ribbon }
 import ./rooms { Rooms }
+import ./send { Send }
 import ./session
 import ./sound
 import ./stage { Stage }
@@ -29,6 +30,7 @@ fn catch_letter(event: KeyEvent) {
 view Page() {
   var shows_rooms = false
   var shows_help = false
+  var shows_send = false
 
   // A link's code is all that follows its #. It's then taken out of the address, so that a reload
   // goes by the save, and stays in whichever room the player has gone on to.
@@ -40,6 +42,7 @@ view Page() {
     session.open_link(code)
     @shows_rooms = false
     @shows_help = false
+    @shows_send = false
     router.replace(Href.on_this_site(page) else "/")
   }
 
@@ -48,6 +51,9 @@ view Page() {
       <h1>"A Voice Across the Party"</h1>
       <button class="ghost whereabouts" aria-haspopup="dialog" on.click={@shows_rooms = true}>
         <span>{session.game.party.title()}</span><Icon name={icons.chevron_down}/>
+      </button>
+      <button class="ghost" aria-haspopup="dialog" on.click={@shows_send = true}>
+        <Icon name={icons.send}/><span class="caption">"Send a remark"</span>
       </button>
       <button class="ghost" aria-pressed={sound.is_on} on.click={sound.toggle()}>
         <Icon name={if sound.is_on { icons.volume_2 } else { icons.volume_x }}/>
@@ -60,10 +66,11 @@ view Page() {
     <Stage/>
     <footer>
       <p role="status">{session.message}</p>
-      if session.game.is_won() { <Result/> } else { <Controls/> }
+      if session.game.is_won() { <Result on.reply={@shows_send = true}/> } else { <Controls/> }
     </footer>
     if @shows_rooms { <Rooms on.close={@shows_rooms = false}/> }
     if @shows_help { <Help on.close={@shows_help = false}/> }
+    if @shows_send { <Send on.close={@shows_send = false}/> }
     <tooltips.Tooltips/>
   </main>
 }

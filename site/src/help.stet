@@ -42,6 +42,17 @@ pub view Help(on.close) {
         "Each hint is a slip, and so is each misheard word that you put back. Up to one slip "
         "earns three stars, and up to six earn two."
       </p>
+      <p>
+        <b>"Send a remark"</b>
+        " hides your own words in a party, in the room that you choose, and gives you a link to "
+        "send. Words in the game’s list are hidden, and the rest show in your bubble from the start."
+      </p>
+      <p>
+        <b>"If you’re sent a link,"</b>
+        " it opens straight into that party, with the sender in gold, in Wren’s place. Win, and they "
+        "say their remark. It’s saved with the rooms, under “Sent to you”, and opening the link "
+        "again resumes it. A damaged link opens nothing, so ask for it again."
+      </p>
     </div>
     <footer><button class="primary" on.click={on.close()}>"Back to the party"</button></footer>
   </dialog.Dialog>

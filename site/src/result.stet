@@ -6,7 +6,7 @@ import ./party { deal }
 import ./session
 import ./wording
 
-pub view Result() {
+pub view Result(on.reply) {
   live is_sent = session.showing is :sent(_)
   live room = session.progress.current
   live next = if @is_sent { @room } else { session.progress.first_unwon_after(@room) }
@@ -21,8 +21,9 @@ pub view Result() {
   <p class="score">
     <StarRow stars={session.game.stars()}/>{wording.score(session.game)}
   </p>
-  <div class="entry result">
+  <div class="entry result" class.three={@is_sent}>
     <button on.click={session.start_over()}>"Play it again"</button>
+    if @is_sent { <button aria-haspopup="dialog" on.click={on.reply()}>"Send one back"</button> }
     <button id="next" class="primary" on.click={session.go_to(:numbered(@next))}>
       if @is_sent { "Back to the evening" } else { "On to {deal(@next).title()}" }
     </button>

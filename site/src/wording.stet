@@ -1,5 +1,6 @@
 // What the page says about each move.
 import ./game { Game, Outcome }
+import ./note { Field, Problem }
 import ./word { Word }
 
 pub const damaged_link = "That link is damaged, so you’re still in the room that you were in."
@@ -47,6 +48,17 @@ pub fn victory(game: Game) -> Text {
 pub fn score(game: Game) -> Text {
   hints = game.hinted.size.with_noun("hint", "hints")
   "{hints}, {game.retractions.with_noun("misheard word", "misheard words")} put back"
+}
+
+// Why the form makes no link.
+pub fn problem(field: Field, found: Problem) -> Text {
+  what = if field == :sender { "name" } else { field.name }
+  match found {
+    :empty => "The {what} can’t be blank."
+    :too_long(count) => "The {what} has {count} characters, and the most is {field.limit}."
+    :does_not_print => "The {what} has a character that doesn’t print."
+    :hides_nothing => "The remark hides nothing. It needs a word that’s in the game’s list."
+  }
 }
 
 // A guest's speech bubble, for those who can't see the canvas.

@@ -1,0 +1,111 @@
+import test_tabs { BrowserTab, css, role }
+
+import ./helpers {
+  address_of, hall_words, homecoming, lift, link_to, open_party, proposal, ribbon_text, words_in,
+}
+
+with test_tabs
+
+fn fill_in(tab: BrowserTab, name: Str, topic: Str, remark: Str) {
+  tab.type("Your name", name)
+  tab.type("Topic", topic)
+  tab.type("Remark", remark)
+}
+
+fn open_form() -> BrowserTab {
+  tab = open_party()
+  tab.click("Send a remark")
+  tab
+}
+
+fn code_shown(tab: BrowserTab) -> Text { tab.value("Your link").cut('#').1 else "" }
+
+test "the form shows what will be hidden, makes a link to copy, and changes no game" {
+  set_time_limit(120s)
+  tab = open_party()
+  lift(tab, "glad")
+  (save, ribbon) = (tab.stored(:local, "progress"), ribbon_text(tab))
+  tab.click("Send a remark")
+  expect tab.count(css(".problem")) == 0
+  fill_in(tab, "Sam", "a question", "Will you mar")
+  expect tab.texts(css("mark")) == ["Will", "you", "mar"]
+  tab.type("Remark", proposal)
+  expect tab.texts(css(".preview")) == ["Will be hidden: Will you marry"]
+  tab.click("Make a link")
+  expect tab.is_focused("Your link") and code_shown(tab) == link_to(proposal).code
+  tab.click("Copy")
+  expect tab.copied() == tab.value("Your link") and tab.is_visible("Copied.")
+  expect tab.value("Your link").starts_with("http") and tab.value("Your link").contains("/#")
+
+  tab.type("Room", "The Roof")
+  tab.type("Remark", homecoming)
+  expect tab.texts(css("mark")) == ["HOME"] and not tab.is_visible("Copied.")
+  expect code_shown(tab) == link_to(homecoming, :roof).code
+  tab.click("Close")
+  expect tab.stored(:local, "progress") == save and ribbon_text(tab) == ribbon
+  expect tab.value(css("#word")) == ""
+}
+
+test "a mistake is explained, keeps the text and makes no link" {
+  set_time_limit(120s)
+  tab = open_form()
+  longest = "Thank you for everything, Otto"
+  fill_in(tab, "Christabella", "our anniversary", longest)
+  tab.press("enter")
+  expect tab.texts(css("mark")) == ["Thank", "you", "for", "everything"]
+  mistakes = [
+    ("Remark", "Hi Sam", "The remark hides nothing. It needs a word that’s in the game’s list."),
+    (
+      "Remark",
+      "Thank you for everything, Mabel",
+      "The remark has 31 characters, and the most is 30.",
+    ),
+    ("Your name", "   ", "The name can’t be blank."),
+    ("Your name", "Christabellas", "The name has 13 characters, and the most is 12."),
+    ("Topic", "our anniversary!", "The topic has 16 characters, and the most is 15."),
+  ]
+
+  for (field, text, reason) in mistakes {
+    expect tab.count(css("#link")) == 1
+    right = tab.value(field)
+    tab.type(field, text)
+    tab.click("Make a link")
+    expect tab.texts(css(".problem")) == [reason] and tab.count(css("#link")) == 0
+    expect tab.value(field) == text and tab.is_focused(field)
+    tab.type(field, right)
+  }
+}
+
+test "an empty form says all that's missing" {
+  tab = open_form()
+  tab.click("Make a link")
+  expect tab.texts(css(".problem"))
+    == ["The name can’t be blank.", "The topic can’t be blank.", "The remark can’t be blank."]
+}
+
+test "the form can be reached from a won room, and by Send one back" {
+  set_time_limit(120s)
+  tab = open_party()
+  lift(tab, hall_words)
+  expect not tab.is_visible("Send one back")
+  tab.click("Send a remark")
+  tab.click("Close")
+  tab.visit(address_of(link_to(proposal)))
+  lift(tab, words_in(link_to(proposal)))
+  tab.click("Send one back")
+  expect tab.is_focused("Your name") and tab.value("Remark") == ""
+}
+
+test "a link that's opened over its own form closes that, so that the remark isn't given away" {
+  tab = open_form()
+  fill_in(tab, "Sam", "a question", proposal)
+  tab.press("enter")
+  tab.visit("/#{code_shown(tab)}")
+  expect tab.is_visible("From Sam") and not tab.screen().contains("marry")
+}
+
+test "How to play explains sending, and where a sent party is kept" {
+  tab = open_party()
+  tab.click("How to play")
+  expect tab.has_text(css(".help"), "Send a remark") and tab.has_text(css(".help"), "Sent to you")
+}
