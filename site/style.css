@@ -33,8 +33,9 @@ main > header {
 }
 
 h1 {
-  margin: 0 auto 0 0;
-  min-width: 7.4em;
+  flex: 1;
+  margin: 0;
+  min-width: max-content;
   font-size: clamp(0.75rem, 3.4vw, 1.35rem);
   font-style: italic;
   font-weight: normal;
@@ -42,7 +43,7 @@ h1 {
 }
 
 /* A sender's name is whole in their bubble, so here it can give way. */
-.whereabouts { min-width: 0 }
+.whereabouts { flex-shrink: 1; min-width: 0 }
 .whereabouts span { overflow: hidden; text-overflow: ellipsis; white-space: nowrap }
 
 .stage {
@@ -209,10 +210,14 @@ dialog h2 { font-size: 1.5rem; font-style: italic; font-weight: normal; outline:
 /* The tests in scene/seats.tests check that the picture fits this height, and the next rule's. */
 @media (max-width: 600px) {
   main { grid-template-rows: auto minmax(384px, 1fr) auto }
+
+  /* A sender's remark can take more lines, and by then the ribbon has gone. */
+  main:has(.sent-result) { grid-template-rows: auto minmax(344px, 1fr) auto }
+  h1 { min-width: 7.4em }
   main > header { gap: 0; padding-inline: 0.75rem 0.25rem }
   main > header button { padding-inline: 0.4rem }
   main > header .whereabouts { gap: 2px; padding-inline: 0.25rem }
-  .three button, .three .primary { padding-inline: 0.5rem; white-space: normal; line-height: 1.15 }
+  .sent-result button, .sent-result .primary { flex: auto; padding-inline: 0.5rem; white-space: normal; line-height: 1.15 }
 
   /* Buttons show only their icons, and keep their words for screen readers. */
   .caption { position: absolute; clip-path: inset(50%); width: 1px; overflow: hidden; white-space: nowrap }
@@ -221,6 +226,7 @@ dialog h2 { font-size: 1.5rem; font-style: italic; font-weight: normal; outline:
 /* On a phone that's held sideways, the message goes beside the field. */
 @media (min-width: 601px) and (max-height: 651px) {
   main { grid-template-rows: auto minmax(272px, 1fr) auto }
+  main:has(.sent-result) { grid-template-rows: auto minmax(232px, 1fr) auto }
 
   main > footer {
     display: grid;

@@ -2,8 +2,8 @@
 import test_tabs { BoundingBox, BrowserTab, css, open_blank_tab, wait }
 
 import ./fit { all_fits }
-import ./helpers { lift, saved_lifts, status, tap_letters }
-import ./party { PartyNumber, deal }
+import ./helpers { address_of, lift, link_to, saved_lifts, status, tap_letters, words_in }
+import ./party { PartyNumber, deal, deal_sent }
 
 with test_tabs
 
@@ -115,4 +115,72 @@ test "a long message, many misheard words and a win all fit, on any screen that'
   show_save(tab, 1, "win ice glad cold you your came hat night pet fee")
   expect tab.is_visible("Play it again")
   expect_all_in_sight(tab, screen)
+}
+
+fn press_keys(tab: BrowserTab, text: Str) {
+  for char in text.chars {
+    tab.press(if char == ' ' { "space" } else { "{char}" })
+  }
+}
+
+fn tab_to(tab: BrowserTab, target: Str) {
+  for _ in 0..12 {
+    if tab.is_focused(target) { return }
+    tab.press("shift+tab")
+  }
+
+  expect tab.is_focused(target)
+}
+
+test "the keyboard alone sends the longest remarks on a small screen, and wins them, all in sight" {
+  set_time_limit(300s)
+  screen = each(upright, sideways)
+  remark = each(
+    "Congratulations, you did well!",
+    "sorry about every piano night",
+    "sees sees sees sees sees sees",
+  )
+
+  tab = open_on(screen, 1)
+  tab_to(tab, "Send a remark")
+  tab.press("enter")
+  for text in ["Christabella", "our anniversary", remark] {
+    press_keys(tab, text)
+    tab.press("tab")
+  }
+
+  tab.press("end")
+  tab.press("shift+tab")
+  tab.press("enter")
+  link = link_to(remark, :roof, "Christabella", "our anniversary")
+  expect tab.value("Your link").ends_with(address_of(link))
+  expect not tab.overflows_horizontally(css("dialog"))
+  tab.press("tab")
+  tab.press("enter")
+  expect tab.copied() == tab.value("Your link")
+
+  tab.visit(address_of(link))
+  wait(1s)
+  expect tab.count(css(".letter")) == deal_sent(link).letters.size
+  expect_all_in_sight(tab, screen)
+  press_keys(tab, words_in(link) + " ")
+  expect status(tab) == "The room falls quiet. Christabella turns around: “{remark}”"
+  expect tab.count(css(".result button")) == 3 and not tab.overflows_horizontally(css(".result"))
+  expect_all_in_sight(tab, screen)
+}
+
+test "a sender's widest name and remark leave the messages room on a small screen" {
+  set_time_limit(120s)
+  screen = each(upright, sideways)
+  wide = each("W", "😀")
+  link = link_to("you " + wide.repeat(26), :hall, wide.repeat(12), wide.repeat(15))
+  tab = open_on(screen, 1)
+  tab.visit(address_of(link))
+  wait(1s)
+  expect_all_in_sight(tab, screen)
+  lift(tab, words_in(link))
+  expect tab.is_visible("Send one back")
+  expect_all_in_sight(tab, screen)
+  tab.click(css(".whereabouts"))
+  expect not tab.overflows_horizontally(css("dialog"))
 }

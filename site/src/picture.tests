@@ -1,7 +1,9 @@
 // Reads the canvas back, and compares it with answers that were worked out by hand.
 import test_tabs { BrowserTab, css, wait }
 
-import ./helpers { go_to, hall_words, lift, open_party, scene_in }
+import ./game { replay }
+import ./helpers { address_of, go_to, hall_words, homecoming, lift, link_to, open_party, scene_in }
+import ./party { deal_sent }
 import ./scene/geometry { Area, Point }
 import ./scene/scene { Scene }
 import ./scene/seats { Seat, head_height }
@@ -76,6 +78,25 @@ test "a heard word is written in its own blanks" {
   lift(tab, "you")
   wren = scene_in(tab, 1, []).seats[1]
   expect [0, 3, 5, 6, 7, 9, 12].filter(offset => is_written(tab, wren, offset)) == [5, 6, 7]
+}
+
+test "a sender's bubble is gold, and has what's given but not what's hidden" {
+  tab = open_still()
+  party = deal_sent(link_to(homecoming))
+  tab.visit(address_of(link_to(homecoming)))
+  wait(2s)
+  canvas = tab.bounding_box(css("canvas"))
+  sam = Scene(replay(party, []), canvas.width, canvas.height).seats[party.friend_seat()]
+  expect code_of(hex_at(tab, Point { x: sam.bubble.right() - 8.0, y: sam.bubble.top + 8.0 })) == "G"
+  expect [0, 1, 2, 3].all(offset => not is_written(tab, sam, offset))
+  for given in sam.given {
+    points = List.filled_by(12, i => Point { ..given.middle, x: given.middle.x + F64(i - 6) })
+    expect points.any(point => code_of(hex_at(tab, point)) != " ")
+  }
+
+  lift(tab, "home")
+  wait(2s)
+  expect sam.given.size == 3 and [0, 1, 2, 3].all(offset => is_written(tab, sam, offset))
 }
 
 // The color at each guest's chin, which is hair until they turn around.

@@ -21,7 +21,7 @@ pub view Result(on.reply) {
   <p class="score">
     <StarRow stars={session.game.stars()}/>{wording.score(session.game)}
   </p>
-  <div class="entry result" class.three={@is_sent}>
+  <div class="entry result" class.sent-result={@is_sent}>
     <button on.click={session.start_over()}>"Play it again"</button>
     if @is_sent { <button aria-haspopup="dialog" on.click={on.reply()}>"Send one back"</button> }
     <button id="next" class="primary" on.click={session.go_to(:numbered(@next))}>

@@ -59,9 +59,11 @@ fn fill(words: [List<Glyph>], columns: F64, widest_whole: F64) -> List<List<Glyp
   lines + [line]
 }
 
+// A word that's broken carries at least two characters over, so that a comma isn't left alone.
 fn count_that_fit(word: [Glyph], space: F64) -> Int {
+  if width_of(word) <= space { return word.size }
   var count = 0
-  while count < word.size and width_of(word[..count + 1]) <= space { count += 1 }
+  while count < word.size - 2 and width_of(word[..count + 1]) <= space { count += 1 }
   if splits_blanks(word, count) { count - 1 } else { count }
 }
 
