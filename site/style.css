@@ -164,7 +164,7 @@ dialog h2 { font-size: 1.5rem; font-style: italic; font-weight: normal; outline:
 }
 
 .rooms button:is(:hover, [aria-current="true"]) { background: var(--raised) }
-.rooms button > span:not(.stars) { overflow-wrap: anywhere }
+.sent :is(b, i) { overflow-wrap: anywhere }
 .rooms small { color: var(--dim) }
 .rooms i { display: block; color: var(--gold); font-family: var(--font-heading) }
 
@@ -214,9 +214,11 @@ dialog h2 { font-size: 1.5rem; font-style: italic; font-weight: normal; outline:
   /* A sender's remark can take more lines, and by then the ribbon has gone. */
   main:has(.sent-result) { grid-template-rows: auto minmax(344px, 1fr) auto }
   h1 { min-width: 7.4em }
-  main > header { gap: 0; padding-inline: 0.75rem 0.25rem }
+  main > header { gap: 0; padding-inline: 0.5rem 0 }
   main > header button { padding-inline: 0.4rem }
-  main > header .whereabouts { gap: 2px; padding-inline: 0.25rem }
+  main > header .whereabouts { gap: 2px; padding-inline: 0.25rem; font-size: 0.8125rem }
+  .sent button { grid-template-columns: 1fr auto }
+  .sent button > span:not(.stars) { grid-area: 2 / span 2 }
   .sent-result button, .sent-result .primary { flex: auto; padding-inline: 0.5rem; white-space: normal; line-height: 1.15 }
 
   /* Buttons show only their icons, and keep their words for screen readers. */

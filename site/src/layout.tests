@@ -91,6 +91,7 @@ test "every room fits a small screen, and its canvas has the height that the pic
   // The button after this win has that title too.
   show_save(tab, 109, deal(109).guests.map(guest => guest.remark.text).join(" "))
   expect tab.is_visible("On to After-party 100")
+  expect not tab.overflows_horizontally(css(".whereabouts span"))
   expect_all_in_sight(tab, screen)
 }
 
@@ -162,6 +163,7 @@ test "the keyboard alone sends the longest remarks on a small screen, and wins t
   tab.visit(address_of(link))
   wait(1s)
   expect tab.count(css(".letter")) == deal_sent(link).letters.size
+  expect not tab.overflows_horizontally(css(".whereabouts span"))
   expect_all_in_sight(tab, screen)
   press_keys(tab, words_in(link) + " ")
   expect status(tab) == "The room falls quiet. Christabella turns around: “{remark}”"
