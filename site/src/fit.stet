@@ -10,6 +10,18 @@ pub spec fn is_fit(slots: [Slot], word: [u8], places: [Int]) -> Bool {
     and every i in 1..places.size { places[i - 1] < places[i] }
 }
 
+pub fn fits_at(slots: [Slot], word: [u8], places: [Int]) -> Bool {
+  claim result == is_fit(slots, word, places)
+
+  if places.size != word.size { return false }
+  for i, place in places {
+    if not (0 <= place < slots.size and slots[place] == word[i]) { return false }
+    if i > 0 and places[i - 1] >= place { return false }
+  }
+
+  true
+}
+
 // The fit whose letters are furthest to the left. This takes one pass, whatever the text.
 pub fn first_fit(slots: [Slot], word: [u8]) -> List<Int>? {
   claim if result is some(places) { is_fit(slots, word, places) }
@@ -29,8 +41,8 @@ pub fn first_fit(slots: [Slot], word: [u8]) -> List<Int>? {
   if places.size == word.size { places } else { none }
 }
 
-// A real word fits a party's ribbon in up to some thousands of ways, which are quick to list. Other
-// text can fit in hundreds of thousands.
+// Every fit, from the leftmost on. There can be too many for the page to list, so it's the tests
+// that call this, to check the search that the page uses.
 pub fn all_fits(slots: [Slot], word: [u8]) -> List<List<Int>> {
   claim every places in result { is_fit(slots, word, places) }
   claim every places: List<Int> {
@@ -43,7 +55,7 @@ pub fn all_fits(slots: [Slot], word: [u8]) -> List<List<Int>> {
 }
 
 // Each way to follow one of `starts` with a later place that has this letter.
-fn continuations(slots: [Slot], starts: [List<Int>], char: u8) -> List<List<Int>> {
+pub fn continuations(slots: [Slot], starts: [List<Int>], char: u8) -> List<List<Int>> {
   claim every places: List<Int> {
     result.has(places) == (ends_on(slots, places, char) and starts.has(places[..places.size - 1]))
   }

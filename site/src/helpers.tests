@@ -81,7 +81,12 @@ pub fn saved_lifts(words: Str) -> Text {
   "[" + words.words().list().map(word => `{"lift":"` + word + `"}`).join(",") + "]"
 }
 
-pub fn link_to(remark: Str, room: Room = :hall, name: Str = "Sam", topic: Str = "a question") -> Link {
+pub fn link_to(
+  remark: Str,
+  room: Room = :hall,
+  name: Str = "Sam",
+  topic: Str = "a question",
+) -> Link {
   Link.to(Note(name, topic, remark, room)) else panic("that can't be sent")
 }
 
@@ -104,4 +109,6 @@ pub fn drawn_remark(first: u16, rest: [u16]) -> Text {
 
 pub fn address_of(link: Link) -> Text { "/#{link.code}" }
 
-pub fn words_in(link: Link) -> Text { deal_sent(link).guests.map(guest => guest.remark.text).join(" ") }
+pub fn words_in(link: Link) -> Text {
+  deal_sent(link).guests.map(guest => guest.remark.text).join(" ")
+}

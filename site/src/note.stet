@@ -9,7 +9,13 @@ import ./script { Room }
 pub data Note { name: Text, topic: Text, remark: Text, room: Room, edition: Int }
 
 // Links hold this, so the names are short and mustn't change.
-Note is Json { name as "n"; topic as "t"; remark as "r"; room as "p"; edition as "e" }
+Note is Json {
+  name as "n"
+  topic as "t"
+  remark as "r"
+  room as "p"
+  edition as "e"
+}
 
 pub fn Note.new(name: Str, topic: Str, remark: Str, room: Room) -> Note {
   Note {

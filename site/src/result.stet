@@ -23,7 +23,9 @@ pub view Result(on.reply) {
   </p>
   <div class="entry result" class.sent-result={@is_sent}>
     <button on.click={session.start_over()}>"Play it again"</button>
-    if @is_sent { <button aria-haspopup="dialog" on.click={on.reply()}>"Send one back"</button> }
+    if @is_sent {
+      <button aria-haspopup="dialog" on.click={on.reply()}>"Send one back"</button>
+    }
     <button id="next" class="primary" on.click={session.go_to(:numbered(@next))}>
       if @is_sent { "Back to the evening" } else { "On to {deal(@next).title()}" }
     </button>

@@ -1,5 +1,5 @@
 // The ribbon, and the rules for lifting words out of it and putting them back.
-import ./fit { Slot, all_fits, is_fit, spread }
+import ./fit { Slot, continuations, first_fit, fits_at, is_fit, spread }
 import ./word { Word, is_in_one_of, is_separation, spells }
 
 pub type Refusal = not_a_word | does_not_fit
@@ -176,10 +176,91 @@ pub fn Ribbon.best_fit(self, text: Str) -> List<Int>? {
     }
   }
 
-  all_fits(@slots(), text.bytes).min_by(places => {
+  @gentlest_fits(text.bytes).min_by(places => {
     is_accident = not @spoken.any(word => word.places == places)
     (@damage(places), @swallowed(places), is_accident, spread(places))
   })
+}
+
+// The fits that do the least damage, from the leftmost on. A sender's remark can give a word a
+// hundred thousand fits, so this allows a little more damage each time, until some are found.
+fn Ribbon.gentlest_fits(self, text: [u8]) -> List<List<Int>> {
+  claim every places in result { is_fit(@slots(), text, places) }
+  claim every other: List<Int> {
+    if is_fit(@slots(), text, other) {
+      result.has(other) or any places in result { @damage(places) < @damage(other) }
+    }
+  }
+
+  leftmost = first_fit(@slots(), text) else return []
+  most = @damage(leftmost)
+  for allowed in 0..most {
+    fits = @fits_within(text, allowed)
+    if not fits.is_empty() { return fits }
+  }
+
+  @fits_within(text, most)
+}
+
+// The fits that break no more than `allowed` words. A start that's sure to break more is dropped.
+fn Ribbon.fits_within(self, text: [u8], allowed: Int) -> List<List<Int>> {
+  claim every places in result {
+    is_fit(@slots(), text, places) and @damage(places) <= allowed
+  }
+
+  claim every places: List<Int> {
+    if is_fit(@slots(), text, places) and @damage(places) <= allowed { result.has(places) }
+  }
+
+  slots = @slots()
+  var starts: List<List<Int>> = [[]]
+  for done, char in text {
+    invariant every start in starts { is_fit(slots, text[..done], start) }
+    invariant every places: List<Int> {
+      if is_fit(slots, text, places) and @damage(places) <= allowed { starts.has(places[..done]) }
+    }
+
+    prove every places: List<Int> {
+      if is_fit(slots, text, places) {
+        @sure_damage(places[..done + 1], text[done + 1..]) <= @damage(places)
+      }
+    } by {
+      if is_fit(slots, text, places) { @sure_damage_is_done(text, places, done + 1) }
+    }
+
+    longer = continuations(slots, starts, char)
+    starts = longer.filter(start => @sure_damage(start, text[done + 1..]) <= allowed)
+  }
+
+  starts.filter(places => @damage(places) <= allowed)
+}
+
+// How many intact words are broken by any fit that starts like this, and goes on to spell `rest`.
+fn Ribbon.sure_damage(self, start: [Int], rest: [u8]) -> Int {
+  @spoken.count(word => @dooms(start, rest, word))
+}
+
+// The start has a letter of this word, and has passed another, or will have no use for it.
+fn Ribbon.dooms(self, start: [Int], rest: [u8], word: Word) -> Bool {
+  end = start.last() else return false
+  word.places.any(place => start.has(place))
+    and word.places.any(place => {
+      not start.has(place) and (place < end or not rest.has(@chars[place]))
+    })
+    and @is_intact(word)
+}
+
+proof fn Ribbon.sure_damage_is_done(self, text: [u8], places: [Int], count: Int) {
+  require is_fit(@slots(), text, places), 0 < count <= text.size
+  claim @sure_damage(places[..count], text[count..]) <= @damage(places)
+
+  prove every j in 0..places.size {
+    every i in 0..j { places[i] < places[j] }
+  }
+
+  prove every word in @spoken {
+    if @dooms(places[..count], text[count..], word) { not @spares(places, word) }
+  }
 }
 
 pub fn Ribbon.lift(edit self, text: Str, dictionary: Set<Text>) -> Word {
@@ -250,7 +331,7 @@ pub fn Ribbon.lift_exactly(edit self, word: Word, dictionary: Set<Text>) {
   claim @chars == before.chars and @spoken == before.spoken
 
   if not dictionary.has(word.text) { fail Refusal.not_a_word }
-  if not all_fits(@slots(), word.text.bytes).has(word.places) { fail Refusal.does_not_fit }
+  if not fits_at(@slots(), word.text.bytes, word.places) { fail Refusal.does_not_fit }
   @add_lifted(word)
 }
 

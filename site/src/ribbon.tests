@@ -1,4 +1,7 @@
 import ./dictionary { built_in }
+import ./fit { all_fits }
+import ./helpers { link_to }
+import ./party { deal_sent }
 
 // `owners` has a digit for each letter, which says which spoken word it's from.
 fn ribbon_of(letters: Str, owners: Str) -> Ribbon {
@@ -82,4 +85,34 @@ test "the spoken words separate a ribbon in any order" (
   }
 
   expect ribbon.is_separated()
+}
+
+// Saves rely on the choice, ties included, being the one that was made when every fit was weighed.
+test "the search finds just the fits that do the least damage, in order" (
+  letters: List<u8>,
+  picks: List<u8>,
+) {
+  row = letters.first_items(16)
+  chars = row.map(byte => "est"[Int(byte) % 3]).utf8_lossy()
+  var ribbon = ribbon_of(chars, row.map(byte => "12345"[Int(byte) / 3 % 5]).utf8_lossy())
+  for pick in picks.first_items(4) {
+    text = ["see", "set", "tee", "test", "sees", "tests", "es"][Int(pick) % 7]
+    fits = all_fits(ribbon.slots(), text.bytes)
+    least = fits.map(fit => ribbon.damage(fit)).min()
+    expect ribbon.gentlest_fits(text.bytes) == fits.filter(fit => ribbon.damage(fit) == least)
+    _ = ribbon.lift(text, built_in) catch _ { continue }
+  }
+}
+
+// If all of those are weighed, at every key and every move, then the test runs out of time.
+test "a word that fits a sender's ribbon in 78,315 ways is lifted at once" {
+  ribbon = deal_sent(link_to("sees sees sees sees sees sees", :roof, "n14")).ribbon()
+  expect all_fits(ribbon.slots(), "hostesses".bytes).size == 78_315
+  for _ in 0..100 {
+    var lifted = copy ribbon
+    word = lifted.lift("hostesses", built_in)
+    _ = lifted.put_back(0)
+    lifted.lift_exactly(word, built_in)
+    expect stranded(lifted).size == 7
+  }
 }

@@ -68,7 +68,11 @@ pub fn write(pen: Pen, color: Str, font: Str, text: Str, x: F64, y: F64, most_wi
   pen.font = font
   pen.text_align = :center
   pen.text_baseline = :middle
-  if most_width is some(width) { pen.fill_text(text, x, y, max_width: width) } else { pen.fill_text(text, x, y) }
+  if most_width is some(width) {
+    pen.fill_text(text, x, y, max_width: width)
+  } else {
+    pen.fill_text(text, x, y)
+  }
 }
 
 pub fn measure(pen: Pen, font: Str, text: Str) -> F64 {

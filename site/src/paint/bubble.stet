@@ -53,7 +53,8 @@ fn paint_heading(pen: Pen, seat: Seat, guest: Guest) {
 
   for row, text in heading.lines {
     font = "{if row < heading.name_lines { "bold" } else { "italic" }} {heading.size}px {serif}"
-    (left, right) = (bubble.left + if row == 0 { mark_width(cell) } else { 1.0 }, bubble.right() - 1.0)
+    (left, right) =
+      (bubble.left + if row == 0 { mark_width(cell) } else { 1.0 }, bubble.right() - 1.0)
     width = min(measure(pen, font, text), right - left)
 
     // A long line moves over to clear the mark.

@@ -6,7 +6,9 @@ import ../party { Voice }
 import ../scene/geometry { Area, Point, ease }
 import ../scene/motion { Motion }
 import ../scene/scene { Scene }
-import ./brush { Pen, block, color_of, ink, measure, night, panel, placed, polygon, scatter, serif, write }
+import ./brush {
+  Pen, block, color_of, ink, measure, night, panel, placed, polygon, scatter, serif, write,
+}
 
 // This dims whatever has been painted so far.
 pub fn paint_spotlight(pen: Pen, scene: Scene, motion: Motion) {
