@@ -10,7 +10,10 @@ const adjectives: Str = embed "words/adjectives.txt"
 const others: Str = embed "words/others.txt"
 const later: Str = embed "words/later.txt"
 
-pub const built_in: Set<Text> = all_words()
+// This is checked when the page is built, so any built-in word can be a word of a remark.
+type Words = Set<Text> where it.all(word => word.size >= shortest_word and not word.bytes.has(' '))
+
+pub const built_in: Words = all_words()
 
 // A link has to hide the same words for good, so it says how many of these there were when it was
 // made. New words go at the end of later.txt, with each of their forms spelled out.

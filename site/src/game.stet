@@ -120,9 +120,8 @@ pub fn Game.is_won(self) -> Bool {
 pub fn Game.play(edit self, move: Move) -> Outcome {
   spec before = old self
 
-  // No move can break a saved game. Only a count of slips could overflow, and the search for fits
-  // recurses once for each letter of a built-in word.
-  claim never panics except [Game.put_back, "deep recursion"]
+  // No move can break a saved game. Only a count of slips could overflow.
+  claim never panics except [Game.put_back]
 
   // Only the moves that take effect are saved, so the others mustn't change anything.
   claim result.took_effect() or identical(self, old self)

@@ -28,6 +28,24 @@ pub fn Link.to(note: Note) -> Link? {
   Link.read(code_for(note))
 }
 
+// No two links differ in just one character, so changing one never opens a party.
+pub proof fn a_change_shows(link: Link, other: Link, at: Int, byte: u8) {
+  require 0 <= at < link.code.size, other.code.bytes == link.code.bytes.with_item_at(at, byte)
+  claim byte == link.code[at]
+
+  body = codec.base64_url(json.encode(link.note))
+  other_body = codec.base64_url(json.encode(other.note))
+  prove link.code.size == body.size + 8 and other.code.size == other_body.size + 8
+  if at < body.size {
+    prove other_body.bytes == body.bytes.with_item_at(at, byte)
+    prove crc.crc32(0, body).hex(8) == crc.crc32(0, other_body).hex(8)
+    prove crc.crc32(0, body) == crc.crc32(0, other_body)
+    crc.crc32_shows_change(0, body.bytes, at, byte)
+  } else {
+    prove other_body == body
+  }
+}
+
 const checksum_size = 8
 
 fn code_for(note: Note) -> Text {

@@ -2,7 +2,7 @@
 import json { Json }
 import unicode
 
-import ./dictionary { built_in, later_words, shortest_word }
+import ./dictionary { built_in, later_words }
 import ./script { Room }
 
 // `edition` is how many words had been added to the word list when the note was written.
@@ -98,12 +98,30 @@ fn shows(character: Str) -> Bool {
 pub data Piece { hidden: Text, given: Text }
 
 pub fn Note.pieces(self) -> List<Piece> {
+  // Each word of the remark is there, in its place, and is divided by the rule.
+  claim result.size == @remark.bytes.parts(' ').size
+  claim every i, piece in result {
+    divides(piece, @remark.bytes.parts(' ')[i], later_words[@edition..])
+  }
+
   @remark.split(' ').list().map(word => piece_of(word, later_words[@edition..]))
 }
 
+// A word is hidden just when it's built in, ignoring capitals and any . , ! or ? at its end.
 // `newer` has the built-in words that the sender's page didn't have.
+spec fn divides(piece: Piece, word: [u8], newer: [Text]) -> Bool {
+  piece.hidden.bytes + piece.given.bytes == word and every stem: Text {
+    if word.starts_with(stem.bytes)
+        and every char in word[stem.size..] { ".,!?".bytes.has(char) }
+        and (stem.is_empty() or not ".,!?".bytes.has(stem[stem.size - 1])) {
+      is_hidden = built_in.has(stem.lower_ascii()) and not newer.has(stem.lower_ascii())
+      piece.hidden == if is_hidden { stem } else { "" }
+    }
+  }
+}
+
 fn piece_of(word: Str, newer: [Text]) -> Piece {
-  claim result.hidden + result.given == word
+  claim divides(result, word.bytes, newer)
   claim result.hidden.is_empty() or built_in.has(result.hidden.lower_ascii())
 
   end = (word.bytes.find_last_where(char => char is not '.' | ',' | '!' | '?') else -1) + 1
@@ -117,5 +135,7 @@ fn piece_of(word: Str, newer: [Text]) -> Piece {
 
 // The sender's spoken words.
 pub fn Note.hidden_words(self) -> List<Text> {
+  claim every word in result { built_in.has(word) }
+
   @pieces().filter(piece => not piece.hidden.is_empty()).map(piece => piece.hidden.lower_ascii())
 }

@@ -7,7 +7,7 @@ import ./link { Link }
 import ./merge { Burst, Letter, merge, said_by, without_spaces }
 import ./note { Piece }
 import ./ribbon { Ribbon }
-import ./script { FourRemarks, Person, Remark, Room, friend }
+import ./script { FourRemarks, Person, Remark, Room, friend, remark_of }
 import ./word { Word, are_apart, are_in_order, is_in_one_of, joined, share_out, spells }
 
 // The first parties are the rooms of the evening, and the after-party goes on from there.
@@ -67,6 +67,7 @@ pub fn deal(number: PartyNumber) -> Party {
 
 // The same link always gives the same party.
 pub fn deal_sent(link: Link) -> Party {
+  spec hidden = link.note.hidden_words().map(word => word.bytes)
   claim result.id == :sent(link) and result.room == link.note.room
 
   // The sender is there, and their letters on the ribbon are just the hidden words, in order.
@@ -74,8 +75,8 @@ pub fn deal_sent(link: Link) -> Party {
   claim every speaker, guest in result.guests {
     if guest.person == friend {
       guest.remark.topic == link.note.topic
-        and guest.remark.text == link.note.hidden_words().join(" ")
-        and said_by(result.letters, speaker) == without_spaces(guest.remark.text.bytes)
+        and guest.remark.text.bytes.parts(' ') == hidden
+        and said_by(result.letters, speaker) == joined(hidden)
     } else {
       not is_called(guest.person, link.note.name)
     }
@@ -83,9 +84,10 @@ pub fn deal_sent(link: Link) -> Party {
 
   var rng = random.new(link.seed())
   note = link.note
-  remark = Remark { topic: note.topic, text: note.hidden_words().join(" ") }
+  remark = remark_of(note.topic, note.hidden_words())
+  proof words_have_the_letters(remark.text.bytes)
   others = Person.all.filter(person => person != friend and not is_called(person, note.name))
-  guests = invite([remark] + rng.sample(script.small_talk, 3), others, edit rng)
+  guests = invite([remark] + draw_small_talk(edit rng), others, edit rng)
   mingle(:sent(link), note.room, guests, edit rng)
 }
 
@@ -104,6 +106,7 @@ pub fn PartyId.party(self) -> Party {
 
 fn mingle(id: PartyId, room: Room, guests: [Guest], edit rng: Rng) -> Party {
   proved require guests.size == 4
+  claim result.id == id and result.room == room and result.guests == guests
 
   burst = Burst { shortest: room.burst, longest: 3 }
   letters = merge(guests.map(guest => guest.remark.text), burst, edit rng)
@@ -118,8 +121,10 @@ fn room_of(number: PartyNumber) -> Room {
 
 fn remarks_of(number: PartyNumber, edit rng: Rng) -> FourRemarks {
   if number <= rooms_in_evening { return script.evening[number - 1] }
-  rng.sample(script.asides, 1) + rng.sample(script.small_talk, 3)
+  rng.sample(script.asides, 1) + draw_small_talk(edit rng)
 }
+
+fn draw_small_talk(edit rng: Rng) -> List<Remark> { rng.sample(script.small_talk, 3) }
 
 // The friend has the first remark, and three of the others have the rest.
 fn invite(remarks: FourRemarks, others: [Person], edit rng: Rng) -> List<Guest> {

@@ -167,7 +167,10 @@ pub fn Progress.rooms(self) -> List<PartyNumber> {
 
 // The parties that have been opened from links, with the one that was first opened last.
 pub fn Progress.links(self) -> List<Link> {
-  claim every link: Link { result.has(link) == @sent.has(link.code) }
+  claim every link in result { @sent.has(link.code) }
+  claim every link: Link {
+    if @sent.has(link.code) { result.has(link) }
+  }
 
   @sent.keys().filter_map(code => Link.read(code)).reversed()
 }

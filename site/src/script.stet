@@ -36,6 +36,24 @@ pub fn is_typable(text: Str) -> Bool {
   text.split(' ').all(word => word.size >= shortest_word and built_in.has(word))
 }
 
+pub fn remark_of(topic: Str, words: [Text]) -> Remark {
+  proved require words.size > 0 and every word in words { built_in.has(word) }
+  claim result.topic == topic and result.text.bytes.parts(' ') == words.map(word => word.bytes)
+
+  prove every word in words { word.size >= shortest_word and not word.bytes.has(' ') }
+  proof parts_one(words[0].bytes, ' ')
+  var text = copy words[0]
+  for at in 1..words.size {
+    invariant text.bytes.parts(' ') == words[..at].map(word => word.bytes)
+
+    proof parts_join(text.bytes, ' ', words[at].bytes)
+    text.add(" {words[at]}")
+  }
+
+  prove is_typable(text)
+  Remark { topic, text }
+}
+
 fn parse_remark(line: Str) -> Remark {
   (topic, text) = line.cut(':')
   Remark { topic: topic.trim(), text: (text else panic("a remark needs a topic")).trim() }
