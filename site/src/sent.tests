@@ -138,6 +138,13 @@ test "a damaged link says so over a room that has been won" {
   expect status(other).starts_with("Your friend Wren")
 }
 
+test "a tab stops saying so when it follows another into a party" {
+  tab = open_party("/#x")
+  expect status(tab) == damaged
+  _ = open_party(address_of(link_to(proposal)))
+  expect status(tab).starts_with("Your friend Sam")
+}
+
 test "a tab that missed another's link plays in the party that it shows, and both are kept" {
   set_time_limit(120s)
   first = open_party(address_of(link_to(proposal)))

@@ -97,5 +97,6 @@ fn forget_turn() {
 // Typed text is kept, but tapped letters may no longer be on the ribbon.
 fn follow_other_tab() {
   @outcome = none
+  @is_link_damaged = false
   if @draft is :tapped(_) { @draft = :typed("") }
 }
