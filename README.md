@@ -1,6 +1,6 @@
 # A Voice Across the Party
 
-A word game on a 2D canvas. Four guests talk at once, and their letters arrive shuffled into one ribbon. Pull the words out, and the room quiets until you can hear your friend Wren. Wren's news takes ten rooms to tell, and an endless after-party follows.
+A word game on a 2D canvas. Four guests talk at once, and their letters arrive shuffled into one ribbon. Pull the words out, and the room quiets until you can hear your friend Wren. Wren's news takes ten rooms to tell, and an endless after-party follows. You can also hide a remark of your own in a party, and send a friend a link to it.
 
 It's written in Stet, whose pages are experimental. It has been tried only in Chromium.
 
@@ -47,7 +47,10 @@ The link opens straight into the party, where every rule of a room holds.
 
 These are **proved**, for every party and every move:
 
-- **Dealing** (merge.stet, party.stet). Merging keeps all of each speaker's letters, once each and in order, and never runs forever. Each room of the evening has the remarks that were written for it. Wren is always there, with the friend's remark.
+- **Dealing** (merge.stet, party.stet). Merging keeps all of each speaker's letters, once each and in order, and never runs forever. Each room of the evening has the remarks that were written for it. Wren is in every room and after-party, with the friend's remark.
+- **What's hidden** (note.stet). Each word of a sent remark keeps its place and its spelling, and is hidden just when it was built in as the link was made, ignoring capitals and any . , ! or ? at its end. Tidying the spaces, and which characters print, are only tested.
+- **Links** (link.stet). A note that passes the form's check gets a link, which reads back as that note. A link is opened only if it's exactly the link of such a note, which has a name of 1 to 12 characters, a topic of 1 to 15, and a remark of up to 30 with a hidden word. A link with one byte changed is never opened. That the check refuses no good note, and that a link that's cut short isn't opened, are only tested.
+- **A sent party** (party.stet). It's dealt from its link alone, in the link's room. The sender is there, with their topic. Their spoken words are the hidden words, and their letters on the ribbon are just those, in order. No other guest has their name, in any capitals. All the rules below hold in it too.
 - **The spoken words** (party.stet, word.stet). They're the words of the guests' remarks, each on its own speaker's letters and in the order that it was said. Every letter is in just one of them.
 - **Lifting** (fit.stet, ribbon.stet, game.stet). Until it's won, a game accepts a word just when it's built in, and appears in order among the letters that are left. A refusal changes nothing. Every lifted word is spelled, in order, by its letters, and no letter belongs to two.
 - **The choice of letters.** Unless the player insists, of all the ways that a word fits, the one that's taken breaks the fewest spoken words that were still whole, and of those it swallows the fewest, as "these" can swallow "the". If stranded letters could spell the word, no other spoken word loses a letter to it. A spoken word that's still whole takes its own letters, and strands none. A word is credited to a guest just when it's that guest's word, on its own letters.
@@ -58,20 +61,23 @@ These are **proved**, for every party and every move:
 - **Winning** (game.stet, winning.stet). A game is won just when every letter is in a lifted word, whichever words those are, and no move changes it after that. Any complete separation into built-in words can be entered in any order, insisting only where the game would choose other letters, and wins with three stars. The guests' words do so in any order, with no insisting. Whenever no letter is stranded, the spoken words that are left win in any order, with no further slip.
 - **Hints.** A hint is a letter of the guest who was asked, from a spoken word that's still whole, and never one that was given before. Until the game is won, a guest who has such a letter gives one, and a word's letters come from its start. Lean in chooses a guest who has one, if any does.
 - **Stars.** Only a hint, or putting back a word that nobody said with those letters, is a slip, and no move wipes one out. A win earns three stars with up to one slip, two with up to six, and otherwise one. A game that isn't won has none.
-- **No crashes in a move.** `Game.play` never panics, whatever move a save holds. That leaves out the count of slips overflowing, and running out of stack.
-- **Saving** (progress.stet). A move is kept just when it takes effect, and replaying a room's saved moves gives the game that was played. Only a game that's won can be started over, so no other loses a move. A room keeps the stars of its best win, even when it's started over. Neither playing nor starting over changes another room, and the list of rooms has every one that has moves or stars. A save reads back from its JSON as it was written.
+- **No crashes in a move.** `Game.play` never panics, whatever move a save holds. That leaves out the count of slips overflowing.
+- **Saving** (progress.stet). A move is kept just when it takes effect, and replaying a room's saved moves gives the game that was played. Only a game that's won can be started over, so no other loses a move. A room keeps the stars of its best win, even when it's started over. Neither playing nor starting over changes another room, and the list of rooms has every one that has moves or stars. All of that goes for a sent party too, so no two share moves or stars. Opening one changes no game's moves or stars, and it's listed from then on. The list's order is only tested. A save reads back from its JSON as it was written.
 
-The proofs stop at `Progress`, `Game`, `Party` and `Draft`. Apart from which text has its fits weighed, they don't cover session.stet, the views, the picture or the browser's storage, and they say nothing about any other call that panics. They take the word list as it is.
+The proofs stop at `Progress`, `Game`, `Party`, `Draft`, `Note` and `Link`. Apart from which text has its fits weighed, they don't cover session.stet, the views, the picture or the browser's storage, and they say nothing about any other call that panics. They take the word list as it is.
 
 These are **checked** as values are made:
 
-- When the page is built, that every remark is made of built-in words with single spaces, and that each room has four. The proof that the guests' words win rests on that.
-- On every deal of an after-party, that four remarks were drawn.
+- When the page is built, that no built-in word has a space or is too short, that every remark is made of built-in words with single spaces, and that each room has four. The proof that the guests' words win rests on that.
+- On every deal of an after-party or a sent party, that four remarks were drawn.
 - When a save is read, that its current room and its stars are in range. If they aren't, the game starts afresh.
 
 These are **only tested**:
 
 - That dealing and the page don't panic, and that the evening's rooms and two after-parties still get the ribbons that saves depend on.
+- That a link opens the same party in a later build. Tests pin two links, two sent parties, the word list and the small talk.
+- The form, the reading of a link from the address, the message for a damaged one, and that the bubbles, the list and the messages show what's given and keep back what's hidden.
+- That typing is quick. In the tests, a word that fits a sent ribbon in 78,315 ways has to be lifted in a limited number of steps. Timed by hand in Chromium, on remarks that were chosen to be slow, the worst key took about a tenth of a second.
 - That among equally harmless accidents, the one whose letters are closest together is taken, and that hints start with the earliest word. These, the reason for each outcome and the tiles that are handed to the picture are compared with a plain model (model.tests).
 - That each key, tap and button makes the right move, that the keyboard can do whatever a click does, that a save outlasts a reload, and that tabs keep each other's moves.
 - The word list, the messages, and which letters show their color.
@@ -83,9 +89,13 @@ The sound is only tested to run without an error. Nobody has listened to it.
 
 ## Where the brief was silent
 
-- The built-in words are about 9,900 everyday words of three letters or more, written for this game. No list is complete, so a real word may be missing. Add it in site/src/words.
+- The built-in words are about 9,900 everyday words of three letters or more, written for this game. No list is complete, so a real word may be missing. Add it, with each of its forms, at the end of site/src/words/later.txt. A link records how long that list was, so a new word is hidden in new links and stays given in old ones.
 - The "intended remainder" is the spoken words that are still whole.
 - Winning with your own words still shows what everyone really said.
+- A character is what a reader would call one, so a flag or a letter with its accents counts once. Any kind of space is a space. A character that doesn't print is refused, and so is one made of over 31 code points, since a few links of those could fill the browser's storage.
+- A party's place under "Sent to you" goes by when it was first opened. "Back to the evening" goes to the room that you were last in.
+- The sender has Wren's looks. A hidden word is in small letters until the win, and has a hyphen if it breaks across lines. If the name, the topic and the remark are all very wide, such as all emoji, a small screen may hide the guests' chins and shorten the name in the header.
+- Once a link is opened, it's taken out of the address bar.
 - All the tabs of a browser show the same game. If a tab has missed another's moves, its next move is played on the newest save, in the room that it shows. If that move puts a word back, the tab only catches up, since the word may have gone. So does Play it again, if a new game has been begun there, and so does insisting on a letter that has gone.
 
 ## The code
@@ -95,13 +105,14 @@ It's all in site/src.
 | Files | What they have |
 |-|-|
 | merge, fit, word, ribbon, game, draft, progress | The rules, with no vars or views |
+| note, link | What a sender may write, what it hides, and its link |
 | winning | The proofs that a party can be won, which the page doesn't call |
 | dictionary, script, party, wording | The words, the remarks, the dealing of a party and the messages |
 | scene/ | Where things are on the canvas, and how they move |
 | paint/ | The drawing |
 | session, sound | The page's state, and its sound |
-| app, stage, letters, controls, result, rooms, help | The views |
+| app, stage, letters, controls, result, rooms, send, help | The views |
 
-A party is dealt from its number, and a save is a list of moves to replay. So if you change the remarks, the shuffle or the choice of letters, a game in progress loses the words that no longer fit, though its best stars are kept. A test in party.tests notices a change to the ribbons. A build from before "Lift these letters" can't read a save in which it was used.
+A party is dealt from its number, and a save is a list of moves to replay. So if you change the remarks, the shuffle or the choice of letters, a game in progress loses the words that no longer fit, though its best stars are kept. A sent party is dealt from its link, which people keep, so the small talk, the guests and the shuffle mustn't change for the links that exist. Tests in party.tests notice a change to the ribbons. A build from before "Lift these letters" can't read a save in which it was used. One from before "Send a remark" can read a new save, but drops its sent parties when it next saves.
 
-The page uses Stet's look, icons, dialogs, tooltips, list keys and storage. It leaves out toasts, since each move's message belongs beside the field; shortcuts, since every letter is for spelling; menus, since the list of rooms also tells the story, and needs a dialog's space; and extra/undo, since words go back in any order, and undoing mustn't erase a slip.
+The page uses Stet's look, icons, dialogs, tooltips, list keys and storage. It leaves out toasts, since each move's message belongs beside the field, as "Copied." does beside the link; shortcuts, since every letter is for spelling; menus, since the list of rooms also tells the story, and needs a dialog's space; and extra/undo, since words go back in any order, and undoing mustn't erase a slip.
