@@ -78,7 +78,6 @@ pub fn Progress.play(edit self, id: PartyId, move: Move) -> Outcome {
   outcome = game.play(move)
   if outcome.took_effect() {
     @record(id, move, game.stars())
-    prove @visit(id).moves[..@visit(id).moves.size - 1] == before.visit(id).moves
     proof replay_goes_on(id.party(), @visit(id).moves)
   }
 

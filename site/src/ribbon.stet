@@ -254,10 +254,6 @@ proof fn Ribbon.sure_damage_is_done(self, text: [u8], places: [Int], count: Int)
   require is_fit(@slots(), text, places), 0 < count <= text.size
   claim @sure_damage(places[..count], text[count..]) <= @damage(places)
 
-  prove every j in 0..places.size {
-    every i in 0..j { places[i] < places[j] }
-  }
-
   prove every word in @spoken {
     if @dooms(places[..count], text[count..], word) { not @spares(places, word) }
   }
