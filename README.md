@@ -55,7 +55,7 @@ These are **proved**, for every party and every move:
 - **Lifting** (fit.stet, ribbon.stet, game.stet). Until it's won, a game accepts a word just when it's built in, and appears in order among the letters that are left. A refusal changes nothing. Every lifted word is spelled, in order, by its letters, and no letter belongs to two.
 - **The choice of letters.** Unless the player insists, of all the ways that a word fits, the one that's taken breaks the fewest spoken words that were still whole, and of those it swallows the fewest, as "these" can swallow "the". If stranded letters could spell the word, no other spoken word loses a letter to it. A spoken word that's still whole takes its own letters, and strands none. A word is credited to a guest just when it's that guest's word, on its own letters.
 - **Insisting** (draft.stet, game.stet). A draft can be insisted on just when its letters were picked, its word is built in, and the game would choose other letters for it. Until the game is won, insisting lifts just the letters that it names, if they're all on the ribbon and spell that built-in word in order, and otherwise it changes nothing. It's no slip, and the word is credited as any other is. It's reported as said with other letters just when it isn't a guest's own, and somebody's word of that spelling was still whole. Reading the word off the picked letters is only tested.
-- **Lighting** (draft.stet, app.stet). Typed text is lit just when it appears in order, and a built-in word is lit on the letters that it would take. Only a word, or the start of one, has all of its fits weighed, since other text can have hundreds of thousands.
+- **Lighting** (draft.stet, app.stet). Typed text is lit just when it appears in order, and a built-in word is lit on the letters that it would take. Only a word, or the start of one, has its fits weighed, since other text can have hundreds of thousands.
 - **Putting back.** Until the game is won, any lifted word can be put back, which removes that word and no other.
 - **Stranded letters.** A letter counts as stranded just when it's on the ribbon and another letter of its spoken word isn't.
 - **Winning** (game.stet, winning.stet). A game is won just when every letter is in a lifted word, whichever words those are, and no move changes it after that. Any complete separation into built-in words can be entered in any order, insisting only where the game would choose other letters, and wins with three stars. The guests' words do so in any order, with no insisting. Whenever no letter is stranded, the spoken words that are left win in any order, with no further slip.
