@@ -135,7 +135,11 @@ fn piece_of(word: Str, newer: [Text]) -> Piece {
 
 // The sender's spoken words.
 pub fn Note.hidden_words(self) -> List<Text> {
-  claim every word in result { built_in.has(word) }
+  spec hiding = @pieces().filter(piece => piece.hidden.size > 0)
+  claim result.size == hiding.size
+  claim every i, word in result {
+    word == hiding[i].hidden.lower_ascii() and built_in.has(word)
+  }
 
   @pieces().filter(piece => not piece.hidden.is_empty()).map(piece => piece.hidden.lower_ascii())
 }
