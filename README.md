@@ -30,14 +30,15 @@ Every room of the evening is open from the start, and winning an after-party ope
 "Send a remark" hides your own words in a party, and gives you a link to it. Its form asks for a name (1 to 12 characters), a topic (1 to 15), the remark (up to 30) and one of the ten rooms, which sets the scenery and the difficulty.
 
 - Spaces are trimmed from the ends of each, and a run of them becomes one, before counting. Any character that prints will do, and "José" is four.
-- Spaces divide the remark into words. A word is **hidden** if it's built in, ignoring capitals and any . , ! or ? at its end. Everything else is **given**. The form shows which words will be hidden, and at least one must be.
+- Spaces divide the remark into words. A word is **hidden** if it's built in, ignoring capitals and all the marks at its start and its end. Everything else is **given**, and so are those marks. The form shows which words will be hidden, without their marks, and at least one must be.
+- A **mark** is any character that isn't a letter or a digit, such as an emoji, a quote, a bracket or "…". A letter of any alphabet is a letter, with or without accents. A mark inside a word doesn't divide it, so "Mother's" and "well-done" are given whole.
 - If anything is wrong, the form says what, keeps the text and makes no link. Making a link changes no game.
 - The link holds the whole party, with no server, and always opens the same one. The remark can't be read from it at a glance, but it isn't encrypted.
 
 The link opens straight into the party, where every rule of a room holds.
 
 - The sender takes Wren's place, in gold, under their own name and topic. Three other guests make small talk, and none has the sender's name.
-- The hidden words are the sender's spoken words. What's given is in the bubble from the start, puts nothing on the ribbon, and is never a hint. A long word may break across a bubble's lines.
+- The hidden words are the sender's spoken words. What's given is in the bubble from the start, puts nothing on the ribbon, and is never a hint. A hidden word's marks are against its blanks, and a screen reader is told them in the same order. A long word may break across a bubble's lines.
 - Until the party is won, nothing gives away a hidden word that play hasn't uncovered. Then the sender says the remark as it was written, and you're offered "Play it again", "Send one back" and "Back to the evening".
 - Each party that you've opened is listed with the rooms, under "Sent to you", newest first, with its sender, topic and best stars, and its remark once it's been won.
 - It's saved as a room is, and opening its link again resumes it. Different parties never share moves or stars, and no link takes any from a game. Once you've left it for another room, a reload stays in that room.
@@ -90,6 +91,8 @@ The sound is only tested to run without an error. Nobody has listened to it.
 ## Where the brief was silent
 
 - The built-in words are about 9,900 everyday words of three letters or more, written for this game. No list is complete, so a real word may be missing. Add it, with each of its forms, at the end of site/src/words/later.txt. A link records how long that list was, so a new word is hidden in new links and stays given in old ones.
+- The words that greetings need are built in, in every room: the days of the week, the months, anniversary, bridesmaid, christmas, congrats, congratulations, diwali, easter, eid, graduation, halloween, hanukkah, pregnant, retirement, sweetheart and valentine.
+- A link from before those were added keeps its party, and so it keeps the rule that it was made with, which looked past only a . , ! or ? at a word's end. Sending the same remark again makes a new link, and a different party.
 - The "intended remainder" is the spoken words that are still whole.
 - Winning with your own words still shows what everyone really said.
 - A character is what a reader would call one, so a flag or a letter with its accents counts once. Any kind of space is a space. A character that doesn't print is refused, and so is one made of over 31 code points, since a few links of those could fill the browser's storage.
