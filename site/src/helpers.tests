@@ -90,6 +90,12 @@ pub fn link_to(
   Link.to(Note(name, topic, remark, room)) else panic("that can't be sent")
 }
 
+// The link that the first release made.
+pub fn first_link_to(remark: Str, room: Room = :hall, name: Str = "Sam") -> Link {
+  Link.to(Note { ..Note(name, "a question", remark, room), edition: 0 })
+    else panic("that couldn't be sent")
+}
+
 pub const proposal = "Will you marry me?"
 pub const homecoming = "  I'm   HOME at 7,  José! "
 

@@ -2,7 +2,7 @@ import crc
 import random
 
 import ./dictionary { built_in }
-import ./helpers { drawn_remark, homecoming, link_to, proposal }
+import ./helpers { drawn_remark, first_link_to, homecoming, link_to, proposal }
 
 fn check_can_be_won(party: Party, seed: Int) {
   var ribbon = party.ribbon()
@@ -92,7 +92,7 @@ test "three other guests make small talk, and none has the sender's name" {
 }
 
 fn sent_chatter(remark: Str, room: Room) -> Text {
-  party = deal_sent(link_to(remark, room))
+  party = deal_sent(first_link_to(remark, room))
   names = List.filled_by(4, speaker => party.name_of(speaker))
   "{names.join(" ")} {party.chars().utf8_lossy()}"
 }
@@ -101,6 +101,17 @@ fn sent_chatter(remark: Str, room: Room) -> Text {
 test sent_chatter {
   proposal, :hall   => "Sam Priya Otto Yuki yocagaugnehuwirtedbotsllhthyouonemoolmarknereessadltboryot"
   homecoming, :roof => "Sam Yuki Basil Zadie thetheourbyirlodscattknopeowsnstoouhordbagooromemuscsh"
+}
+
+test "a link from the first release hides just what it did then" {
+  expect sent_chatter("Happy birthday🎂", :hall)
+    == "Sam Kofi Basil Zadie shenohacoubodldsleflepysybutsawsloppytheallrudaywlyg"
+  expect sent_chatter("Merry Christmas!", :hall)
+    == "Sam Mabel Yuki Ines trneiedoverdmoublcouevethmeentrrthgaringeshkieenglicpy"
+  remark = "(Love) you, in March… or May!"
+  expect gold_letters(deal_sent(first_link_to(remark))) == "youmay"
+  expect sent_chatter(remark, :hall)
+    == "Otto Zadie Yuki Sam brwhotheaceadtuiryoalfenneelycelivdskeemorupseestimmaymovheeinreg"
 }
 
 test "the small talk that links draw from is still just the same" {

@@ -1,6 +1,6 @@
 import ./dictionary { built_in }
 import ./fit { all_fits }
-import ./helpers { link_to }
+import ./helpers { first_link_to }
 import ./party { deal_sent }
 
 // `owners` has a digit for each letter, which says which spoken word it's from.
@@ -106,7 +106,7 @@ test "the search finds just the fits that do the least damage, in order" (
 
 // If all of those are weighed, at every key and every move, then the test runs out of time.
 test "a word that fits a sender's ribbon in 78,315 ways is lifted at once" {
-  ribbon = deal_sent(link_to("sees sees sees sees sees sees", :roof, "n14")).ribbon()
+  ribbon = deal_sent(first_link_to("sees sees sees sees sees sees", :roof, "n14")).ribbon()
   expect all_fits(ribbon.slots(), "hostesses".bytes).size == 78_315
   for _ in 0..100 {
     var lifted = copy ribbon

@@ -106,6 +106,21 @@ test "a sent party is kept apart from the rooms, and its link resumes it" {
   expect tab.texts(css(".score")) == ["★★★ 1 hint, 0 misheard words put back"]
 }
 
+// This link and this save were both made by the first release.
+test "a game that was begun from an old link goes on, with the same words given" {
+  set_time_limit(120s)
+  code = "eyJuIjoiU2FtIiwidCI6ImEgcXVlc3Rpb24iLCJyIjoiSGFwcHkgYmlydGhkYXnwn46CIiwicCI6ImhhbGwi"
+    + "LCJlIjowfQ30c8b6a7"
+  tab = open_party()
+  sent = `{"` + code + `":{"moves":` + saved_lifts("happy") + `,"best":0}}`
+  tab.store(:local, "progress", `{"current":1,"visits":[],"current_code":null,"sent":` + sent + "}")
+  expect sent_rows(tab) == ["7 pm Sam, on a question ☆☆☆"]
+  tab.visit("/#{code}")
+  expect bubble_of(tab, "Sam") == "Sam, on a question: happy birthday🎂"
+  expect ribbon_text(tab) == "shenocoubodldsleflepysybutsawslotheallrudaywlyg"
+  expect sent_rows(tab).size == 1
+}
+
 const damaged = "That link is damaged, so you’re still in the room that you were in."
 
 // link.tests tries every cut and every change.
