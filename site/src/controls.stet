@@ -1,6 +1,7 @@
 // The field and the buttons below the canvas.
 import icons { Icon }
 
+import ./dictionary { longest_word }
 import ./letters { focus_ribbon }
 import ./session
 
@@ -18,7 +19,7 @@ pub view Controls() {
       aria-label="A word that you hear"
       aria-invalid={session.lit is none}
       placeholder="What do you hear?"
-      maxlength="14"
+      maxlength={longest_word}
       autocomplete="off"
       autocapitalize="none"
       spellcheck="false"

@@ -16,8 +16,11 @@ type Words = Set<Text> where it.all(word => word.size >= shortest_word and not w
 pub const built_in: Words = all_words()
 
 // A link has to hide the same words for good, so it says how many of these there were when it was
-// made. New words go at the end of later.txt, with each of their forms spelled out.
+// made. New words go at the end of later.txt, with each of their forms spelled out. A word
+// that's already built in mustn't go there, or the old links would stop hiding it.
 pub const later_words: List<Text> = later.words().list().map(word => Text(word))
+
+pub const longest_word: Int = built_in.keys().map(word => word.size).max() else panic("no words")
 
 // Whether this is a built-in word, or the start of one.
 pub fn begins_a_word(text: Str) -> Bool {

@@ -14,10 +14,10 @@ test "misspelled forms aren't words" {
   }
 }
 
-test "there are thousands of words, each of 3 to 14 small letters" {
+test "there are thousands of words, each of 3 to 15 small letters" {
   expect built_in.size > 8000
   for word in built_in {
-    expect 3 <= word.size <= 14 and word.bytes.all(char => char is 'a'..='z')
+    expect 3 <= word.size <= 15 and word.bytes.all(char => char is 'a'..='z')
   }
 }
 
@@ -53,4 +53,19 @@ test "short everyday words are built in, with each of their forms" {
 test "the words that the first links were made with are still just the same" {
   first = built_in.keys().filter(word => not later_words.has(word)).sorted()
   expect (first.size, crc.crc32(0, first.join(" "))) == (9949, 3747056789)
+}
+
+test "so are the words that came next, which are the greetings" {
+  expect crc.crc32(0, later_words[..32].join(" ")) == 742439769
+}
+
+const greetings = """
+  monday tuesday wednesday thursday friday saturday sunday january february march april may june july
+  august september october november december anniversary bridesmaid christmas congrats
+  congratulations diwali easter eid graduation halloween hanukkah pregnant retirement sweetheart
+  valentine
+  """
+
+test "the words that greetings need are built in" {
+  expect greetings.words().list().filter(word => not built_in.has(word)).is_empty()
 }

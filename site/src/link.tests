@@ -58,7 +58,10 @@ test "a link that the form couldn't have made is damaged, though its checksum is
     Note { ..proposal, remark: "Hi Sam" },
     Note { ..proposal, remark: "Thank you for everything, Mabel" },
     Note { ..proposal, remark: "you e" + "\u{301}".repeat(10_000) },
+    Note { ..proposal, remark: "I'm pregnant!" },
     Note { ..proposal, edition: -1 },
+    Note { ..proposal, edition: 1 },
+    Note { ..proposal, edition: 31 },
     Note { ..proposal, edition: later_words.size + 1 },
   )
 

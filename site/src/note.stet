@@ -8,6 +8,9 @@ import ./script { Room }
 // `edition` is how many words had been added to the word list when the note was written.
 pub data Note { name: Text, topic: Text, remark: Text, room: Room, edition: Int }
 
+// The first release wrote 0, and the next one added this many words at once.
+const greetings_edition = 32
+
 // Links hold this, so the names are short and mustn't change.
 Note is Json {
   name as "n"
@@ -66,7 +69,8 @@ pub fn Note.can_be_sent(self) -> Bool {
       and not @hidden_words().is_empty()
   }
 
-  0 <= @edition <= later_words.size and Field.all.all(field => {
+  is_an_edition = @edition == 0 or greetings_edition <= @edition <= later_words.size
+  is_an_edition and Field.all.all(field => {
     @problem_with(field) is none and @text_in(field) == tidy(@text_in(field))
   })
 }

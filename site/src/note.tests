@@ -12,7 +12,9 @@ test marked {
   "Will you marry me?"             => "[Will] [you] [marry] me?"
   "  I'm   HOME at 7,  José! "     => "I'm [HOME] at 7, José!"
   "Thank you for everything, Otto" => "[Thank] [you] [for] [everything], Otto"
-  "Congratulations, you did well!" => "Congratulations, [you] [did] [well]!"
+  "Congratulations, you did well!" => "[Congratulations], [you] [did] [well]!"
+  "Merry Christmas!"               => "[Merry] [Christmas]!"
+  "I'm pregnant!"                  => "I'm [pregnant]!"
   "what?!., ... ?what wh.at"       => "[what]?!., ... ?what wh.at"
   "home; home: (home) home…"       => "home; home: (home) home…"
   "cat's cat-nap cat,dog"          => "cat's cat-nap cat,dog"

@@ -62,6 +62,14 @@ test "only a sender's hidden letters are hints, and a win leads back to the room
   expect tab.texts(css(".whereabouts")) == ["The Gallery"]
 }
 
+test "the longest word can be typed, a key at a time" {
+  set_time_limit(120s)
+  tab = open_party(address_of(link_to("Congratulations!")))
+  for char in "congratulations".chars { tab.press("{char}") }
+  tab.press("enter")
+  expect status(tab) == "Sam said “congratulations”. The room gets a little quieter."
+}
+
 test "a name that looks like markup is shown as it was typed" {
   tab = open_party(address_of(link_to(proposal, name: "<b>Al</b>")))
   expect tab.texts(css(".whereabouts")) == ["From <b>Al</b>"]

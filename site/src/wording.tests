@@ -24,6 +24,14 @@ test "a word that has been heard is never called one that nobody said" {
     == "You’ve already heard “nice”, and this one is an accident. 5 letters are stranded."
 }
 
+test "a greeting is a word like any other, in the evening's rooms" {
+  var kitchen = replay(deal(2), [])
+  expect kitchen.play(:lift("christmas")) == :accident("christmas")
+  expect kitchen.ribbon.remaining().size == 52 and kitchen.stranded_count() == 21
+  expect message_after([:lift("christmas")])
+    == "“christmas” doesn’t appear in order along the ribbon."
+}
+
 test "a guest with nothing left to give is named" {
   expect message_after([:lift("nice"), :lift("hat"), :lean_in(3)])
     == "There’s nothing more to catch from Yuki just now."

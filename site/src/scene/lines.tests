@@ -12,8 +12,10 @@ fn wrapped(remark: Str, columns: Int, shows_blanks: Bool) -> List<Text> {
 test wrapped {
   "saved you some cake", 9, false            => ["saved you", "some cake"]
   "saved you some cake", 8, false            => ["saved", "you some", "cake"]
-  "Congratulations, you did well!", 9, true  => ["Congratul", "ations,", "... ...", "....!"]
-  "Congratulations, you did well!", 15, true => ["Congratulation", "s, ... ...", "....!"]
+  "Congratulazioni, you did well!", 9, true  => ["Congratul", "azioni,", "... ...", "....!"]
+  "Congratulazioni, you did well!", 15, true => ["Congratulazion", "i, ... ...", "....!"]
+  "Congratulations, you did well!", 9, true  => ["........-", ".......,", "... ...", "....!"]
+  "Congratulations, you did well!", 15, true => [".............-", ".., ... ...", "....!"]
   "Thank you for everything, Otto", 9, true  => ["..... ...", "... ....-", "......,", "Otto"]
   "語語語語語語語 you", 9, true              => ["語語語語語", "語語 ..."]
 }
