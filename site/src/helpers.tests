@@ -97,15 +97,19 @@ pub fn first_link_to(remark: Str, room: Room = :hall, name: Str = "Sam") -> Link
 }
 
 pub const proposal = "Will you marry me?"
+pub const birthday = "Happy birthday🎂"
+pub const love_note = "(“Love you…”) ❤️Mum❤️"
 pub const homecoming = "  I'm   HOME at 7,  José! "
 
-// A remark of these built-in words, with capitals and given words among them, for as many as fit.
+// A remark of these built-in words, with capitals, marks and given words, for as many as fit.
 pub fn drawn_remark(first: u16, rest: [u16]) -> Text {
   words = dictionary.built_in.keys()
   given = ["I", "me?", "José", "7,", "語語語", "Zzyzxqqqqqq", "👋"]
   var remark = words[Int(first) % words.size].upper_ascii()
   for pick in rest {
-    word = words[Int(pick) * 97 % words.size] + ["", "", ",", "?!"][Int(pick) % 4]
+    opening = ["", "", "*", "(“", "❤️"][Int(pick) % 5]
+    closing = ["", "", ",", "?!", "", "…”)", "🎂", ""][Int(pick) % 8]
+    word = opening + words[Int(pick) * 97 % words.size] + closing
     longer = "{remark} {if pick % 3 == 0 { given[Int(pick) % given.size] } else { word }}"
     if longer.char_count() <= 30 { remark = longer }
   }

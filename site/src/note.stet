@@ -98,43 +98,97 @@ fn shows(character: Str) -> Bool {
   false
 }
 
-// One word of a remark, as it was written. Its start may be hidden, and the rest of it is given.
-pub data Piece { hidden: Text, given: Text }
+// One word of a remark, as it was written. What's `before` and `after` the hidden part is given. A
+// word that hides nothing is all in `after`.
+pub data Piece { before: Text = "", hidden: Text = "", after: Text = "" }
 
 pub fn Note.pieces(self) -> List<Piece> {
-  // Each word of the remark is there, in its place, and is divided by the rule.
-  claim result.size == @remark.bytes.parts(' ').size
-  claim every i, piece in result {
-    divides(piece, @remark.bytes.parts(' ')[i], later_words[@edition..])
-  }
+  spec words = @remark.split(' ').list()
 
-  @remark.split(' ').list().map(word => piece_of(word, later_words[@edition..]))
+  // Each word of the remark is there, in its place, and is divided by the rule.
+  claim result.size == words.size
+  claim every i, piece in result { divides(piece, words[i], @edition) }
+
+  @remark.split(' ').list().map(word => piece_of(word, @edition))
 }
 
-// A word is hidden just when it's built in, ignoring capitals and any . , ! or ? at its end.
-// `newer` has the built-in words that the sender's page didn't have.
-spec fn divides(piece: Piece, word: [u8], newer: [Text]) -> Bool {
-  piece.hidden.bytes + piece.given.bytes == word and every stem: Text {
-    if word.starts_with(stem.bytes)
-        and every char in word[stem.size..] { ".,!?".bytes.has(char) }
-        and (stem.is_empty() or not ".,!?".bytes.has(stem[stem.size - 1])) {
-      is_hidden = built_in.has(stem.lower_ascii()) and not newer.has(stem.lower_ascii())
-      piece.hidden == if is_hidden { stem } else { "" }
+spec fn Piece.written(self) -> [u8] { @before.bytes + @hidden.bytes + @after.bytes }
+
+// A word is hidden just when it's built in, ignoring capitals and what's round its stem. A word
+// that the sender's page didn't have is given.
+spec fn divides(piece: Piece, word: Str, edition: Int) -> Bool {
+  piece.written() == word.bytes and any cut: Piece {
+    spoken = cut.hidden.lower_ascii()
+    is_hidden = built_in.has(spoken) and not later_words[edition..].has(spoken)
+    cut.written() == word.bytes
+      and (if edition == 0 { is_cut_at_stops(cut) } else { is_cut_at_marks(cut, word) })
+      and piece == if is_hidden { cut } else { Piece { after: word } }
+  }
+}
+
+// Just the . , ! and ? at the end are left out of the stem.
+spec fn is_cut_at_stops(cut: Piece) -> Bool {
+  cut.before.is_empty()
+    and every char in cut.after.bytes { ".,!?".bytes.has(char) }
+    and (cut.hidden.is_empty() or not ".,!?".bytes.has(cut.hidden[cut.hidden.size - 1]))
+}
+
+// Just the marks at the start and the end are left out of the stem.
+spec fn is_cut_at_marks(cut: Piece, word: Str) -> Bool {
+  characters = characters_of(word)
+  any start in 0..=characters.size {
+    any end in start..=characters.size {
+      cut.before == characters[..start].join("")
+        and cut.hidden == characters[start..end].join("")
+        and every i, character in characters { start <= i < end or is_mark(character) }
+        and (start == end or (not is_mark(characters[start]) and not is_mark(characters[end - 1])))
     }
   }
 }
 
-fn piece_of(word: Str, newer: [Text]) -> Piece {
-  claim divides(result, word.bytes, newer)
+fn piece_of(word: Str, edition: Int) -> Piece {
+  claim divides(result, word, edition)
   claim result.hidden.is_empty() or built_in.has(result.hidden.lower_ascii())
 
+  // A link hides the same words for good, so the first ones keep the rule that they were made with.
+  piece = if edition == 0 { cut_at_stops(word) } else { cut_at_marks(word) }
+  spoken = piece.hidden.lower_ascii()
+  is_hidden = built_in.has(spoken) and not later_words[edition..].has(spoken)
+  if is_hidden { piece } else { Piece { after: word } }
+}
+
+fn cut_at_stops(word: Str) -> Piece {
+  claim result.written() == word.bytes and is_cut_at_stops(result)
+
   end = (word.bytes.find_last_where(char => char is not '.' | ',' | '!' | '?') else -1) + 1
-  spoken = word[..end].lower_ascii()
-  if built_in.has(spoken) and not newer.has(spoken) {
-    Piece { hidden: word[..end], given: word[end..] }
-  } else {
-    Piece { hidden: "", given: word }
+  Piece { hidden: word[..end], after: word[end..] }
+}
+
+fn cut_at_marks(word: Str) -> Piece {
+  claim result.written() == word.bytes and is_cut_at_marks(result, word)
+
+  characters = characters_of(word)
+  start = characters.find_where(character => not is_mark(character)) else 0
+  end = (characters.find_last_where(character => not is_mark(character)) else -1) + 1
+  Piece {
+    before: characters[..start].join(""),
+    hidden: characters[start..end].join(""),
+    after: characters[end..].join(""),
   }
+}
+
+fn characters_of(word: Str) -> List<Text> {
+  claim result.join("") == word
+
+  unicode.graphemes(word).map(character => Text(character))
+}
+
+// An accent is part of its letter's character. Unicode builds the emoji ℹ️ from a letter, and
+// keycaps such as 1️⃣ from digits, but they're marks like any other emoji.
+fn is_mark(character: Str) -> Bool {
+  is_keycap = character[0].is_digit() and character.ends_with("\u{20e3}")
+  if is_keycap or character.starts_with("\u{2139}") { return true }
+  not character.chars.any(char => unicode.is_letter(char) or unicode.is_digit(char))
 }
 
 // The sender's spoken words.

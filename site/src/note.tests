@@ -1,32 +1,82 @@
 fn saying(remark: Str) -> Note { Note("Sam", "a question", remark, :hall) }
 
 // The remark, with brackets round what's hidden.
-fn marked(remark: Str) -> Text {
-  pieces = saying(remark).pieces()
+fn bracketed(note: Note) -> Text {
+  pieces = note.pieces()
   pieces
-    .map(it => if it.hidden.is_empty() { it.given } else { "[{it.hidden}]{it.given}" })
+    .map(it => it.before + (if it.hidden.is_empty() { "" } else { "[{it.hidden}]" }) + it.after)
     .join(" ")
 }
 
+fn marked(remark: Str) -> Text { bracketed(saying(remark)) }
+
 test marked {
-  "Will you marry me?"             => "[Will] [you] [marry] me?"
-  "  I'm   HOME at 7,  José! "     => "I'm [HOME] at 7, José!"
-  "Thank you for everything, Otto" => "[Thank] [you] [for] [everything], Otto"
-  "Congratulations, you did well!" => "[Congratulations], [you] [did] [well]!"
-  "Merry Christmas!"               => "[Merry] [Christmas]!"
-  "I'm pregnant!"                  => "I'm [pregnant]!"
+  "Will you marry me?"               => "[Will] [you] [marry] me?"
+  "  I'm   HOME at 7,  José! "       => "I'm [HOME] at 7, José!"
+  "Thank you for everything, Otto"   => "[Thank] [you] [for] [everything], Otto"
+  "Congratulations, you did well!"   => "[Congratulations], [you] [did] [well]!"
+  "Merry Christmas!"                 => "[Merry] [Christmas]!"
+  "I'm pregnant!"                    => "I'm [pregnant]!"
+  "what?!., ... ?what wh.at"         => "[what]?!., ... ?[what] wh.at"
+  "home; home: (home) home…"         => "[home]; [home]: ([home]) [home]…"
+  "cat's cat-nap cat,dog"            => "cat's cat-nap cat,dog"
+  "cafe\u{301} \u{212a}ing king"     => "cafe\u{301} \u{212a}ing [king]"
+  "come\u{a0}\t\u{3000}home"         => "[come] [home]"
+  "Happy birthday🎂"                 => "[Happy] [birthday]🎂"
+  "(“Love you…”) ❤️Mum❤️"            => "(“[Love] [you]…”) ❤️[Mum]❤️"
+  "See you on Friday:)"              => "[See] [you] on [Friday]:)"
+  "Mother's well-done rosé 4you"     => "Mother's well-done rosé 4you"
+  "rose\u{301} “rose\u{301}” “rose”" => "rose\u{301} “rose\u{301}” “[rose]”"
+  "?! 🎂 … love❤️you"                => "?! 🎂 … love❤️you"
+}
+
+test "a mark is any character that isn't a letter or a digit" {
+  mark = each(
+    "_",
+    "'",
+    "¿",
+    "€",
+    "。",
+    "🇫🇷",
+    "👍🏽",
+    "👩\u{200d}👩\u{200d}👧",
+    "1️⃣",
+    "#️⃣",
+    "ℹ️",
+    "🅰️",
+    "!\u{301}",
+  )
+  expect marked("{mark}home{mark}{mark}") == "{mark}[home]{mark}{mark}"
+  expect marked("{mark} ho{mark}me") == "{mark} ho{mark}me"
+}
+
+test "a letter of any alphabet, or a digit, is part of its word" {
+  letter = each("é", "e\u{301}", "ß", "я", "語", "א", "कि", "s\u{fe0f}", "7", "٧")
+  remark = "{letter}your your{letter} ({letter}your{letter})"
+  expect marked(remark) == remark
+}
+
+fn marked_at_first(remark: Str) -> Text { bracketed(Note { ..saying(remark), edition: 0 }) }
+
+// The first links look past only a . , ! or ? at a word's end, and don't know the greetings.
+test marked_at_first {
   "what?!., ... ?what wh.at"       => "[what]?!., ... ?what wh.at"
   "home; home: (home) home…"       => "home; home: (home) home…"
-  "cat's cat-nap cat,dog"          => "cat's cat-nap cat,dog"
-  "cafe\u{301} \u{212a}ing king"   => "cafe\u{301} \u{212a}ing [king]"
-  "come\u{a0}\t\u{3000}home"       => "[come] [home]"
+  "Happy birthday🎂"               => "[Happy] birthday🎂"
+  "Congratulations, you did well!" => "Congratulations, [you] [did] [well]!"
+  "March, April, May"              => "[March], April, [May]"
+}
+
+test "the pieces are the remark, whatever is round a word" (before: Text, after: Text) {
+  note = saying("{before}you{after}")
+  expect note.pieces().map(it => it.before + it.hidden + it.after).join(" ") == note.remark
 }
 
 expect saying("  I'm   HOME at 7,  José! ").hidden_words() == ["home"]
 expect saying("Thank you for everything, Otto").hidden_words().join("").size == 21
 
 // A word that was added to the list after a note was written is still given in that note.
-expect piece_of("Marry!", ["marry"]) == Piece { hidden: "", given: "Marry!" }
+expect piece_of("Valentine!", 31) == Piece { after: "Valentine!" }
 
 fn problems(name: Str, topic: Str, remark: Str) -> List<Problem?> {
   note = Note(name, topic, remark, :hall)

@@ -183,7 +183,7 @@ pub fn Party.name_of(self, speaker: Int) -> Text {
 pub fn Party.pieces_of(self, speaker: Int) -> List<Piece> {
   guest = @guests[speaker]
   if @id is :sent(link) and guest.person == friend { return link.note.pieces() }
-  guest.remark.text.split(' ').list().map(word => Piece { hidden: word, given: "" })
+  guest.remark.text.split(' ').list().map(word => Piece { hidden: word })
 }
 
 pub fn Party.chars(self) -> List<u8> { @letters.map(letter => letter.char) }

@@ -1,8 +1,10 @@
 import test_tabs { BrowserTab, css, role }
 
 import ./helpers {
-  address_of, hall_words, homecoming, lift, link_to, open_party, proposal, ribbon_text, words_in,
+  address_of, birthday, hall_words, homecoming, lift, link_to, love_note, open_party, proposal,
+  ribbon_text, words_in,
 }
+import ./party { deal_sent }
 
 with test_tabs
 
@@ -73,6 +75,46 @@ test "a mistake is explained, keeps the text and makes no link" {
     expect tab.texts(css(".problem")) == [reason] and tab.count(css("#link")) == 0
     expect tab.value(field) == text and tab.is_focused(field)
     tab.type(field, right)
+  }
+}
+
+test "the form shows hidden words without their marks, and they're the sender's in its party" {
+  set_time_limit(120s)
+  tab = open_form()
+  remarks = [
+    (birthday, "Happy birthday"),
+    (love_note, "Love you Mum"),
+    ("Merry Christmas!", "Merry Christmas"),
+    ("I'm pregnant!", "pregnant"),
+    ("See you on Friday:)", "See you Friday"),
+    ("Congratulations, you did well!", "Congratulations you did well"),
+    ("Will you marry me?", "Will you marry"),
+    ("I'm HOME at 7, José!", "HOME"),
+    ("*sorry* (about) “every” night…", "sorry about every night"),
+  ]
+
+  for (remark, hidden) in remarks {
+    fill_in(tab, "Sam", "a secret", remark)
+    expect tab.texts(css("mark")).join(" ") == hidden
+    tab.click("Make a link")
+    party = deal_sent(Link.read(code_shown(tab)) else panic("the link is damaged"))
+    expect party.guests[party.friend_seat()].remark.text == hidden.lower_ascii()
+  }
+}
+
+test "marks alone, and words with a mark, an accent or a digit in them, make no link" {
+  set_time_limit(120s)
+  tab = open_form()
+  for remark in [
+    "Mother's well-done ros\u{e9} 4you",
+    "Mother's well-done rose\u{301} 4you",
+    "?! 🎂 …",
+  ] {
+    fill_in(tab, "Sam", "a secret", remark)
+    tab.click("Make a link")
+    expect tab.count(css("mark")) == 0 and tab.count(css("#link")) == 0
+    expect tab.texts(css(".problem"))
+      == ["The remark hides nothing. It needs a word that’s in the game’s list."]
   }
 }
 

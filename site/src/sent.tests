@@ -2,8 +2,8 @@
 import test_tabs { BrowserTab, css, open_blank_tab, wait }
 
 import ./helpers {
-  address_of, go_to, hall_words, homecoming, lift, link_to, open_party, proposal, ribbon_text,
-  saved_lifts, status, words_in,
+  address_of, birthday, go_to, hall_words, homecoming, lift, link_to, love_note, open_party,
+  proposal, ribbon_text, saved_lifts, status, words_in,
 }
 
 with test_tabs
@@ -60,6 +60,34 @@ test "only a sender's hidden letters are hints, and a win leads back to the room
   expect status(tab) == "The room falls quiet. Sam turns around: “I'm HOME at 7, José!”"
   tab.click("Back to the evening")
   expect tab.texts(css(".whereabouts")) == ["The Gallery"]
+}
+
+test "a cake doesn't give a birthday away" {
+  set_time_limit(120s)
+  link = link_to(birthday, :hall, "Sam", "a secret")
+  tab = open_party(address_of(link))
+  expect bubble_of(tab, "Sam") == "Sam, on a secret: (5 letters) (8 letters)🎂"
+  expect letters_of(tab, "Sam") == "happybirthday" and not tab.screen().contains("birthday")
+  lift(tab, words_in(link))
+  expect status(tab) == "The room falls quiet. Sam turns around: “Happy birthday🎂”"
+  expect tab.name_of(css(".score .stars")) == "3 of 3 stars"
+}
+
+test "marks are read out in their places, and are never hints" {
+  set_time_limit(120s)
+  link = link_to(love_note)
+  tab = open_party(address_of(link))
+  expect bubble_of(tab, "Sam") == "Sam, on a question: (“(4 letters) (3 letters)…”) ❤️(3 letters)❤️"
+  for letter in "loveyoumum".chars {
+    tab.press_in("Lean toward Sam", "enter")
+    expect status(tab) == "You lean toward Sam, and catch the letter “{letter}”."
+  }
+
+  tab.press_in("Lean toward Sam", "enter")
+  expect status(tab) == "There’s nothing more to catch from Sam just now."
+  lift(tab, words_in(link))
+  expect tab.texts(css(".score")) == ["★☆☆ 10 hints, 0 misheard words put back"]
+  expect bubble_of(tab, "Sam") == "Sam, on a question: {love_note}"
 }
 
 test "the longest word can be typed, a key at a time" {

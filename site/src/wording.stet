@@ -67,11 +67,10 @@ pub fn bubble(game: Game, speaker: Int) -> Text {
   var words = List<Text>(), next = 0
   for piece in game.party.pieces_of(speaker) {
     if piece.hidden.is_empty() {
-      words.push(piece.given)
+      words.push(piece.after)
     } else {
-      words.push(
-        (if game.is_won() { piece.hidden } else { blanks(game, spoken[next]) }) + piece.given
-      )
+      middle = if game.is_won() { piece.hidden } else { blanks(game, spoken[next]) }
+      words.push(piece.before + middle + piece.after)
       next += 1
     }
   }

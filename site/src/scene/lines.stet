@@ -21,19 +21,19 @@ pub fn wrap(pieces: [Piece], columns: F64) -> List<List<Glyph>> {
 fn glyphs_of(pieces: [Piece]) -> List<List<Glyph>> {
   var words = List<List<Glyph>>(), start = 0
   for piece in pieces {
-    var word = List.filled_by(piece.hidden.size, i => {
+    blanks = List.filled_by(piece.hidden.size, i => {
       Glyph { text: piece.hidden[i..i + 1], offset: start + i }
     })
 
-    if not word.is_empty() { start += word.size + 1 }
-    for text in unicode.graphemes(piece.given) {
-      word.push(Glyph { text, width: if is_wide(text) { 1.5 } else { 1.0 } })
-    }
-
-    words.push(word)
+    if not blanks.is_empty() { start += blanks.size + 1 }
+    words.push(given_glyphs(piece.before) + blanks + given_glyphs(piece.after))
   }
 
   words
+}
+
+fn given_glyphs(given: Str) -> List<Glyph> {
+  unicode.graphemes(given).map(text => Glyph { text, width: if is_wide(text) { 1.5 } else { 1.0 } })
 }
 
 // Such as an emoji, or a Chinese character.
