@@ -186,3 +186,22 @@ test "a sender's widest name and remark leave the messages room on a small scree
   tab.click(css(".whereabouts"))
   expect not tab.overflows_horizontally(css("dialog"))
 }
+
+// scene/seats.tests has the place of each mark and blank.
+test "a remark with marks round every word is sent, and needs no scroll" {
+  set_time_limit(120s)
+  screen = each(upright, sideways)
+  tab = open_on(screen, 1)
+  tab.click("Send a remark")
+  tab.type("Your name", "Sam")
+  tab.type("Topic", "a secret")
+  tab.type("Remark", "*sorry* (about) “every” night…")
+  tab.type("Room", "The Roof")
+  tab.click("Make a link")
+  expect tab.texts(css("mark")).join("").size == 20
+  tab.visit("/#" + (tab.value("Your link").cut('#').1 else ""))
+  wait(1s)
+  expect tab.texts(css(".stage li"))
+    .has("Sam, on a secret: *(5 letters)* ((5 letters)) “(5 letters)” (5 letters)…")
+  expect_all_in_sight(tab, screen)
+}

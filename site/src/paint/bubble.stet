@@ -16,7 +16,7 @@ pub fn paint_bubble(pen: Pen, scene: Scene, motion: Motion, speaker: Int) {
   paint_balloon(pen, seat, scene.party.guests[speaker])
   paint_heading(pen, seat, scene.party.guests[speaker])
   for given in seat.given {
-    font = "bold {seat.cell * 1.6}px {monospace}"
+    font = "bold {given.size}px {monospace}"
     write(pen, ink, font, given.text, given.middle.x, given.middle.y, most_width: given.width)
   }
 

@@ -4,8 +4,16 @@ import unicode
 import ../note { Piece }
 
 // One character of a remark. A blank has its letter's `offset` in the guest's spoken words, and
-// anything else is given. `width` is in cells.
-pub data Glyph { text: Text, width: F64 = 1.0, offset: Int? = none }
+// anything else is given. `width` is in cells, and `is_mark` is for those round a hidden word.
+pub data Glyph { text: Text, width: F64 = 1.0, offset: Int? = none, is_mark: Bool = false }
+
+// The height of its font, in cells. At full size, an emoji would touch the blanks that are above
+// it.
+pub fn Glyph.size(self) -> F64 {
+  if @is_mark and is_wide(@text) { 1.25 } else { 1.6 }
+}
+
+fn Glyph.is_blank(self) -> Bool { @offset is not none }
 
 pub fn width_of(glyphs: [Glyph]) -> F64 { glyphs.sum(glyph => glyph.width) }
 
@@ -25,15 +33,19 @@ fn glyphs_of(pieces: [Piece]) -> List<List<Glyph>> {
       Glyph { text: piece.hidden[i..i + 1], offset: start + i }
     })
 
-    if not blanks.is_empty() { start += blanks.size + 1 }
-    words.push(given_glyphs(piece.before) + blanks + given_glyphs(piece.after))
+    is_hidden = not blanks.is_empty()
+    if is_hidden { start += blanks.size + 1 }
+    words.push(
+      given_glyphs(piece.before, is_hidden) + blanks + given_glyphs(piece.after, is_hidden)
+    )
   }
 
   words
 }
 
-fn given_glyphs(given: Str) -> List<Glyph> {
-  unicode.graphemes(given).map(text => Glyph { text, width: if is_wide(text) { 1.5 } else { 1.0 } })
+fn given_glyphs(given: Str, is_mark: Bool) -> List<Glyph> {
+  unicode.graphemes(given)
+    .map(text => Glyph { text, width: if is_wide(text) { 1.5 } else { 1.0 }, is_mark })
 }
 
 // Such as an emoji, or a Chinese character.
@@ -64,12 +76,17 @@ fn count_that_fit(word: [Glyph], space: F64) -> Int {
   if width_of(word) <= space { return word.size }
   var count = 0
   while count < word.size - 2 and width_of(word[..count + 1]) <= space { count += 1 }
-  if splits_blanks(word, count) { count - 1 } else { count }
+  if splits_blanks(word, count) { count -= 1 }
+  if parts_a_mark_from_its_blank(word, count) { count - 1 } else { count }
 }
 
 // Such a break needs a hyphen, or one hidden word would look like two.
 fn splits_blanks(word: [Glyph], count: Int) -> Bool {
-  0 < count < word.size and word[count].offset is not none
+  0 < count < word.size and word[count - 1].is_blank() and word[count].is_blank()
+}
+
+fn parts_a_mark_from_its_blank(word: [Glyph], count: Int) -> Bool {
+  0 < count < word.size and word[count - 1].is_blank() != word[count].is_blank()
 }
 
 // A name or a topic, on two lines if it would have to be squeezed much to fit on one. `ems` is the

@@ -18,6 +18,10 @@ test wrapped {
   "Congratulations, you did well!", 15, true => [".............-", ".., ... ...", "....!"]
   "Thank you for everything, Otto", 9, true  => ["..... ...", "... ....-", "......,", "Otto"]
   "語語語語語語語 you", 9, true              => ["語語語語語", "語語 ..."]
+  "(“Love you…”) ❤️Mum❤️", 9, true           => ["(“....", "...…”)", "❤️...❤️"]
+  "you are (everything)", 9, true            => ["... ...", "(.......-", "...)"]
+  "birthday!?", 9, true                      => [".......-", ".!?"]
+  "*********you*********", 9, true           => ["********", "*...*****", "****"]
 }
 
 test "lines fit, and lose nothing" (first: u16, rest: List<u16>, spare: u8) {
@@ -30,3 +34,16 @@ test "lines fit, and lose nothing" (first: u16, rest: List<u16>, spare: u8) {
 
 expect one_or_two_lines("our anniversary", 7.6) == ["our anniversary"]
 expect one_or_two_lines("語".repeat(15), 7.6) == ["語".repeat(8), "語".repeat(7)]
+
+test "a break never parts a mark from its blank, and has a hyphen only between blanks" {
+  (before, after) = (each(0..12), each(0..9))
+  (mark, word) = each(("*", "you"), ("😀", "birthday"))
+  remark = "I " + mark.repeat(before) + word + mark.repeat(after)
+  for columns in 9..=15 {
+    lines = wrapped(remark, columns, true)
+    shown = lines.join("\n")
+    expect shown.contains("{mark}.") == (before > 0) and shown.contains(".{mark}") == (after > 0)
+    expect shown.replace(".-\n.", "..").replace("\n", "").replace(" ", "")
+      == remark.replace(word, ".".repeat(word.size)).replace(" ", "")
+  }
+}

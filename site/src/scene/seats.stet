@@ -10,7 +10,7 @@ const bust_height = 170.0
 pub const head_height = 185.0
 
 // Text that's in a bubble from the start.
-pub data Given { text: Text, middle: Point, width: F64 }
+pub data Given { text: Text, middle: Point, width: F64, size: F64 }
 
 // `spelling` is the spoken words with their capitals. `blanks` has a point for each of its
 // characters, and `cell` is the width of one.
@@ -42,7 +42,9 @@ pub fn seats_for(party: Party, width: F64, floor: F64) -> List<Seat> {
   tallest_cell = max(floor / 19.0, 7.5)
   cell = min(min(bubble_width / 10.0, tallest_cell), max(bubble_width / 17.0, 11.5))
   columns = (bubble_width / cell - 0.99).to_int_clamped(9, 15)
-  wrapped = remarks.map(remark => wrap(remark, F64(columns)))
+
+  // An emoji may take half a cell of the margin, which keeps "birthday🎂" on one line on a phone.
+  wrapped = remarks.map(remark => wrap(remark, F64(columns) + 0.5))
   headings = List.filled_by(remarks.size, i => {
     heading_for(party.name_of(i), party.guests[i].remark.topic, bubble_width, cell)
   })
@@ -110,15 +112,17 @@ fn Seat.set_out(edit self, lines: [List<Glyph>]) {
     y = @bubble.top + @heading.height + (F64(row) * line_pitch + 1.25) * @cell
     var left = @bubble.middle().x - width_of(line) * @cell / 2.0
 
-    // Given text is written a run at a time, so that a script that joins up still does.
-    for run in line.chunks_by(glyph => glyph.offset) {
+    // Given text is written a run at a time, so that a script that joins up still does. Marks
+    // have runs of their own, or a right-to-left word beside them could take them from their
+    // blanks.
+    for run in line.chunks_by(glyph => (glyph.offset, glyph.is_mark, glyph.size())) {
       width = width_of(run) * @cell
       text = run.map(glyph => glyph.text).join("")
       middle = Point { x: left + width / 2.0, y }
       if run[0].offset is some(offset) {
         @blanks[offset] = middle
       } else if not text.is_blank() {
-        @given.push(Given { text, middle, width })
+        @given.push(Given { text, middle, width, size: run[0].size() * @cell })
       }
 
       left += width

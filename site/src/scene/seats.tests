@@ -1,5 +1,5 @@
 import ../game { replay }
-import ../helpers { drawn_remark, homecoming, link_to }
+import ../helpers { birthday, drawn_remark, homecoming, link_to, love_note }
 import ../party { PartyNumber, deal, deal_sent }
 import ../script { Room }
 import ./scene { Scene }
@@ -85,6 +85,72 @@ test "the widest characters that the form takes still fit above the ribbon" {
       expect_readable(deal_sent(link), width, least_height(width), shows_heads: false)
     }
   }
+}
+
+test "so do the widest marks, and the longest words" {
+  remark = each(
+    "#############you##############",
+    "######you ######you ######you#",
+    "#you# #you# #you# #you# #you##",
+    "#######congratulations########",
+    "congratulations anniversary###",
+    "a ##### a #####you##### a ####",
+  )
+  for room in Room.all {
+    link = link_to(remark.replace("#", "😀"), room, "😀".repeat(12), "😀".repeat(15))
+    for width in [320, 360, 600, 601, 844, 1280] {
+      expect_readable(deal_sent(link), width, least_height(width), shows_heads: false)
+    }
+  }
+}
+
+data Drawn { text: Text, middle: Point, width: F64 }
+
+// The sender's bubble as it's placed, with a dot for each blank, a space for each gap and a bar
+// between lines. Everything has to be inside the bubble, and clear of everything else.
+fn read_bubble(remark: Str, width: Int) -> Text {
+  party = deal_sent(link_to(remark, :roof))
+  scene = Scene(replay(party, []), F64(width), F64(least_height(width)))
+  seat = scene.seats[party.friend_seat()]
+  var drawn = seat.given.map(it => Drawn { text: it.text, middle: it.middle, width: it.width })
+  for offset, middle in seat.blanks {
+    if seat.spelling[offset] != ' ' { drawn.push(Drawn { text: ".", middle, width: seat.cell }) }
+  }
+
+  drawn.sort_by(it => (it.middle.y, it.middle.x))
+  var text = ""
+  for i, it in drawn {
+    (x, y) = (it.middle.x, it.middle.y)
+    expect seat.bubble.has(Point { x: x - it.width / 2.0, y: y - seat.cell })
+    expect seat.bubble.has(Point { x: x + it.width / 2.0, y: y + seat.cell })
+    if i > 0 and drawn[i - 1].middle.y < y {
+      expect y - drawn[i - 1].middle.y > seat.cell * 1.6
+      text.add("|")
+    } else if i > 0 {
+      gap = x - drawn[i - 1].middle.x - (it.width + drawn[i - 1].width) / 2.0
+      expect gap > -0.001
+      if gap > 0.001 { text.add(" ") }
+    }
+
+    text.add(it.text)
+  }
+
+  text
+}
+
+test read_bubble {
+  birthday, 320                         => ".....|........🎂"
+  birthday, 844                         => "..... ........🎂"
+  love_note, 320                        => "(“....|...…”)|❤️...❤️"
+  love_note, 844                        => "(“.... ...…”)|❤️...❤️"
+  "*sorry* (about) “every” night…", 320 => "*.....*|(.....)|“.....”|.....…"
+  "*sorry* (about) “every” night…", 844 => "*.....* (.....)|“.....” .....…"
+}
+
+test "a mark isn't written in one run with the word that's next to it" {
+  party = deal_sent(link_to("hello؟ مرحبا"))
+  seat = seats_for(party, 1280.0, 450.0)[party.friend_seat()]
+  expect seat.given.map(given => given.text) == ["؟", " مرحبا"]
 }
 
 test "what's given is in its place among the blanks" {
