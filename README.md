@@ -49,10 +49,10 @@ The link opens straight into the party, where every rule of a room holds.
 These are **proved**, for every party and every move:
 
 - **Dealing** (merge.stet, party.stet). Merging keeps all of each speaker's letters, once each and in order, and never runs forever. Each room of the evening has the remarks that were written for it. Wren is in every room and after-party, with the friend's remark.
-- **What's hidden** (note.stet). Each word of a sent remark keeps its place and its spelling, and is hidden just when it was built in as the link was made, ignoring capitals and any . , ! or ? at its end. Tidying the spaces, and which characters print, are only tested.
+- **What's hidden** (note.stet). What's given and what's hidden, read in order, are the remark as it was written. A word is hidden just when it was built in as the link was made, ignoring capitals and all the marks at its start and its end, or in a link from the first release, any . , ! or ? at its end. The words that are handed to the form to show are the hidden words, in order. Which characters are marks, where one character ends, tidying the spaces, and which characters print, are only tested.
 - **Links** (link.stet). A note that passes the form's check gets a link, which reads back as that note. A link is opened only if it's exactly the link of such a note, which has a name of 1 to 12 characters, a topic of 1 to 15, and a remark of up to 30 with a hidden word. A link with one byte changed is never opened. That the check refuses no good note, and that a link that's cut short isn't opened, are only tested.
 - **A sent party** (party.stet). It's dealt from its link alone, in the link's room. The sender is there, with their topic. Their spoken words are the hidden words, and their letters on the ribbon are just those, in order. No other guest has their name, in any capitals. All the rules below hold in it too.
-- **The spoken words** (party.stet, word.stet). They're the words of the guests' remarks, each on its own speaker's letters and in the order that it was said. Every letter is in just one of them.
+- **The spoken words** (party.stet, word.stet). They're the words of the guests' remarks, each on its own speaker's letters and in the order that it was said. Every letter is in just one of them, and is from a to z, so no mark is ever on the ribbon or given as a hint.
 - **Lifting** (fit.stet, ribbon.stet, game.stet). Until it's won, a game accepts a word just when it's built in, and appears in order among the letters that are left. A refusal changes nothing. Every lifted word is spelled, in order, by its letters, and no letter belongs to two.
 - **The choice of letters.** Unless the player insists, of all the ways that a word fits, the one that's taken breaks the fewest spoken words that were still whole, and of those it swallows the fewest, as "these" can swallow "the". If stranded letters could spell the word, no other spoken word loses a letter to it. A spoken word that's still whole takes its own letters, and strands none. A word is credited to a guest just when it's that guest's word, on its own letters.
 - **Insisting** (draft.stet, game.stet). A draft can be insisted on just when its letters were picked, its word is built in, and the game would choose other letters for it. Until the game is won, insisting lifts just the letters that it names, if they're all on the ribbon and spell that built-in word in order, and otherwise it changes nothing. It's no slip, and the word is credited as any other is. It's reported as said with other letters just when it isn't a guest's own, and somebody's word of that spelling was still whole. Reading the word off the picked letters is only tested.
@@ -69,15 +69,15 @@ The proofs stop at `Progress`, `Game`, `Party`, `Draft`, `Note` and `Link`. Apar
 
 These are **checked** as values are made:
 
-- When the page is built, that no built-in word has a space or is too short, that every remark is made of built-in words with single spaces, and that each room has four. The proof that the guests' words win rests on that.
+- When the page is built, that no built-in word has anything but small letters or is too short, that every remark is made of built-in words with single spaces, and that each room has four. The proof that the guests' words win rests on that.
 - On every deal of an after-party or a sent party, that four remarks were drawn.
 - When a save is read, that its current room and its stars are in range. If they aren't, the game starts afresh.
 
 These are **only tested**:
 
 - That dealing and the page don't panic, and that the evening's rooms and two after-parties still get the ribbons that saves depend on.
-- That a link opens the same party in a later build. Tests pin two links, two sent parties, the word list and the small talk.
-- The form, the reading of a link from the address, the message for a damaged one, and that the bubbles, the list and the messages show what's given and keep back what's hidden.
+- That a link opens the same party in a later build. Tests pin three links and five sent parties from the first release, a link and its party from this one, the word list and the small talk.
+- The form, the reading of a link from the address, the message for a damaged one, and that the bubbles, the list and the messages show what's given and keep back what's hidden, with each mark against its blanks.
 - That typing is quick. In the tests, a word that fits a sent ribbon in 78,315 ways has to be lifted in a limited number of steps. Timed by hand in Chromium, on remarks that were chosen to be slow, the worst key took about a tenth of a second.
 - That among equally harmless accidents, the one whose letters are closest together is taken, and that hints start with the earliest word. These, the reason for each outcome and the tiles that are handed to the picture are compared with a plain model (model.tests).
 - That each key, tap and button makes the right move, that the keyboard can do whatever a click does, that a save outlasts a reload, and that tabs keep each other's moves.
@@ -96,8 +96,9 @@ The sound is only tested to run without an error. Nobody has listened to it.
 - The "intended remainder" is the spoken words that are still whole.
 - Winning with your own words still shows what everyone really said.
 - A character is what a reader would call one, so a flag or a letter with its accents counts once. Any kind of space is a space. A character that doesn't print is refused, and so is one made of over 31 code points, since a few links of those could fill the browser's storage.
+- A digit is 0 to 9 in any script, so "½" and "²" are marks. An emoji is a mark even if it's built from a digit or a letter, as 1️⃣ and ℹ️ are.
 - A party's place under "Sent to you" goes by when it was first opened. "Back to the evening" goes to the room that you were last in.
-- The sender has Wren's looks. A hidden word is in small letters until the win, and has a hyphen if it breaks across lines. If the name, the topic and the remark are all very wide, such as all emoji, a small screen may hide the guests' chins and shorten the name in the header.
+- The sender has Wren's looks. A hidden word is in small letters until the win, and has a hyphen if it breaks across lines. A break never parts a blank from the mark that's next to it, though a long run of marks may itself break. If the name, the topic and the remark are all very wide, such as all emoji, a small screen may hide the guests' chins and shorten the name in the header.
 - Once a link is opened, it's taken out of the address bar.
 - All the tabs of a browser show the same game. If a tab has missed another's moves, its next move is played on the newest save, in the room that it shows. If that move puts a word back, the tab only catches up, since the word may have gone. So does Play it again, if a new game has been begun there, and so does insisting on a letter that has gone.
 
@@ -116,6 +117,6 @@ It's all in site/src.
 | session, sound | The page's state, and its sound |
 | app, stage, letters, controls, result, rooms, send, help | The views |
 
-A party is dealt from its number, and a save is a list of moves to replay. So if you change the remarks, the shuffle or the choice of letters, a game in progress loses the words that no longer fit, though its best stars are kept. A sent party is dealt from its link, which people keep, so the small talk, the guests and the shuffle mustn't change for the links that exist. Tests in party.tests notice a change to the ribbons. A build from before "Lift these letters" can't read a save in which it was used. One from before "Send a remark" can read a new save, but drops its sent parties when it next saves.
+A party is dealt from its number, and a save is a list of moves to replay. So if you change the remarks, the shuffle or the choice of letters, a game in progress loses the words that no longer fit, though its best stars are kept. A sent party is dealt from its link, which people keep, so the small talk, the guests and the shuffle mustn't change for the links that exist. Tests in party.tests notice a change to the ribbons. A build from before "Lift these letters" can't read a save in which it was used. One from before "Send a remark" can read a new save, but drops its sent parties when it next saves. One from before the greetings calls a newer link damaged, and skips a saved move that lifted one of those words.
 
 The page uses Stet's look, icons, dialogs, tooltips, list keys and storage. It leaves out toasts, since each move's message belongs beside the field, as "Copied." does beside the link; shortcuts, since every letter is for spelling; menus, since the list of rooms also tells the story, and needs a dialog's space; and extra/undo, since words go back in any order, and undoing mustn't erase a slip.

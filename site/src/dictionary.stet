@@ -10,8 +10,11 @@ const adjectives: Str = embed "words/adjectives.txt"
 const others: Str = embed "words/others.txt"
 const later: Str = embed "words/later.txt"
 
-// This is checked when the page is built, so any built-in word can be a word of a remark.
-type Words = Set<Text> where it.all(word => word.size >= shortest_word and not word.bytes.has(' '))
+// This is checked when the page is built, so any built-in word can be a word of a remark, and none
+// puts a mark on the ribbon.
+type Words = Set<Text> where it.all(word => word.size >= shortest_word and is_all_letters(word))
+
+fn is_all_letters(word: Str) -> Bool { word.bytes.all(char => char is 'a'..='z') }
 
 pub const built_in: Words = all_words()
 

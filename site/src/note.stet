@@ -109,7 +109,13 @@ pub fn Note.pieces(self) -> List<Piece> {
   claim result.size == words.size
   claim every i, piece in result { divides(piece, words[i], @edition) }
 
-  @remark.split(' ').list().map(word => piece_of(word, @edition))
+  // What's given and what's hidden, read in order, are the remark as it was written.
+  claim result.map(piece => piece.written()).join(" ".bytes) == @remark.bytes
+
+  pieces = @remark.split(' ').list().map(word => piece_of(word, @edition))
+  prove pieces.map(piece => piece.written()) == @remark.bytes.parts(' ')
+  proof parts_rejoin(@remark.bytes, @remark.bytes.parts(' '), " ".bytes)
+  pieces
 }
 
 spec fn Piece.written(self) -> [u8] { @before.bytes + @hidden.bytes + @after.bytes }
@@ -150,10 +156,12 @@ fn piece_of(word: Str, edition: Int) -> Piece {
   claim divides(result, word, edition)
   claim result.hidden.is_empty() or built_in.has(result.hidden.lower_ascii())
 
+  newer = later_words[edition..]
+
   // A link hides the same words for good, so the first ones keep the rule that they were made with.
   piece = if edition == 0 { cut_at_stops(word) } else { cut_at_marks(word) }
   spoken = piece.hidden.lower_ascii()
-  is_hidden = built_in.has(spoken) and not later_words[edition..].has(spoken)
+  is_hidden = built_in.has(spoken) and not newer.has(spoken)
   if is_hidden { piece } else { Piece { after: word } }
 }
 
@@ -170,6 +178,8 @@ fn cut_at_marks(word: Str) -> Piece {
   characters = characters_of(word)
   start = characters.find_where(character => not is_mark(character)) else 0
   end = (characters.find_last_where(character => not is_mark(character)) else -1) + 1
+  proof joins_in_two(characters[..end], start)
+  proof joins_in_two(characters, end)
   Piece {
     before: characters[..start].join(""),
     hidden: characters[start..end].join(""),
@@ -177,27 +187,53 @@ fn cut_at_marks(word: Str) -> Piece {
   }
 }
 
+proof fn joins_in_two(texts: [Text], at: Int) {
+  require 0 <= at <= texts.size
+  claim texts[..at].join("").bytes + texts[at..].join("").bytes == texts.join("").bytes
+  decreases texts.size
+
+  if at < texts.size { joins_in_two(texts[..texts.size - 1], at) }
+}
+
 fn characters_of(word: Str) -> List<Text> {
   claim result.join("") == word
 
-  unicode.graphemes(word).map(character => Text(character))
+  var characters = List<Text>(), rest = word
+  while not rest.is_empty() {
+    invariant characters.join("").bytes + rest.bytes == word.bytes
+
+    character = unicode.first_graphemes(rest, 1)
+    characters.push(character)
+    rest = rest[character.size..]
+  }
+
+  characters
 }
 
 // An accent is part of its letter's character. Unicode builds the emoji ℹ️ from a letter, and
 // keycaps such as 1️⃣ from digits, but they're marks like any other emoji.
 fn is_mark(character: Str) -> Bool {
-  is_keycap = character[0].is_digit() and character.ends_with("\u{20e3}")
+  is_keycap = character.bytes.first() is some('0'..='9') and character.ends_with("\u{20e3}")
   if is_keycap or character.starts_with("\u{2139}") { return true }
   not character.chars.any(char => unicode.is_letter(char) or unicode.is_digit(char))
 }
 
-// The sender's spoken words.
-pub fn Note.hidden_words(self) -> List<Text> {
+// The words that the form shows, with their capitals.
+pub fn Note.hidden_as_written(self) -> List<Text> {
   spec hiding = @pieces().filter(piece => piece.hidden.size > 0)
   claim result.size == hiding.size
   claim every i, word in result {
-    word == hiding[i].hidden.lower_ascii() and built_in.has(word)
+    word == hiding[i].hidden and built_in.has(word.lower_ascii())
   }
 
-  @pieces().filter(piece => not piece.hidden.is_empty()).map(piece => piece.hidden.lower_ascii())
+  @pieces().filter(piece => not piece.hidden.is_empty()).map(piece => piece.hidden)
+}
+
+// The sender's spoken words.
+pub fn Note.hidden_words(self) -> List<Text> {
+  spec shown = @hidden_as_written()
+  claim result.size == shown.size
+  claim every i, word in result { word == shown[i].lower_ascii() and built_in.has(word) }
+
+  @hidden_as_written().map(word => word.lower_ascii())
 }

@@ -236,6 +236,18 @@ proof fn words_have_the_letters(remark: [u8]) {
   if end < remark.size { words_have_the_letters(remark[end + 1..]) }
 }
 
+// No mark is ever on a ribbon, and so none is ever a hint.
+pub proof fn has_no_marks(party: Party, place: Int) {
+  require 0 <= place < party.letters.size
+  claim party.letters[place].char is 'a'..='z'
+
+  letter = party.letters[place]
+  remark = party.guests[letter.speaker].remark.text
+  words_have_the_letters(remark.bytes)
+  prove said_by(party.letters, letter.speaker).has(letter.char)
+  prove any word in remark.bytes.parts(' ') { word.has(letter.char) }
+}
+
 // Whether a ribbon has this party's letters, and each spoken word is one guest's and can be typed.
 pub spec fn Party.matches(self, ribbon: Ribbon) -> Bool {
   ribbon.chars == @letters.map(letter => letter.char) and every word in ribbon.spoken {

@@ -114,6 +114,16 @@ test "a link from the first release hides just what it did then" {
     == "Otto Zadie Yuki Sam brwhotheaceadtuiryoalfenneelycelivdskeemorupseestimmaymovheeinreg"
 }
 
+test "a link with marks and greetings still opens the party that it first did" {
+  code = "eyJuIjoiU2FtIiwidCI6ImEgcXVlc3Rpb24iLCJyIjoi8J-OiU1lcnJ5IChDaHJpc3RtYXMpISIsInAiOiJoYWxs"
+    + "IiwiZSI6MzJ9965d1862"
+  party = deal_sent(Link.read(code) else panic("the link is damaged"))
+  expect party.friends_remark() == "🎉Merry (Christmas)!"
+    and gold_letters(party) == "merrychristmas"
+  expect party.chars().utf8_lossy()
+    == "onfomergomitelkpirrecethegoehomywesntchrlamiewistorkstmasssing"
+}
+
 test "the small talk that links draw from is still just the same" {
   lines = script.small_talk.map(remark => "{remark.topic}: {remark.text}")
   expect crc.crc32(0, lines.join("\n")) == 548418995

@@ -77,7 +77,7 @@ view Entry(field: Field, edit text: Text, written: Note, has_asked: Bool) {
 }
 
 view Preview(written: Note) {
-  live hidden = written.pieces().map(piece => piece.hidden).filter(word => not word.is_empty())
+  live hidden = written.hidden_as_written()
 
   <p class="preview" role="status">
     if @hidden.is_empty() {
