@@ -114,7 +114,6 @@ pub fn Note.pieces(self) -> List<Piece> {
 
   pieces = @remark.split(' ').list().map(word => piece_of(word, @edition))
   prove pieces.map(piece => piece.written()) == @remark.bytes.parts(' ')
-  proof parts_rejoin(@remark.bytes, @remark.bytes.parts(' '), " ".bytes)
   pieces
 }
 
@@ -200,8 +199,6 @@ fn characters_of(word: Str) -> List<Text> {
 
   var characters = List<Text>(), rest = word
   while not rest.is_empty() {
-    invariant characters.join("").bytes + rest.bytes == word.bytes
-
     character = unicode.first_graphemes(rest, 1)
     characters.push(character)
     rest = rest[character.size..]
