@@ -5,6 +5,9 @@ import ./dictionary { longest_word }
 import ./letters { focus_ribbon }
 import ./session
 
+// The field has room for any word, and for the space that lifts it.
+const most_typed = longest_word + 1
+
 // On a touch screen, the focus would bring up a keyboard over the ribbon.
 pub fn offer_field() {
   if not Window.matches_media("(pointer: coarse)") and not session.game.is_won() {
@@ -19,7 +22,7 @@ pub view Controls() {
       aria-label="A word that you hear"
       aria-invalid={session.lit is none}
       placeholder="What do you hear?"
-      maxlength={longest_word}
+      maxlength={most_typed}
       autocomplete="off"
       autocapitalize="none"
       spellcheck="false"

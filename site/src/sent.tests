@@ -90,11 +90,11 @@ test "marks are read out in their places, and are never hints" {
   expect bubble_of(tab, "Sam") == "Sam, on a question: {love_note}"
 }
 
-test "the longest word can be typed, a key at a time" {
+test "the longest word can be typed, a key at a time, and lifted by Enter or Space" {
   set_time_limit(120s)
   tab = open_party(address_of(link_to("Congratulations!")))
   for char in "congratulations".chars { tab.press("{char}") }
-  tab.press("enter")
+  tab.press(each("enter", "space"))
   expect status(tab) == "Sam said “congratulations”. The room gets a little quieter."
 }
 
