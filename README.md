@@ -46,26 +46,31 @@ The link opens straight into the party, where every rule of a room holds.
 
 ## The rules
 
-These are **proved**, for every party and every move:
+These are **proved**, for every party and every move. A *spoken word* is one that a guest really said, and it's *whole* while all its letters are on the ribbon.
 
 - **Dealing** (merge.stet, party.stet). Merging keeps all of each speaker's letters, once each and in order, and never runs forever. Each room of the evening has the remarks that were written for it. Wren is in every room and after-party, with the friend's remark.
-- **What's hidden** (note.stet). What's given and what's hidden, read in order, are the remark as it was written. A word is hidden just when it was built in as the link was made, ignoring capitals and all the marks at its start and its end, or in a link from the first release, any . , ! or ? at its end. The words that are handed to the form to show are the hidden words, in order. Which characters are marks, where one character ends, tidying the spaces, and which characters print, are only tested.
-- **Links** (link.stet). A note that passes the form's check gets a link, which reads back as that note. A link is opened only if it's exactly the link of such a note, which has a name of 1 to 12 characters, a topic of 1 to 15, and a remark of up to 30 with a hidden word. A link with one byte changed is never opened. That the check refuses no good note, and that a link that's cut short isn't opened, are only tested.
-- **A sent party** (party.stet). It's dealt from its link alone, in the link's room. The sender is there, with their topic. Their spoken words are the hidden words, and their letters on the ribbon are just those, in order. No other guest has their name, in any capitals. All the rules below hold in it too.
+- **What's hidden** (note.stet). What's given and what's hidden, read in order, are the remark as it was written. A word is hidden just when it's in the link's version of the word list, ignoring capitals and all the marks at its start and its end. A link from the first release ignores capitals too, but of the marks only a . , ! or ? at the end. The form is handed just the hidden words to show, in order. That a new link gets today's list and today's rule is only tested.
+- **Links** (link.stet). Whatever passes the form's check gets a link, which reads back as what was sent. No other link is opened, so each has a name of 1 to 12 characters, a topic of 1 to 15, and a remark of up to 30 with a hidden word. A link with one byte changed is never opened. That the form refuses nothing that it should accept, and that a link that's cut short isn't opened, are only tested.
+- **A sent party** (party.stet). It's dealt from its link alone, in the link's room. The sender is there, with their topic. Their spoken words are the hidden words, and their letters on the ribbon are just those, in order. No other guest has a name that matches the sender's. All the rules below hold in it too.
 - **The spoken words** (party.stet, word.stet). They're the words of the guests' remarks, each on its own speaker's letters and in the order that it was said. Every letter is in just one of them, and is from a to z, so no mark is ever on the ribbon or given as a hint.
-- **Lifting** (fit.stet, ribbon.stet, game.stet). Until it's won, a game accepts a word just when it's built in, and appears in order among the letters that are left. A refusal changes nothing. Every lifted word is spelled, in order, by its letters, and no letter belongs to two.
-- **The choice of letters.** Unless the player insists, of all the ways that a word fits, the one that's taken breaks the fewest spoken words that were still whole, and of those it swallows the fewest, as "these" can swallow "the". If stranded letters could spell the word, no other spoken word loses a letter to it. A spoken word that's still whole takes its own letters, and strands none. A word is credited to a guest just when it's that guest's word, on its own letters.
-- **Insisting** (draft.stet, game.stet). A draft can be insisted on just when its letters were picked, its word is built in, and the game would choose other letters for it. Until the game is won, insisting lifts just the letters that it names, if they're all on the ribbon and spell that built-in word in order, and otherwise it changes nothing. It's no slip, and the word is credited as any other is. It's reported as said with other letters just when it isn't a guest's own, and somebody's word of that spelling was still whole. Reading the word off the picked letters is only tested.
-- **Lighting** (draft.stet, app.stet). Typed text is lit just when it appears in order, and a built-in word is lit on the letters that it would take. Only a word, or the start of one, has its fits weighed, since other text can have hundreds of thousands.
+- **Lifting** (fit.stet, ribbon.stet, game.stet). Until it's won, a game accepts a word just when it's built in, and appears in order among the letters that are left. A refusal changes nothing. Every lifted word is spelled, in order, by its letters, and no letter belongs to two. A word is credited to a guest just when it's that guest's word, on its own letters.
+- **The choice of letters.** Unless the player insists, a whole spoken word takes its own letters, and strands none. Any other word takes the letters that break the fewest whole words. In a tie, it swallows the fewest, as "these" can swallow "the". If stranded letters could spell a word, no other whole word loses a letter to it.
+- **Insisting** (draft.stet, game.stet). The player can insist just when they've picked letters that spell a built-in word, and the game would choose others. Until the game is won, that lifts just those letters, if they're all on the ribbon and spell the word in order. Otherwise it changes nothing. It's no slip. The word counts as "said with other letters" just when it isn't a guest's own, and a spoken word of that spelling was whole.
+- **Lighting** (draft.stet). Typed text is lit just when it appears in order, and a built-in word is lit on the letters that it would take.
 - **Putting back.** Until the game is won, any lifted word can be put back, which removes that word and no other.
 - **Stranded letters.** A letter counts as stranded just when it's on the ribbon and another letter of its spoken word isn't.
-- **Winning** (game.stet, winning.stet). A game is won just when every letter is in a lifted word, whichever words those are, and no move changes it after that. Any complete separation into built-in words can be entered in any order, insisting only where the game would choose other letters, and wins with three stars. The guests' words do so in any order, with no insisting. Whenever no letter is stranded, the spoken words that are left win in any order, with no further slip.
-- **Hints.** A hint is a letter of the guest who was asked, from a spoken word that's still whole, and never one that was given before. Until the game is won, a guest who has such a letter gives one, and a word's letters come from its start. Lean in chooses a guest who has one, if any does.
+- **Winning** (game.stet, winning.stet). A game is won just when every letter is in a lifted word, whichever words those are, and no move changes it after that. In a fresh game, any complete separation into built-in words can be entered in any order, insisting only where the game would choose other letters, and wins with three stars. The guests' words do so with no insisting. Whenever no letter is stranded, the spoken words that are left win in any order, with no further slip.
+- **Hints.** A hint is a letter of the guest who was asked, from a whole word, and never one that was given before. Until the game is won, a guest who has such a letter gives one, and a word's letters come from its start. Lean in chooses a guest who has one, if any does.
 - **Stars.** Only a hint, or putting back a word that nobody said with those letters, is a slip, and no move wipes one out. A win earns three stars with up to one slip, two with up to six, and otherwise one. A game that isn't won has none.
-- **No crashes in a move.** `Game.play` never panics, whatever move a save holds. That leaves out the count of slips overflowing.
-- **Saving** (progress.stet). A move is kept just when it takes effect, and replaying a room's saved moves gives the game that was played. Only a game that's won can be started over, so no other loses a move. A room keeps the stars of its best win, even when it's started over. Neither playing nor starting over changes another room, and the list of rooms has every one that has moves or stars. All of that goes for a sent party too, so no two share moves or stars. Opening one changes no game's moves or stars, and it's listed from then on. The list's order is only tested. A save reads back from its JSON as it was written.
+- **No crashes in a move** (game.stet). Lifting, insisting and taking a hint never crash a game, whatever move a save holds. That putting a word back doesn't is only tested.
+- **Saving** (progress.stet). A move is kept just when it takes effect, and replaying a room's saved moves gives the game that was played. A save reads back as it was written. Only a game that's won can be started over, so no other loses a move. A room keeps the stars of its best win, even when it's started over.
+- **Keeping games apart** (progress.stet). Neither playing nor starting over changes another room, and the list of rooms has every one that has moves or stars. A sent party is saved by the same rules, so no two share moves or stars. Opening one changes no game's moves or stars, and it's listed from then on. The list's order is only tested.
 
-The proofs stop at `Progress`, `Game`, `Party`, `Draft`, `Note` and `Link`. Apart from which text has its fits weighed, they don't cover session.stet, the views, the picture or the browser's storage, and they say nothing about any other call that panics. They take the word list as it is.
+The proofs have three limits:
+
+- They cover the rules, and not the page that uses them: session.stet, the views, the picture and the browser's storage.
+- Apart from "No crashes in a move", they say what happens if nothing crashes.
+- They take the word list as it is, and trust the code that reads text. So these are only tested: tidying spaces, where one character ends, which characters print and which are marks, that names match in any capitals, and reading a word from the field or the picked letters.
 
 These are **checked** as values are made:
 
@@ -78,7 +83,7 @@ These are **only tested**:
 - That dealing and the page don't panic, and that the evening's rooms and two after-parties still get the ribbons that saves depend on.
 - That a link opens the same party in a later build. Tests pin three links and five sent parties from the first release, a link and its party from this one, the word list and the small talk.
 - The form, the reading of a link from the address, the message for a damaged one, and that the bubbles, the list and the messages show what's given and keep back what's hidden, with each mark against its blanks.
-- That typing is quick. In the tests, a word that fits a sent ribbon in 78,315 ways has to be lifted in a limited number of steps. Timed by hand in Chromium, on remarks that were chosen to be slow, the worst key took about a tenth of a second.
+- That typing is quick. The page searches for the best letters only for a word or the start of one, since other text can fit in hundreds of thousands of ways. In the tests, a word that fits a sent ribbon in 78,315 ways has to be lifted in a limited number of steps. Timed by hand in Chromium, on remarks that were chosen to be slow, the worst key took about a tenth of a second.
 - That among equally harmless accidents, the one whose letters are closest together is taken, and that hints start with the earliest word. These, the reason for each outcome and the tiles that are handed to the picture are compared with a plain model (model.tests).
 - That each key, tap and button makes the right move, that the keyboard can do whatever a click does, that a save outlasts a reload, and that tabs keep each other's moves.
 - The word list, the messages, and which letters show their color.
