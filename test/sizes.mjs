@@ -1,0 +1,88 @@
+#!/usr/bin/env node
+// Whatever size the page has had, it shows no error, and draws the room once there's space.
+import { runTests } from "./chromium.mjs";
+
+// These three run in the page, or in the page that frames it.
+async function someFrames() {
+  for (let i = 0; i < 3; i++) await new Promise(requestAnimationFrame);
+}
+
+function lettersLeft() {
+  return document.querySelector(".letters-left").textContent;
+}
+
+// The errors that show, and which guests' colors are in the room and on the ribbon. A guest is
+// known by their clothes and their bubble, and the ribbon is the last fifth of the canvas.
+function picture() {
+  const page = document.querySelector("iframe")?.contentDocument ?? document;
+  const canvas = page.querySelector("canvas");
+  const voicesBetween = (top, bottom) => {
+    const { width, height } = canvas;
+    const rows = canvas.getContext("2d").getImageData(0, height * top, width, height * (bottom - top));
+    const colors = new Set(new Uint32Array(rows.data.buffer));
+    const voices = { gold: 0xff47cbff, coral: 0xff7e8fff, teal: 0xffc1d65f, violet: 0xffffa0b9 };
+    return Object.keys(voices).filter((voice) => colors.has(voices[voice])).join(" ");
+  };
+
+  return {
+    errors: [...page.querySelectorAll("[role=alert]")].map((alert) => alert.textContent).join(""),
+    width: canvas.width,
+    room: voicesBetween(0, 0.6),
+    ribbon: voicesBetween(0.8, 1),
+  };
+}
+
+const everyone = "gold coral teal violet";
+const inPlay = { errors: "", room: everyone, ribbon: everyone };
+
+// A win dims everyone but the friend, and unrolls a golden ribbon.
+const won = { errors: "", room: "gold", ribbon: "gold" };
+
+async function passThroughTinySizes(tab) {
+  for (const [width, height] of [[10, 600], [1, 1], [20, 600], [1280, 800]]) {
+    await tab.resize(width, height);
+    await tab.run(someFrames);
+  }
+}
+
+function addFrame() {
+  const frame = Object.assign(document.createElement("iframe"), { src: "/" });
+  frame.style = "border: 0; width: 0; height: 0";
+  document.body.append(frame);
+}
+
+function styleFrame(style) {
+  document.querySelector("iframe").style = `border: 0; ${style}`;
+}
+
+async function openInFrame(open) {
+  const tab = await open("/empty.html");
+  await tab.resize(1000, 800);
+  await tab.run(addFrame);
+  await tab.expect(true, () => frames[0].document.querySelector("canvas") !== null);
+  await tab.run(someFrames);
+  return tab;
+}
+
+await runTests({
+  async "a game is drawn after the page has had almost no width"(open) {
+    const tab = await open("/");
+    await tab.lift("glad");
+    await passThroughTinySizes(tab);
+    await tab.expect({ ...inPlay, width: 1280 }, picture);
+    await tab.expect("35 letters left", lettersLeft);
+  },
+
+  async "so is a room that has been won"(open) {
+    const tab = await open("/");
+    await tab.lift("glad you came nice hat cold night wipe your feet");
+    await passThroughTinySizes(tab);
+    await tab.expect({ ...won, width: 1280 }, picture);
+  },
+
+  async "so is a page that starts in a frame of no size"(open) {
+    const tab = await openInFrame(open);
+    await tab.run(styleFrame, "width: 900px; height: 700px");
+    await tab.expect({ ...inPlay, width: 900 }, picture);
+  },
+});
