@@ -85,4 +85,15 @@ await runTests({
     await tab.run(styleFrame, "width: 900px; height: 700px");
     await tab.expect({ ...inPlay, width: 900 }, picture);
   },
+
+  async "so is one that has had every small width, and has been hidden"(open) {
+    const tab = await openInFrame(open);
+    const widths = Array.from({ length: 50 }, (_, width) => `width: ${width}px; height: ${width % 2 * 600}px`);
+    for (const style of [...widths, "width: 900px; height: 0", "display: none", "width: 900px; height: 700px"]) {
+      await tab.run(styleFrame, style);
+      await tab.run(someFrames);
+    }
+
+    await tab.expect({ ...inPlay, width: 900 }, picture);
+  },
 });

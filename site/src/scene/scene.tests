@@ -1,5 +1,6 @@
 import ../game { Move, replay }
-import ../party { deal }
+import ../party { PartyNumber, deal }
+import ./motion { Motion }
 
 // The hall's ribbon is "winiccoleglapedyodyournigfeeuhacamhttet", and Wren has the second seat.
 fn hall_after(words: Str) -> Scene {
@@ -21,4 +22,31 @@ test "a guest stops talking once all their letters are gone" {
 test "a win with other words still fills in every bubble" {
   scene = hall_after("win ice glad cold you your came hat night pet fee")
   expect scene.is_won and scene.tiles.all(tile => tile.whereabouts == :heard)
+}
+
+// A canvas throws on a radius that's below zero, and a point that isn't finite never eases back.
+fn expect_paintable(game: Game, width: Int, height: Int) {
+  scene = Scene(game, F64(width), F64(height))
+  var lengths: List<F64> = [scene.width, scene.folds.cell, scene.folds.area.height]
+  for seat in scene.seats {
+    lengths += [seat.cell, seat.scale, seat.bubble.width, seat.bubble.height, seat.heading.size]
+  }
+
+  expect lengths.all(length => length > 0.0 and length.is_finite())
+  expect scene.cells.size == game.ribbon.remaining().size
+  expect Motion(scene).sprites.all(sprite => sprite.at.x.is_finite() and sprite.at.y.is_finite())
+}
+
+test "a canvas of any size can be painted" (number: PartyNumber, width: u16, height: u16) {
+  expect_paintable(replay(deal(number), []), width, height)
+}
+
+// After-party 45 has a ribbon that's as long as any.
+test "so can the smallest ones, whether or not the room has been won" {
+  (number, is_won) = each((1, false), (1, true), (55, false))
+  words = if is_won { deal(number).ribbon().spoken } else { [] }
+  game = replay(deal(number), words.map(word => Move.lift(word.text)))
+  for width in 0..50 {
+    for height in [0, 1, 50, 100, 200, 384] { expect_paintable(game, width, height) }
+  }
 }
