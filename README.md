@@ -5,7 +5,7 @@ A word game on a 2D canvas. Four guests talk at once, and their letters arrive s
 It's written in Stet, whose pages are experimental. It has been tried only in Chromium.
 
     stet run --watch    # serves the page, and needs Node 22.15 or later
-    stet test           # needs Chromium
+    stet test           # needs Chromium, and --scripts adds the scripts in test/
     stet prove
     stet release        # writes the site to site/dist
 
@@ -21,7 +21,7 @@ It's written in Stet, whose pages are experimental. It has been tried only in Ch
 - Lean in, or click a guest's head or bubble, to be given a letter. Shift+Tab goes from the field to the bubbles.
 - Each hint is a slip, and so is each misheard word that you put back. Up to one slip earns three stars, and up to six earn two.
 
-On a screen of at least 320x568 or 844x390, the bubbles, the ribbon, the message and the field with its buttons are in sight together. Only the misheard words may need a scroll. On a small screen, "Lift these letters" takes the place of the count of letters while it's offered.
+On a screen of at least 320x568 or 844x390, the bubbles, the ribbon, the message and the field with its buttons are in sight together. Only the misheard words may need a scroll. On a small screen, "Lift these letters" takes the place of the count of letters while it's offered. Whatever size the page has had, even none, it shows no error, and draws the room once there's space.
 
 Every room of the evening is open from the start, and winning an after-party opens the next. The browser saves each one's moves and best stars, though its crash may lose the last minute of moves. Sound is off until you turn it on.
 
@@ -89,6 +89,7 @@ These are **only tested**:
 - The word list, the messages, and which letters show their color.
 - That a screen reader is told what the tiles show, and no more. Tests read the names that the browser gives it, and nobody has tried a real one.
 - The layout. Tests measure it in Chromium on screens down to 320x568 and 844x390, with one set of fonts, and work out the picture for drawn parties and canvases.
+- That no size of page stops the picture. Tests work out the scene for drawn canvases of any size, and test/sizes.mjs shrinks a real tab and a real frame to nothing.
 - The picture. Tests read back the tiles' colors, a bubble's blanks, the turned heads and the golden ribbon. The shapes of the letters and the scenery were checked by eye.
 
 The sound is only tested to run without an error. Nobody has listened to it.

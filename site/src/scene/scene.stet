@@ -20,7 +20,12 @@ pub data Scene {
   is_won: Bool,
 }
 
-pub fn Scene.new(game: Game, width: F64, height: F64) -> Scene {
+// The gaps between the bubbles take 20 pixels, so a canvas that's narrower than this shows just the
+// left of a scene that's this wide.
+const least_width = 24.0
+
+pub fn Scene.new(game: Game, canvas_width: F64, height: F64) -> Scene {
+  width = max(canvas_width, least_width)
   total = game.party.letters.size
   left = game.ribbon.remaining().size
   folds = Folds(width, height, total)
