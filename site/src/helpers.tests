@@ -40,6 +40,13 @@ pub fn ribbon_text(tab: BrowserTab) -> Text {
 
 pub fn status(tab: BrowserTab) -> Text { tab.texts(css("footer [role=status]")).join(" ") }
 
+pub fn sent_rows(tab: BrowserTab) -> List<Text> {
+  tab.click(css(".whereabouts"))
+  rows = tab.texts(css(".sent li"))
+  tab.press("escape")
+  rows
+}
+
 // Lets the picture come to rest, and says where things are on the canvas after these moves.
 pub fn scene_in(tab: BrowserTab, number: PartyNumber, moves: [Move]) -> Scene {
   wait(2s)

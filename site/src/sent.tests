@@ -3,20 +3,13 @@ import test_tabs { BrowserTab, css, open_blank_tab, wait }
 
 import ./helpers {
   address_of, birthday, go_to, hall_words, homecoming, lift, link_to, love_note, open_party,
-  proposal, ribbon_text, saved_lifts, status, words_in,
+  proposal, ribbon_text, saved_lifts, sent_rows, status, words_in,
 }
 
 with test_tabs
 
 fn bubble_of(tab: BrowserTab, name: Str) -> Text {
   tab.texts(css(".stage li")).filter(text => text.starts_with(name)).join("|")
-}
-
-fn sent_rows(tab: BrowserTab) -> List<Text> {
-  tab.click(css(".whereabouts"))
-  rows = tab.texts(css(".sent li"))
-  tab.press("escape")
-  rows
 }
 
 fn letters_of(tab: BrowserTab, name: Str) -> Text {
