@@ -89,3 +89,54 @@ test "a damaged link doesn't take the place of one that couldn't be saved" {
   tab.visit("/#x")
   expect status(tab).starts_with("That link is damaged") and tab.address() == Friend.sam.address()
 }
+
+type Step =
+  | open(Friend)
+  | collide(Friend, Friend)
+  | choose_newest
+  | leave
+  | take_hint
+  | reload
+  | set_full(Bool)
+
+type Steps = List<Step> where it.size <= 8
+
+test "whatever happens, a party is listed or its link is in the address" (steps: Steps) {
+  set_time_limit(120s)
+  tab = open_party()
+  var is_full = false, kept = Set<Friend>()
+  for step in steps {
+    match step {
+      :collide(friend, other) if not is_full => {
+        open_both(tab, friend, other)
+        kept.add(friend)
+        kept.add(other)
+      }
+      :open(friend) | :collide(friend, _) => {
+        tab.visit(friend.address())
+        expect whereabouts(tab) == "From {friend.label}"
+        if not is_full { kept.add(friend) }
+      }
+      :choose_newest => if sent_rows(tab).first() is some(row) { go_to(tab, row[5..9]) }
+      :leave => go_to(tab, "The Kitchen")
+      :take_hint => tab.click("Lean in")
+      :reload => tab.reload()
+      :set_full(value) => {
+        tab.set_storage_full(value)
+        is_full = value
+      }
+    }
+
+    // The address never has any link but that of the party that's showing.
+    host = Friend.all.first_where(friend => whereabouts(tab) == "From {friend.label}")
+    if tab.address() != "/" {
+      expect tab.address() == host?.address() and (is_full or step is :set_full(_))
+    } else if host is some(friend) {
+      kept.add(friend)
+    }
+  }
+
+  tab.close()
+  rows = sent_rows(open_party())
+  expect kept.all(friend => rows.count(row => row == friend.row()) == 1)
+}
