@@ -40,7 +40,7 @@ The link opens straight into the party, where every rule of a room holds.
 - The sender takes Wren's place, in gold, under their own name and topic. Three other guests make small talk, and none has the sender's name.
 - The hidden words are the sender's spoken words. What's given is in the bubble from the start, puts nothing on the ribbon, and is never a hint. A hidden word's marks are against its blanks, and a screen reader is told them in the same order. A long word may break across a bubble's lines.
 - Until the party is won, nothing gives away a hidden word that play hasn't uncovered. Then the sender says the remark as it was written, and you're offered "Play it again", "Send one back" and "Back to the evening".
-- Each party that you've opened is listed with the rooms, under "Sent to you", newest first, with its sender, topic and best stars, and its remark once it's been won.
+- Each party that you've opened is listed with the rooms, under "Sent to you", newest first, with its sender, topic and best stars, and its remark once it's been won. That's so even if several links are opened at the same moment, though their tabs may end up showing any of them.
 - It's saved as a room is, and opening its link again resumes it. Different parties never share moves or stars, and no link takes any from a game. Once you've left it for another room, a reload stays in that room.
 - A link that's cut short, has a character changed or couldn't have come from the form opens no party. The page says that it's damaged, and shows the room that you were in.
 
@@ -120,7 +120,7 @@ It's all in site/src.
 | dictionary, script, party, wording | The words, the remarks, the dealing of a party and the messages |
 | scene/ | Where things are on the canvas, and how they move |
 | paint/ | The drawing |
-| session, sound | The page's state, and its sound |
+| session, inbox, sound | The page's state, the links that it has opened, and its sound |
 | app, stage, letters, controls, result, rooms, send, help | The views |
 
 A party is dealt from its number, and a save is a list of moves to replay. So if you change the remarks, the shuffle or the choice of letters, a game in progress loses the words that no longer fit, though its best stars are kept. A sent party is dealt from its link, which people keep, so the small talk, the guests and the shuffle mustn't change for the links that exist. Tests in party.tests notice a change to the ribbons. A build from before "Lift these letters" can't read a save in which it was used. One from before "Send a remark" can read a new save, but drops its sent parties when it next saves. One from before the greetings calls a newer link damaged, and skips a saved move that lifted one of those words.

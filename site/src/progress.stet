@@ -117,6 +117,17 @@ pub fn Progress.go_to(edit self, id: PartyId) {
   }
 }
 
+// Puts the links that have these codes on the list, if they aren't there.
+pub fn Progress.list(edit self, codes: [Text]) {
+  claim every code in codes { @sent.has(code) }
+  claim every id: PartyId { @visit(id) == (old self).visit(id) }
+  claim identical(self, Progress { ..old self, sent: @sent })
+
+  for code in codes {
+    if not @sent.has(code) { @sent[code] = Visit {} }
+  }
+}
+
 // Only a won game starts over. A tab that's behind can ask after another has begun a new one.
 pub fn Progress.start_over(edit self, id: PartyId) {
   claim @current == old @current and @current_code == old @current_code

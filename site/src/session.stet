@@ -3,6 +3,7 @@ import storage
 
 import ./draft { Draft }
 import ./game { Move, Outcome }
+import ./inbox
 import ./link { Link }
 import ./party { PartyId }
 import ./progress { Progress }
@@ -13,7 +14,12 @@ var outcome: Outcome? = none
 var is_link_damaged = false
 var draft = Draft.typed("")
 
-pub live progress = @saved.value
+pub live progress = {
+  var listed = copy @saved.value
+  listed.list(inbox.codes)
+  listed
+}
+
 pub live showing = @progress.showing()
 pub live game = @progress.game(@showing)
 pub live typed = @draft.text(@game.ribbon)
@@ -53,15 +59,23 @@ pub fn lean_in() {
 
 pub fn undo() { play(:put_back(@game.ribbon.lifted.size - 1)) }
 
-// This tab may have missed what another did. So the move is played on the newest save, which is
-// brought back to the room that the player is looking at.
+// This tab may have missed what another did. So a change is made to the newest save, which is first
+// brought to the party that the change is for.
+fn change_in<R: Owned>(id: PartyId, make_change: pure fn(edit Progress) -> R) -> R {
+  opened = copy inbox.codes
+  if id is :sent(link) { inbox.add(link.code) }
+  @saved.change(it => {
+    it.list(opened)
+    it.go_to(id)
+    make_change(edit it)
+  })
+}
+
 pub fn play(move: Move) {
   id = @showing
   seen = @progress.visit(id).moves
   @is_link_damaged = false
-  @outcome = @saved.change(it => {
-    it.go_to(id)
-
+  @outcome = change_in(id, it => {
     // A word is put back by its position, which may now be another word's.
     if move is :put_back(_) and it.visit(id).moves != seen { return Outcome.ignored }
     it.play(id, move)
@@ -70,16 +84,12 @@ pub fn play(move: Move) {
 
 pub fn start_over() {
   id = @showing
-  @saved.change(it => {
-    it.go_to(id)
-    it.start_over(id)
-  })
-
+  change_in(id, it => it.start_over(id))
   forget_turn()
 }
 
 pub fn go_to(id: PartyId) {
-  @saved.change(it => it.go_to(id))
+  change_in(id, _ => {})
   forget_turn()
 }
 
