@@ -82,6 +82,7 @@ These are **only tested**:
 
 - That dealing and the page don't panic, and that the evening's rooms and two after-parties still get the ribbons that saves depend on.
 - That a link opens the same party in a later build. Tests pin three links and five sent parties from the first release, a link and its party from this one, the word list and the small talk.
+- That every party that's opened stays within reach: it's listed, or its link is in the address bar. Tests draw runs of links, moves, reloads and full storage, and test/tabs.mjs opens three links at once in real tabs.
 - The form, the reading of a link from the address, the message for a damaged one, and that the bubbles, the list and the messages show what's given and keep back what's hidden, with each mark against its blanks.
 - That typing is quick. The page searches for the best letters only for a word or the start of one, since other text can fit in hundreds of thousands of ways. In the tests, a word that fits a sent ribbon in 78,315 ways has to be lifted in a limited number of steps. Timed by hand in Chromium, on remarks that were chosen to be slow, the worst key took about a tenth of a second.
 - That among equally harmless accidents, the one whose letters are closest together is taken, and that hints start with the earliest word. These, the reason for each outcome and the tiles that are handed to the picture are compared with a plain model (model.tests).
@@ -105,7 +106,7 @@ The sound is only tested to run without an error. Nobody has listened to it.
 - A digit is 0 to 9 in any script, so "½" and "²" are marks. An emoji is a mark even if it's built from a digit or a letter, as 1️⃣ and ℹ️ are.
 - A party's place under "Sent to you" goes by when it was first opened. "Back to the evening" goes to the room that you were last in.
 - The sender has Wren's looks. A hidden word is in small letters until the win, and has a hyphen if it breaks across lines. A break never parts a blank from the mark that's next to it, though a long run of marks may itself break. If the name, the topic and the remark are all very wide, such as all emoji, a small screen may hide the guests' chins and shorten the name in the header.
-- Once a link is opened, it's taken out of the address bar.
+- Once a link's party is saved, the link is taken out of the address bar. While you're in a party that can't be saved, as when storage is full, its link is there, even if you came by the list or it's a later move that wasn't saved. It goes once a save works, or you leave.
 - All the tabs of a browser show the same game. If a tab has missed another's moves, its next move is played on the newest save, in the room that it shows. If that move puts a word back, the tab only catches up, since the word may have gone. So does Play it again, if a new game has been begun there, and so does insisting on a letter that has gone.
 
 ## The code

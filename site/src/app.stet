@@ -32,18 +32,26 @@ view Page() {
   var shows_help = false
   var shows_send = false
 
-  // A link's code is all that follows its #. It's then taken out of the address, so that a reload
-  // goes by the save, and stays in whichever room the player has gone on to.
-  task follow_link {
-    restart on router.url
+  // The code that the page itself has left in the address, which isn't one to follow.
+  var left_code: Text? = none
 
-    (page, some(code)) = router.url.cut('#') else return
-    if code.is_empty() { return }
-    session.open_link(code)
-    @shows_rooms = false
-    @shows_help = false
-    @shows_send = false
-    router.replace(Href.on_this_site(page) else "/")
+  // A link's code is all that follows its #. It's then taken out of the address, so that a reload
+  // goes by the save, and stays in whichever room the player has gone on to. But a party that can't
+  // be saved has only its link to bring it back.
+  task follow_link {
+    restart on router.url, session.unsaved_code
+
+    (page, fragment) = router.url.cut('#')
+    if fragment is some(code) and not code.is_empty() and code != @left_code {
+      session.open_link(code)
+      @shows_rooms = false
+      @shows_help = false
+      @shows_send = false
+    }
+
+    @left_code = session.unsaved_code
+    address = if @left_code is some(code) { "{page}#{code}" } else { Text(page) }
+    if address != router.url { router.replace(Href.on_this_site(address) else "/") }
   }
 
   <main class="dark" on.keydown={catch_letter(event)}>

@@ -1,4 +1,5 @@
 // Every party that's opened stays within reach: it's listed, or its link is in the address.
+import random { Rng }
 import test_tabs { BrowserTab, css, role }
 
 import ./helpers { address_of, go_to, lift, link_to, open_party, sent_rows, status }
@@ -99,13 +100,33 @@ type Step =
   | reload
   | set_full(Bool)
 
-type Steps = List<Step> where it.size <= 8
+// Each kind of step once, in a drawn order, and with drawn friends.
+fn draw_steps(edit rng: Rng) -> List<Step> {
+  var friends = Friend.all.list()
+  rng.shuffle(edit friends)
+  var steps: List<Step> = [
+    :open(friends[0]),
+    :open(friends[1]),
+    :collide(friends[2], friends[rng.below(2)]),
+    :choose_newest,
+    :leave,
+    :take_hint,
+    :reload,
+    :set_full(true),
+    :set_full(false),
+  ]
 
-test "whatever happens, a party is listed or its link is in the address" (steps: Steps) {
+  rng.shuffle(edit steps)
+  steps
+}
+
+// A run takes seconds, so there are a dozen seeds in place of the usual 200 inputs.
+test "whatever happens, a party is listed or its link is in the address" {
   set_time_limit(120s)
+  var rng = random.new(each(0..12))
   tab = open_party()
   var is_full = false, kept = Set<Friend>()
-  for step in steps {
+  for step in draw_steps(edit rng) {
     match step {
       :collide(friend, other) if not is_full => {
         open_both(tab, friend, other)

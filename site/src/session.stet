@@ -26,6 +26,12 @@ pub live typed = @draft.text(@game.ribbon)
 pub live lit = @draft.lit(@game.ribbon)
 pub live disputed = @draft.disputed(@game.ribbon)
 
+// The code of the sent party that's showing, while that can't be saved.
+pub live unsaved_code: Text? = match @showing {
+  :sent(link) if @saved.has_failed => link.code
+  else => none
+}
+
 pub live message = match @outcome {
   _ if @is_link_damaged => wording.damaged_link
   _ if @game.is_won() => wording.victory(@game)
