@@ -49,3 +49,71 @@ test "so does one with four stars, and so does either after arriving by a link" 
   expect status(tab).starts_with("Only some letters")
   expect tab.stored(:local, "progress.unread") == save
 }
+
+// How the page comes upon the save. A tab that's frozen doesn't hear it being written.
+type Meeting = load | load_link | hear | miss_then_link | miss_then_move | miss_then_leave
+
+fn meet(meeting: Meeting) -> BrowserTab {
+  address = address_of(link_to(proposal))
+  if meeting is :load | :load_link {
+    return arrive_with(cut_short, if meeting == :load { "/" } else { address })
+  }
+
+  tab = open_party()
+  lift(tab, "glad")
+  tab.store(:local, "progress", cut_short, is_heard: meeting == :hear)
+  match meeting {
+    :miss_then_link => tab.visit(address)
+    :miss_then_move => lift(tab, "cold")
+    :miss_then_leave => go_to(tab, "The Gallery")
+    else => {}
+  }
+
+  tab
+}
+
+test "however the page comes upon such a save, it warns until the next move or change of room" {
+  set_time_limit(120s)
+  tab = meet(each(Meeting.all))
+  expect status(tab) == warning
+  tab.type(css("#word"), "gl")
+  tab.reload()
+  expect status(tab) == warning
+  if each(true, false) { tab.click("Lean in") } else { go_to(tab, "The Kitchen") }
+  expect status(tab) != warning
+  tab.reload()
+  expect status(tab) != warning and tab.stored(:local, "progress.unread") == cut_short
+}
+
+test "a refused word ends the warning, as does any move or change of room with storage full" {
+  set_time_limit(120s)
+  tab = arrive_with(cut_short, "/")
+  tab.set_storage_full(each(true, false))
+  if each(true, false) { tab.visit(address_of(link_to(proposal))) }
+  expect status(tab) == warning
+  lift(tab, "zzz")
+  expect status(tab) == "“zzz” isn’t in the word list."
+  go_to(tab, "The Kitchen")
+  expect status(tab).starts_with("Only some letters")
+  tab.click("Lean in")
+  expect status(tab).starts_with("You lean toward")
+}
+
+test "a link in another tab leaves the warning in both, until a move in either" {
+  set_time_limit(120s)
+  first = arrive_with(cut_short, address_of(link_to(proposal)))
+  second = open_party(address_of(link_to(proposal, name: "Jo")))
+  expect status(first) == warning and status(second) == warning
+  lift(second, "marry")
+  expect status(first).starts_with("Your friend Jo")
+}
+
+test "a second link in the same tab is a change of room" {
+  tab = arrive_with(cut_short, address_of(link_to(proposal)))
+  tab.visit(address_of(link_to(proposal, name: "Jo")))
+  expect status(tab).starts_with("Your friend Jo")
+}
+
+test "a damaged link doesn't hide the warning" {
+  expect status(arrive_with(cut_short, "/#x")) == "{warning} That link is damaged, too."
+}
