@@ -25,6 +25,8 @@ On a screen of at least 320x568 or 844x390, the bubbles, the ribbon, the message
 
 Every room of the evening is open from the start, and winning an after-party opens the next. The browser saves each one's moves and best stars, though its crash may lose the last minute of moves. Sound is off until you turn it on.
 
+If the save can't be read, the message is "Your saved games couldn’t be read, so the evening starts afresh." That's so even if you arrive by a link, and it stays until your next move or change of room. The unread text is kept in the browser's storage, as `progress.unread`.
+
 ## Sending a remark
 
 "Send a remark" hides your own words in a party, and gives you a link to it. Its form asks for a name (1 to 12 characters), a topic (1 to 15), the remark (up to 30) and one of the ten rooms, which sets the scenery and the difficulty.
@@ -76,7 +78,7 @@ These are **checked** as values are made:
 
 - When the page is built, that no built-in word has anything but small letters or is too short, that every remark is made of built-in words with single spaces, and that each room has four. The proof that the guests' words win rests on that.
 - On every deal of an after-party or a sent party, that four remarks were drawn.
-- When a save is read, that its current room and its stars are in range. If they aren't, the game starts afresh.
+- When a save is read, that its current room and its stars are in range. If they aren't, the game starts afresh, and says so.
 
 These are **only tested**:
 
@@ -86,7 +88,7 @@ These are **only tested**:
 - The form, the reading of a link from the address, the message for a damaged one, and that the bubbles, the list and the messages show what's given and keep back what's hidden, with each mark against its blanks.
 - That typing is quick. The page searches for the best letters only for a word or the start of one, since other text can fit in hundreds of thousands of ways. In the tests, a word that fits a sent ribbon in 78,315 ways has to be lifted in a limited number of steps. Timed by hand in Chromium, on remarks that were chosen to be slow, the worst key took about a tenth of a second.
 - That among equally harmless accidents, the one whose letters are closest together is taken, and that hints start with the earliest word. These, the reason for each outcome and the tiles that are handed to the picture are compared with a plain model (model.tests).
-- That each key, tap and button makes the right move, that the keyboard can do whatever a click does, that a save outlasts a reload, and that tabs keep each other's moves.
+- That each key, tap and button makes the right move, that the keyboard can do whatever a click does, that a save outlasts a reload, that one that can't be read gets its warning, and that tabs keep each other's moves.
 - The word list, the messages, and which letters show their color.
 - That a screen reader is told what the tiles show, and no more. Tests read the names that the browser gives it, and nobody has tried a real one.
 - The layout. Tests measure it in Chromium on screens down to 320x568 and 844x390, with one set of fonts, and work out the picture for drawn parties and canvases.
@@ -107,6 +109,7 @@ The sound is only tested to run without an error. Nobody has listened to it.
 - A party's place under "Sent to you" goes by when it was first opened. "Back to the evening" goes to the room that you were last in.
 - The sender has Wren's looks. A hidden word is in small letters until the win, and has a hyphen if it breaks across lines. A break never parts a blank from the mark that's next to it, though a long run of marks may itself break. If the name, the topic and the remark are all very wide, such as all emoji, a small screen may hide the guests' chins and shorten the name in the header.
 - Once a link's party is saved, the link is taken out of the address bar. While you're in a party that can't be saved, as when storage is full, its link is there, even if you came by the list or it's a later move that wasn't saved. It goes once a save works, or you leave.
+- The warning about a save that can't be read outlasts a reload, and shows in every tab. With a damaged link, it adds "That link is damaged, too." Sent parties stay on the list, without their moves or stars, unless only an older build has shown them. A tab that's already open and still has the game gives no warning, and saves that game again at its next move.
 - All the tabs of a browser show the same game. If a tab has missed another's moves, its next move is played on the newest save, in the room that it shows. If that move puts a word back, the tab only catches up, since the word may have gone. So does Play it again, if a new game has been begun there, and so does insisting on a letter that has gone.
 
 ## The code

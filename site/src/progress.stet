@@ -10,12 +10,14 @@ pub data Visit { moves: List<Move> = [], best: Stars = 0 }
 Visit is Json
 
 // `sent` has each party that has been opened from a link, by its code and oldest first. While one
-// of them is showing, `current` is the room to go back to.
+// of them is showing, `current` is the room to go back to. `is_afresh` says that this took the
+// place of a save that couldn't be read, and that the page is still to warn of that.
 pub type Progress {
   pub readonly current: PartyNumber = 1,
   visits: Map<Int, Visit> = Map(),
   current_code: Text? = none,
   sent: Map<Text, Visit> = Map(),
+  pub readonly is_afresh: Bool = false,
 }
   // Nothing lowers a party's best stars.
   claim every method {
@@ -38,6 +40,8 @@ pub fn Progress.new() -> Progress { Progress {} }
 pub proof fn reads_back(progress: Progress) {
   claim json.try_decode<Progress>(json.encode(progress)) == progress
 }
+
+pub fn Progress.set_afresh(edit self, is_afresh: Bool) { @is_afresh = is_afresh }
 
 pub fn Progress.showing(self) -> PartyId {
   if @current_code is some(code) and Link.read(code) is some(link) { return :sent(link) }

@@ -32,7 +32,15 @@ pub live unsaved_code: Text? = match @showing {
   else => none
 }
 
+// A tab that has a game of its own keeps it, whatever becomes of the save.
+live is_save_lost = @saved.is_unreadable and @saved.found is none
+
+// Once a lost save has been replaced, it's the new one that says so.
+live is_afresh = @progress.is_afresh or (@is_save_lost and @outcome is none)
+
 pub live message = match @outcome {
+  _ if @is_afresh and @is_link_damaged => wording.unread_save_and_damaged_link
+  _ if @is_afresh => wording.unread_save
   _ if @is_link_damaged => wording.damaged_link
   _ if @game.is_won() => wording.victory(@game)
   some(last) => wording.describe(last, @game)
@@ -66,13 +74,18 @@ pub fn lean_in() {
 pub fn undo() { play(:put_back(@game.ribbon.lifted.size - 1)) }
 
 // This tab may have missed what another did. So a change is made to the newest save, which is first
-// brought to the party that the change is for.
+// brought to the party that the change is for. If that save turns out to be lost, the player
+// has yet to be told.
 fn change_in<R: Owned>(id: PartyId, make_change: pure fn(edit Progress) -> R) -> R {
+  was_lost = @is_save_lost
+  @saved.read_again()
+  is_newly_lost = @is_save_lost and not was_lost
   opened = copy inbox.codes
   if id is :sent(link) { inbox.add(link.code) }
   @saved.change(it => {
     it.list(opened)
     it.go_to(id)
+    it.set_afresh(is_newly_lost)
     make_change(edit it)
   })
 }
@@ -99,9 +112,17 @@ pub fn go_to(id: PartyId) {
   forget_turn()
 }
 
-// A damaged link saves nothing.
-pub fn open_link(code: Str) {
-  if Link.read(code) is some(link) { go_to(:sent(link)) } else { @is_link_damaged = true }
+// A damaged link saves nothing. Arriving by a good one isn't a change of room, so it leaves the
+// warning about a save that couldn't be read.
+pub fn open_link(code: Str, is_arrival: Bool) {
+  link = Link.read(code) else {
+    @is_link_damaged = true
+    return
+  }
+
+  keeps_warning = @is_save_lost or (is_arrival and @progress.is_afresh)
+  change_in(:sent(link), it => if keeps_warning { it.set_afresh(true) })
+  forget_turn()
 }
 
 fn forget_turn() {

@@ -60,7 +60,6 @@ fn meet(meeting: Meeting) -> BrowserTab {
   }
 
   tab = open_party()
-  lift(tab, "glad")
   tab.store(:local, "progress", cut_short, is_heard: meeting == :hear)
   match meeting {
     :miss_then_link => tab.visit(address)
@@ -83,6 +82,16 @@ test "however the page comes upon such a save, it warns until the next move or c
   expect status(tab) != warning
   tab.reload()
   expect status(tab) != warning and tab.stored(:local, "progress.unread") == cut_short
+}
+
+test "a tab that still has the game goes on with it, and has nothing to warn of" {
+  tab = open_party()
+  lift(tab, "glad")
+  tab.store(:local, "progress", cut_short, is_heard: each(true, false))
+  lift(tab, "cold")
+  expect status(tab) == "Hugo said “cold”. The room gets a little quieter."
+  tab.reload()
+  expect status(tab) != warning and tab.is_visible("31 letters left")
 }
 
 test "a refused word ends the warning, as does any move or change of room with storage full" {

@@ -4,6 +4,8 @@ import ./note { Field, Problem }
 import ./word { Word }
 
 pub const damaged_link = "That link is damaged, so you’re still in the room that you were in."
+pub const unread_save = "Your saved games couldn’t be read, so the evening starts afresh."
+pub const unread_save_and_damaged_link = "{unread_save} That link is damaged, too."
 
 pub fn describe(outcome: Outcome, game: Game) -> Text {
   match outcome {
