@@ -50,6 +50,19 @@ test "a mark is any character that isn't a letter or a digit" {
   expect marked("{mark} ho{mark}me") == "{mark} ho{mark}me"
 }
 
+test "so is a skin tone at a word's end, and so is a character there that doesn't show" {
+  mark = each("🏻", "🏼", "🏽", "🏾", "🏿", "\u{fe0e}", "\u{fe0f}", "\u{200d}") + each("", "🎂")
+  expect marked("Happy birthday{mark}") == "[Happy] [birthday]{mark}"
+  expect saying("Happy birthday{mark}").can_be_sent()
+}
+
+test "a mark inside a word doesn't divide it, and an accent belongs to its letter" {
+  word = each("yo🏽u", "you<3", "cafe\u{301}", "cafe\u{301}🏽", "cafe\u{fe0f}\u{301}")
+  expect marked("Love {word}") == "[Love] {word}"
+}
+
+expect saying("Love you\u{200b}").problem_with(:remark) == :does_not_print
+
 test "a letter of any alphabet, or a digit, is part of its word" {
   letter = each("é", "e\u{301}", "ß", "я", "語", "א", "कि", "s\u{fe0f}", "7", "٧")
   remark = "{letter}your your{letter} ({letter}your{letter})"

@@ -124,6 +124,14 @@ test "a link with marks and greetings still opens the party that it first did" {
     == "onfomergomitelkpirrecethegoehomywesntchrlamiewistorkstmasssing"
 }
 
+test "a link from before a skin tone was a mark hides just what it did then" {
+  code = "eyJuIjoiU2FtIiwidCI6ImEgc2VjcmV0IiwiciI6IkhhcHB5IGJpcnRoZGF58J-PvSIsInAiOiJoYWxsIiwiZSI6"
+    + "MzJ9c7edd7be"
+  party = deal_sent(Link.read(code) else panic("the link is damaged"))
+  expect party.friends_remark() == "Happy birthday🏽" and gold_letters(party) == "happy"
+  expect party.chars().utf8_lossy() == "thoueythlosattrradrubbioutrmbahawappbitsgssthiolemny"
+}
+
 test "the small talk that links draw from is still just the same" {
   lines = script.small_talk.map(remark => "{remark.topic}: {remark.text}")
   expect crc.crc32(0, lines.join("\n")) == 548418995

@@ -66,6 +66,24 @@ test "a cake doesn't give a birthday away" {
   expect tab.name_of(css(".score .stars")) == "3 of 3 stars"
 }
 
+test "nor does a skin tone" {
+  set_time_limit(120s)
+  tab = open_party()
+  tab.click("Send a remark")
+  tab.type("Your name", "Sam")
+  tab.type("Topic", "a secret")
+  tab.type("Remark", "Happy birthday🏽")
+  expect tab.texts(css("mark")) == ["Happy", "birthday"]
+  tab.click("Make a link")
+  link = link_to("Happy birthday🏽", :hall, "Sam", "a secret")
+  expect tab.value("Your link").ends_with(address_of(link))
+  tab.visit(address_of(link))
+  expect bubble_of(tab, "Sam") == "Sam, on a secret: (5 letters) (8 letters)🏽"
+  expect letters_of(tab, "Sam") == "happybirthday"
+  lift(tab, words_in(link))
+  expect status(tab) == "The room falls quiet. Sam turns around: “Happy birthday🏽”"
+}
+
 test "marks are read out in their places, and are never hints" {
   set_time_limit(120s)
   link = link_to(love_note)
