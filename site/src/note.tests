@@ -1,3 +1,5 @@
+import crc
+
 fn saying(remark: Str) -> Note { Note("Sam", "a question", remark, :hall) }
 
 // The remark, with brackets round what's hidden.
@@ -67,6 +69,48 @@ test "a letter of any alphabet, or a digit, is part of its word" {
   letter = each("é", "e\u{301}", "ß", "я", "語", "א", "कि", "s\u{fe0f}", "7", "٧")
   remark = "{letter}your your{letter} ({letter}your{letter})"
   expect marked(remark) == remark
+}
+
+// Every character that Unicode has assigned, but for the rarer Chinese ones, which are all letters.
+fn characters_in(plane: Int) -> List<Char> {
+  List
+    .filled_by(0x10000, i => u32(plane * 0x10000 + i))
+    .filter_map(code => Char.of(code))
+    .filter(char => unicode.category(char) is not :unassigned | :private_use)
+}
+
+test "nothing after a word gives it away but a letter, a digit or an accent that can be seen" {
+  set_time_limit(120s)
+  (plane, ending) = (each(0, 1, 14), each("", "🏽"))
+  for char in characters_in(plane) {
+    note = saying("you{char}{ending}")
+    if note.problem_with(:remark) == :does_not_print { continue }
+    is_hidden = note.hidden_as_written() == ["you"]
+    kind = unicode.category(char).label
+    if unicode.is_default_ignorable(char) or char == 'ℹ' {
+      expect is_hidden
+    } else if kind.starts_with("L") or kind is "Nd" | "Mn" | "Me" {
+      expect not is_hidden
+    } else if kind != "Mc" {
+      expect is_hidden
+    }
+  }
+}
+
+// A checksum of how a link from before skin tones were marks divides each such word.
+fn divided_before(plane: Int) -> Int {
+  words = characters_in(plane).flat_map(char => ["you{char}", "{char}🏽you{char}🏽"])
+  notes = words.map(remark => {
+    Note { name: "Sam", topic: "news", remark, room: :hall, edition: greetings_edition }
+  })
+
+  crc.crc32(0, notes.map(note => bracketed(note)).join(" "))
+}
+
+test "a link that has been made keeps its rule, whatever character is round a word" {
+  set_time_limit(120s)
+  (plane, checksum) = each((0, 2515901550), (1, 696424075), (14, 988148424))
+  expect divided_before(plane) == checksum
 }
 
 fn marked_at_first(remark: Str) -> Text { bracketed(Note { ..saying(remark), edition: 0 }) }
