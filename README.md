@@ -33,7 +33,7 @@ If the save can't be read, the message is "Your saved games couldn’t be read, 
 
 - Spaces are trimmed from the ends of each, and a run of them becomes one, before counting. Any character that prints will do, and "José" is four.
 - Spaces divide the remark into words. A word is **hidden** if it's built in, ignoring capitals and all the marks at its start and its end. Everything else is **given**, and so are those marks. The form shows which words will be hidden, without their marks, and at least one must be.
-- A **mark** is any character that isn't a letter or a digit, such as an emoji, a quote, a bracket or "…". A letter of any alphabet is a letter, with or without accents. A mark inside a word doesn't divide it, so "Mother's" and "well-done" are given whole.
+- A **mark** is any character that isn't a letter or a digit, such as an emoji, a quote, a bracket or "…". A letter of any alphabet is a letter, with or without accents. At a word's end, a skin tone is a mark too, and so is anything that the form accepts and that doesn't show, such as the U+FE0F that pasted emoji leave behind. A mark inside a word doesn't divide it, so "Mother's", "well-done" and "you<3" are given whole.
 - If anything is wrong, the form says what, keeps the text and makes no link. Making a link changes no game.
 - The link holds the whole party, with no server, and always opens the same one. The remark can't be read from it at a glance, but it isn't encrypted.
 
@@ -51,7 +51,7 @@ The link opens straight into the party, where every rule of a room holds.
 These are **proved**, for every party and every move. A *spoken word* is one that a guest really said, and it's *whole* while all its letters are on the ribbon.
 
 - **Dealing** (merge.stet, party.stet). Merging keeps all of each speaker's letters, once each and in order, and never runs forever. Each room of the evening has the remarks that were written for it. Wren is in every room and after-party, with the friend's remark.
-- **What's hidden** (note.stet). What's given and what's hidden, read in order, are the remark as it was written. A word is hidden just when it's in the link's version of the word list, ignoring capitals and all the marks at its start and its end. A link from the first release ignores capitals too, but of the marks only a . , ! or ? at the end. The form is handed just the hidden words to show, in order. That a new link gets today's list and today's rule is only tested.
+- **What's hidden** (note.stet). What's given and what's hidden, read in order, are the remark as it was written. A word is hidden just when it's in the link's version of the word list, ignoring capitals and all the marks at its start and its end. An older link goes by its own rule for marks, and one from the first release ignores only a . , ! or ? at the end. A new link gets today's list and today's rule. The form is handed just the hidden words to show, in order.
 - **Links** (link.stet). Whatever passes the form's check gets a link, which reads back as what was sent. No other link is opened, so each has a name of 1 to 12 characters, a topic of 1 to 15, and a remark of up to 30 with a hidden word. A link with one byte changed is never opened. That the form refuses nothing that it should accept, and that a link that's cut short isn't opened, are only tested.
 - **A sent party** (party.stet). It's dealt from its link alone, in the link's room. The sender is there, with their topic. Their spoken words are the hidden words, and their letters on the ribbon are just those, in order. No other guest has a name that matches the sender's. All the rules below hold in it too.
 - **The spoken words** (party.stet, word.stet). They're the words of the guests' remarks, each on its own speaker's letters and in the order that it was said. Every letter is in just one of them, and is from a to z, so no mark is ever on the ribbon or given as a hint.
@@ -72,7 +72,7 @@ The proofs have three limits:
 
 - They cover the rules, and not the page that uses them: session.stet, the views, the picture and the browser's storage.
 - Apart from "No crashes in a move", they say what happens if nothing crashes.
-- They take the word list as it is, and trust the code that reads text. So these are only tested: tidying spaces, where one character ends, which characters print and which are marks, that names match in any capitals, and reading a word from the field or the picked letters.
+- They take the word list as it is, and trust the code that reads text. So these are only tested: tidying spaces, where one character ends, which characters print and which are marks (skin tones and unseen characters among them), that names match in any capitals, and reading a word from the field or the picked letters.
 
 These are **checked** as values are made:
 
@@ -83,7 +83,7 @@ These are **checked** as values are made:
 These are **only tested**:
 
 - That dealing and the page don't panic, and that the evening's rooms and two after-parties still get the ribbons that saves depend on.
-- That a link opens the same party in a later build. Tests pin three links and five sent parties from the first release, a link and its party from this one, the word list and the small talk.
+- That a link opens the same party in a later build. Tests pin three links and five sent parties from the first release, a link and its party for each later rule for marks, how the last rule divides a word with each character round it, the word list and the small talk.
 - That every party that's opened stays within reach: it's listed, or its link is in the address bar. Tests draw runs of links, moves, reloads and full storage, and test/tabs.mjs opens three links at once in real tabs.
 - The form, the reading of a link from the address, the message for a damaged one, and that the bubbles, the list and the messages show what's given and keep back what's hidden, with each mark against its blanks.
 - That typing is quick. The page searches for the best letters only for a word or the start of one, since other text can fit in hundreds of thousands of ways. In the tests, a word that fits a sent ribbon in 78,315 ways has to be lifted in a limited number of steps. Timed by hand in Chromium, on remarks that were chosen to be slow, the worst key took about a tenth of a second.
@@ -102,12 +102,13 @@ The sound is only tested to run without an error. Nobody has listened to it.
 - The built-in words are about 9,900 everyday words of three letters or more, written for this game. No list is complete, so a real word may be missing. Add it, with each of its forms, at the end of site/src/words/later.txt. A link records how long that list was, so a new word is hidden in new links and stays given in old ones.
 - The words that greetings need are built in, in every room: the days of the week, the months, anniversary, bridesmaid, christmas, congrats, congratulations, diwali, easter, eid, graduation, halloween, hanukkah, pregnant, retirement, sweetheart and valentine.
 - A link from before those were added keeps its party, and so it keeps the rule that it was made with, which looked past only a . , ! or ? at a word's end. Sending the same remark again makes a new link, and a different party.
+- In the same way, a link from before skin tones and unseen characters were marks still gives the word that has one at its end. A new link names today's rule only if that divides its remark differently, so any other remark gets the link that it did before.
 - The "intended remainder" is the spoken words that are still whole.
 - Winning with your own words still shows what everyone really said.
 - A character is what a reader would call one, so a flag or a letter with its accents counts once. Any kind of space is a space. A character that doesn't print is refused, and so is one made of over 31 code points, since a few links of those could fill the browser's storage.
 - A digit is 0 to 9 in any script, so "½" and "²" are marks. An emoji is a mark even if it's built from a digit or a letter, as 1️⃣ and ℹ️ are.
 - A party's place under "Sent to you" goes by when it was first opened. "Back to the evening" goes to the room that you were last in.
-- The sender has Wren's looks. A hidden word is in small letters until the win, and has a hyphen if it breaks across lines. A break never parts a blank from the mark that's next to it, though a long run of marks may itself break. If the name, the topic and the remark are all very wide, such as all emoji, a small screen may hide the guests' chins and shorten the name in the header.
+- The sender has Wren's looks. A hidden word is in small letters until the win, and has a hyphen if it breaks across lines. A mark that doesn't show takes no room. A break never parts a blank from the mark that's next to it, though a long run of marks may itself break. If the name, the topic and the remark are all very wide, such as all emoji, a small screen may hide the guests' chins and shorten the name in the header.
 - Once a link's party is saved, the link is taken out of the address bar. While you're in a party that can't be saved, as when storage is full, its link is there, even if you came by the list or it's a later move that wasn't saved. It goes once a save works, or you leave.
 - The warning about a save that can't be read outlasts a reload, and shows in every tab. With a damaged link, it adds "That link is damaged, too." Sent parties stay on the list, without their moves or stars, unless only an older build has shown them. A tab that's already open and still has the game gives no warning, and saves that game again at its next move.
 - All the tabs of a browser show the same game. If a tab has missed another's moves, its next move is played on the newest save, in the room that it shows. If that move puts a word back, the tab only catches up, since the word may have gone. So does Play it again, if a new game has been begun there, and so does insisting on a letter that has gone.
@@ -127,6 +128,6 @@ It's all in site/src.
 | session, inbox, sound | The page's state, the links that it has opened, and its sound |
 | app, stage, letters, controls, result, rooms, send, help | The views |
 
-A party is dealt from its number, and a save is a list of moves to replay. So if you change the remarks, the shuffle or the choice of letters, a game in progress loses the words that no longer fit, though its best stars are kept. A sent party is dealt from its link, which people keep, so the small talk, the guests and the shuffle mustn't change for the links that exist. Tests in party.tests notice a change to the ribbons. A build from before "Lift these letters" can't read a save in which it was used. One from before "Send a remark" can read a new save, but drops its sent parties when it next saves. One from before the greetings calls a newer link damaged, and skips a saved move that lifted one of those words.
+A party is dealt from its number, and a save is a list of moves to replay. So if you change the remarks, the shuffle or the choice of letters, a game in progress loses the words that no longer fit, though its best stars are kept. A sent party is dealt from its link, which people keep, so the small talk, the guests and the shuffle mustn't change for the links that exist. Tests in party.tests notice a change to the ribbons. A build from before "Lift these letters" can't read a save in which it was used. One from before "Send a remark" can read a new save, but drops its sent parties when it next saves. One from before the greetings calls a newer link damaged, and skips a saved move that lifted one of those words. It may then lose other words than the one that it skips, since an older build needn't replay a newer game rightly. One from before skin tones were marks calls a link that needs that rule damaged, and leaves its party off the list.
 
 The page uses Stet's look, icons, dialogs, tooltips, list keys and storage. It leaves out toasts, since each move's message belongs beside the field, as "Copied." does beside the link; shortcuts, since every letter is for spelling; menus, since the list of rooms also tells the story, and needs a dialog's space; and extra/undo, since words go back in any order, and undoing mustn't erase a slip.

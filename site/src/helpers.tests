@@ -99,7 +99,7 @@ pub fn link_to(
 
 // The link that the first release made.
 pub fn first_link_to(remark: Str, room: Room = :hall, name: Str = "Sam") -> Link {
-  Link.to(Note { ..Note(name, "a question", remark, room), edition: 0 })
+  Link.to(Note { ..Note(name, "a question", remark, room), edition: 0, rule: none })
     else panic("that couldn't be sent")
 }
 
@@ -115,7 +115,7 @@ pub fn drawn_remark(first: u16, rest: [u16]) -> Text {
   var remark = words[Int(first) % words.size].upper_ascii()
   for pick in rest {
     opening = ["", "", "*", "(“", "❤️"][Int(pick) % 5]
-    closing = ["", "", ",", "?!", "", "…”)", "🎂", ""][Int(pick) % 8]
+    closing = ["", "", ",", "?!", "", "…”)", "🎂", "", "🏽", "", "\u{fe0f}🎂"][Int(pick) % 11]
     word = opening + words[Int(pick) * 97 % words.size] + closing
     longer = "{remark} {if pick % 3 == 0 { given[Int(pick) % given.size] } else { word }}"
     if longer.char_count() <= 30 { remark = longer }

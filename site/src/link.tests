@@ -20,6 +20,12 @@ test "a link from the first release still holds its note" {
       + "bSBIT01FIGF0IDcsIEpvc8OpISIsInAiOiJyb29mIiwiZSI6MH0d8e64778"
 }
 
+test "a remark that today's rule makes no difference to gets the link that it did before" {
+  expect Link.to(Note("Sam", "a secret", "Happy birthday", :hall))?.code
+    == "eyJuIjoiU2FtIiwidCI6ImEgc2VjcmV0IiwiciI6IkhhcHB5IGJpcnRoZGF5"
+      + "IiwicCI6ImhhbGwiLCJlIjozMn052d903c5"
+}
+
 test "a link holds its note, and doesn't show its words" (name: Text, topic: Text, room: Room) {
   note = Note("S" + name.first_bytes(8), "a" + topic.first_bytes(8), proposal.remark, room)
   link = Link.to(note) else {
@@ -63,6 +69,10 @@ test "a link that the form couldn't have made is damaged, though its checksum is
     Note { ..proposal, edition: 1 },
     Note { ..proposal, edition: 31 },
     Note { ..proposal, edition: later_words.size + 1 },
+    Note { ..proposal, remark: "you🏽", rule: :clinging_marks },
+    Note { ..proposal, edition: 32, rule: :clinging_marks },
+    Note { ..proposal, edition: 32, rule: :marks },
+    Note { ..proposal, edition: 32, remark: "(love) you", rule: :stops },
   )
 
   expect Link.read(code_for(forged)) is none

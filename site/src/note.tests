@@ -59,14 +59,15 @@ test "so is a skin tone at a word's end, and so is a character there that doesn'
 }
 
 test "a mark inside a word doesn't divide it, and an accent belongs to its letter" {
-  word = each("yo🏽u", "you<3", "cafe\u{301}", "cafe\u{301}🏽", "cafe\u{fe0f}\u{301}")
+  word =
+    each("yo🏽u", "s\u{fe0f}your", "you<3", "cafe\u{301}", "cafe\u{301}🏽", "cafe\u{fe0f}\u{301}")
   expect marked("Love {word}") == "[Love] {word}"
 }
 
 expect saying("Love you\u{200b}").problem_with(:remark) == :does_not_print
 
 test "a letter of any alphabet, or a digit, is part of its word" {
-  letter = each("é", "e\u{301}", "ß", "я", "語", "א", "कि", "s\u{fe0f}", "7", "٧")
+  letter = each("é", "e\u{301}", "ß", "я", "語", "א", "कि", "7", "٧")
   remark = "{letter}your your{letter} ({letter}your{letter})"
   expect marked(remark) == remark
 }
@@ -133,7 +134,7 @@ expect saying("  I'm   HOME at 7,  José! ").hidden_words() == ["home"]
 expect saying("Thank you for everything, Otto").hidden_words().join("").size == 21
 
 // A word that was added to the list after a note was written is still given in that note.
-expect piece_of("Valentine!", 31) == Piece { after: "Valentine!" }
+expect piece_of("Valentine!", 31, :marks) == Piece { after: "Valentine!" }
 
 fn problems(name: Str, topic: Str, remark: Str) -> List<Problem?> {
   note = Note(name, topic, remark, :hall)

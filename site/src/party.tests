@@ -132,6 +132,15 @@ test "a link from before a skin tone was a mark hides just what it did then" {
   expect party.chars().utf8_lossy() == "thoueythlosattrradrubbioutrmbahawappbitsgssthiolemny"
 }
 
+test "a link that hides the word before a skin tone still opens the party that it first did" {
+  code = "eyJuIjoiU2FtIiwidCI6ImEgc2VjcmV0IiwiciI6IkhhcHB5IGJpcnRoZGF58J-PvSIsInAiOiJoYWxsIiwiZSI6"
+    + "MzIsInUiOiJjIn0ebf50bd3"
+  party = deal_sent(Link.read(code) else panic("the link is damaged"))
+  expect party.friends_remark() == "Happy birthday🏽" and gold_letters(party) == "happybirthday"
+  expect party.chars().utf8_lossy()
+    == "nevfohapunbladpyermesabirmondththeveevethplryanetimedakintsgey"
+}
+
 test "the small talk that links draw from is still just the same" {
   lines = script.small_talk.map(remark => "{remark.topic}: {remark.text}")
   expect crc.crc32(0, lines.join("\n")) == 548418995

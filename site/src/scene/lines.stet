@@ -1,7 +1,7 @@
 // Breaks what's in a speech bubble into lines.
 import unicode
 
-import ../note { Piece }
+import ../note { Piece, shows }
 
 // One character of a remark. A blank has its letter's `offset` in the guest's spoken words, and
 // anything else is given. `width` is in cells, and `is_mark` is for those round a hidden word.
@@ -43,8 +43,10 @@ fn glyphs_of(pieces: [Piece]) -> List<List<Glyph>> {
   words
 }
 
+// A mark that doesn't show takes no room, or it would part the next one from its blanks.
 fn given_glyphs(given: Str, is_mark: Bool) -> List<Glyph> {
   unicode.graphemes(given)
+    .filter(text => shows(text))
     .map(text => Glyph { text, width: if is_wide(text) { 1.5 } else { 1.0 }, is_mark })
 }
 

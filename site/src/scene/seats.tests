@@ -95,6 +95,9 @@ test "so do the widest marks, and the longest words" {
     "#######congratulations########",
     "congratulations anniversary###",
     "a ##### a #####you##### a ####",
+    "#############you🏽##############",
+    "#you🏽# #you🏽# #you🏽# #you🏽# #you🏽##",
+    "you🏽 you🏽 you🏽 you🏽 you🏽 you🏽 you🏽##",
   )
   for room in Room.all {
     link = link_to(remark.replace("#", "😀"), room, "😀".repeat(12), "😀".repeat(15))
@@ -141,6 +144,9 @@ fn read_bubble(remark: Str, width: Int) -> Text {
 test read_bubble {
   birthday, 320                         => ".....|........🎂"
   birthday, 844                         => "..... ........🎂"
+  "Happy birthday🏽", 320               => ".....|........🏽"
+  "Happy birthday\u{fe0f}🎂", 320       => ".....|........🎂"
+  "Happy\u{200d} birthday\u{fe0f}", 844 => "..... ........"
   love_note, 320                        => "(“....|...…”)|❤️...❤️"
   love_note, 844                        => "(“.... ...…”)|❤️...❤️"
   "*sorry* (about) “every” night…", 320 => "*.....*|(.....)|“.....”|.....…"
