@@ -1,5 +1,6 @@
 #!/usr/bin/env node
-// Whatever size the page has had, it shows no error, and draws the room once there's space.
+// Whatever size the page has had, it shows no error, and draws the room once there's space. On
+// any screen that's supported, the field's prompt is whole.
 import { runTests } from "./chromium.mjs";
 
 // These three run in the page, or in the page that frames it.
@@ -64,6 +65,16 @@ async function openInFrame(open) {
   return tab;
 }
 
+// This runs in the page, and gives how many pixels of the prompt are cut off.
+function promptOverflow() {
+  const field = document.querySelector("#word");
+  const [box, prompt] = [getComputedStyle(field), getComputedStyle(field, "::placeholder")];
+  const pen = document.createElement("canvas").getContext("2d");
+  pen.font = `${prompt.fontStyle} ${prompt.fontSize} ${prompt.fontFamily}`;
+  const room = field.clientWidth - parseFloat(box.paddingLeft) - parseFloat(box.paddingRight);
+  return Math.max(Math.ceil(pen.measureText(field.placeholder).width - room), 0);
+}
+
 await runTests({
   async "a game is drawn after the page has had almost no width"(open) {
     const tab = await open("/");
@@ -95,5 +106,11 @@ await runTests({
     }
 
     await tab.expect({ ...inPlay, width: 900 }, picture);
+  },
+
+  async "the field's prompt is whole at 320x568"(open) {
+    const tab = await open("/");
+    await tab.resize(320, 568);
+    await tab.expect(0, promptOverflow);
   },
 });

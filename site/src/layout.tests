@@ -205,3 +205,15 @@ test "a remark with marks round every word is sent, and needs no scroll" {
     .has("Sam, on a secret: *(5 letters)* ((5 letters)) “(5 letters)” (5 letters)…")
   expect_all_in_sight(tab, screen)
 }
+
+test "a newcomer in The Kitchen is told who's speaking and what to do, with everything in sight" {
+  set_time_limit(120s)
+  screen = each(upright, sideways)
+  name = each("Sam", "W".repeat(12), "😀".repeat(12))
+  tab = open_on(screen, 1)
+  tab.visit(address_of(link_to("Happy birthday", :kitchen, name)))
+  wait(1s)
+  expect status(tab)
+    == "Your friend {name} is being drowned out. Type a word that runs left to right along the ribbon."
+  expect_all_in_sight(tab, screen)
+}
