@@ -108,9 +108,16 @@ await runTests({
     await tab.expect({ ...inPlay, width: 900 }, picture);
   },
 
-  async "the field's prompt is whole at 320x568"(open) {
+  // These are the narrowest screens of each layout in the style sheet.
+  async "the field's prompt is whole on any screen, with or without touch"(open) {
     const tab = await open("/");
-    await tab.resize(320, 568);
-    await tab.expect(0, promptOverflow);
+    for (const enabled of [false, true]) {
+      await tab.send("Emulation.setTouchEmulationEnabled", { enabled });
+      for (const [width, height] of [[320, 568], [601, 568], [601, 652], [801, 652], [844, 390]]) {
+        await tab.resize(width, height);
+        await tab.expect(width, () => innerWidth);
+        await tab.expect(0, promptOverflow);
+      }
+    }
   },
 });

@@ -1,6 +1,7 @@
 import ./game { Move, replay }
 import ./helpers { homecoming, link_to }
 import ./party { deal, deal_sent }
+import ./script { Room }
 
 // What the page says about the last of these moves, in the hall.
 fn message_after(moves: [Move]) -> Text {
@@ -64,4 +65,16 @@ test "punctuation stays with a hidden word, whether or not that has been heard" 
   game = replay(party, [:lift("said"), :lean_in(party.friend_seat())])
   expect bubble(game, party.friend_seat())
     == "Sam, on a question: y(3 letters), I said (3 letters)!?"
+}
+
+test "in any room, a sent party opens by naming its sender and saying to type a word" {
+  opening = prompt(replay(deal_sent(link_to(homecoming, each(Room.all))), []))
+  expect opening.contains("Sam") and opening.lower_ascii().contains("type a word")
+}
+
+test "a sent Hall says to follow a color, and the evening's later rooms say what has changed" {
+  expect prompt(replay(deal_sent(link_to(homecoming, :hall)), []))
+    == "Your friend Sam is being drowned out. Follow one color along the ribbon, and type a word it spells."
+  expect prompt(replay(deal(each(2..=11)), []))
+    == "Only some letters show whose they are. Each word that you lift brings out more."
 }
