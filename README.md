@@ -21,7 +21,7 @@ It's written in Stet, whose pages are experimental. It has been tried only in Ch
 - Lean in, or click a guest's head or bubble, to be given a letter. Shift+Tab goes from the field to the bubbles.
 - Each hint is a slip, and so is each misheard word that you put back. Up to one slip earns three stars, and up to six earn two.
 
-On a screen of at least 320x568 or 844x390, the bubbles, the ribbon, the message and the field with its buttons are in sight together. Only the misheard words may need a scroll. On a small screen, "Lift these letters" takes the place of the count of letters while it's offered. Whatever size the page has had, even none, it shows no error, and draws the room once there's space.
+On a screen of at least 320x568 or 844x390, the bubbles, the ribbon, the message and the field with its buttons are in sight together, and the field's prompt is whole. Only the misheard words may need a scroll. On a small screen, "Lift these letters" takes the place of the count of letters while it's offered. Whatever size the page has had, even none, it shows no error, and draws the room once there's space.
 
 Every room of the evening is open from the start, and winning an after-party opens the next. The browser saves each one's moves and best stars, though its crash may lose the last minute of moves. Sound is off until you turn it on.
 
@@ -40,6 +40,7 @@ If the save can't be read, the message is "Your saved games couldn’t be read, 
 The link opens straight into the party, where every rule of a room holds.
 
 - The sender takes Wren's place, in gold, under their own name and topic. Three other guests make small talk, and none has the sender's name.
+- In any room, the opening message says who's being drowned out, and how to play.
 - The hidden words are the sender's spoken words. What's given is in the bubble from the start, puts nothing on the ribbon, and is never a hint. A hidden word's marks are against its blanks, and a screen reader is told them in the same order. A long word may break across a bubble's lines.
 - Until the party is won, nothing gives away a hidden word that play hasn't uncovered. Then the sender says the remark as it was written, and you're offered "Play it again", "Send one back" and "Back to the evening".
 - Each party that you've opened is listed with the rooms, under "Sent to you", newest first, with its sender, topic and best stars, and its remark once it's been won. That's so even if several links are opened at the same moment, though their tabs may end up showing any of them.
@@ -66,7 +67,7 @@ These are **proved**, for every party and every move. A *spoken word* is one tha
 - **Stars.** Only a hint, or putting back a word that nobody said with those letters, is a slip, and no move wipes one out. A win earns three stars with up to one slip, two with up to six, and otherwise one. A game that isn't won has none.
 - **No crashes in a move** (game.stet). Lifting, insisting and taking a hint never crash a game, whatever move a save holds. That putting a word back doesn't is only tested.
 - **Saving** (progress.stet). A move is kept just when it takes effect, and replaying a room's saved moves gives the game that was played. A save reads back as it was written. Only a game that's won can be started over, so no other loses a move. A room keeps the stars of its best win, even when it's started over.
-- **Keeping games apart** (progress.stet). Neither playing nor starting over changes another room, and the list of rooms has every one that has moves or stars. A sent party is saved by the same rules, so no two share moves or stars. Opening one changes no game's moves or stars, and it's listed from then on. The list's order is only tested.
+- **Keeping games apart** (progress.stet). Neither playing nor starting over changes another room, and the list of rooms has every one that has moves or stars. A sent party is saved by the same rules, so no two share moves or stars. Opening one changes no game's moves or stars, and nothing that's done to that save takes it off the list. The list's order is only tested, and so is what happens when two tabs save at once.
 
 The proofs have three limits:
 

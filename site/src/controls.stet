@@ -21,7 +21,7 @@ pub view Controls() {
       id="word"
       aria-label="A word that you hear"
       aria-invalid={session.lit is none}
-      placeholder="What do you hear?"
+      placeholder="Your word"
       maxlength={most_typed}
       autocomplete="off"
       autocapitalize="none"

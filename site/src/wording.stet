@@ -38,6 +38,11 @@ pub fn prompt(game: Game) -> Text {
     return "Your friend {friend(game)} is being drowned out. Follow one color along the ribbon, and type a word it spells."
   }
 
+  // Someone who has been sent a link may never have seen the hall.
+  if game.party.id is :sent(_) {
+    return "Your friend {friend(game)} is being drowned out. Type a word that runs left to right along the ribbon."
+  }
+
   "Only some letters show whose they are. Each word that you lift brings out more."
 }
 
