@@ -74,8 +74,8 @@ pub fn lean_in() {
 pub fn undo() { play(:put_back(@game.ribbon.lifted.size - 1)) }
 
 // This tab may have missed what another did. So a change is made to the newest save, which is first
-// brought to the party that the change is for. If that save turns out to be lost, the player
-// has yet to be told.
+// brought to the party that the change is for. That ends the warning about a lost save, unless this
+// tab is only now finding that it's lost.
 fn change_in<R: Owned>(id: PartyId, make_change: pure fn(edit Progress) -> R) -> R {
   was_lost = @is_save_lost
   @saved.read_again()

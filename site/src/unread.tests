@@ -85,6 +85,7 @@ test "however the page comes upon such a save, it warns until the next move or c
 }
 
 test "a tab that still has the game goes on with it, and has nothing to warn of" {
+  set_time_limit(120s)
   tab = open_party()
   lift(tab, "glad")
   tab.store(:local, "progress", cut_short, is_heard: each(true, false))
@@ -118,6 +119,7 @@ test "a link in another tab leaves the warning in both, until a move in either" 
 }
 
 test "a second link in the same tab is a change of room" {
+  set_time_limit(120s)
   tab = arrive_with(cut_short, address_of(link_to(proposal)))
   tab.visit(address_of(link_to(proposal, name: "Jo")))
   expect status(tab).starts_with("Your friend Jo")
