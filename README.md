@@ -84,7 +84,7 @@ These are **checked** as values are made:
 These are **only tested**:
 
 - That dealing and the page don't panic, and that the evening's rooms and two after-parties still get the ribbons that saves depend on.
-- That a link opens the same party in a later build. Tests pin three links and five sent parties from the first release, a link and its party for each later rule for marks, how the last rule divides a word with each character round it, the word list and the small talk.
+- That a link opens the same party in a later build. Tests pin three links and five sent parties from the first release, a link and its party for each later rule for marks, how the rule before today's divides a word with each character round it, the word list and the small talk.
 - That every party that's opened stays within reach: it's listed, or its link is in the address bar. Tests draw runs of links, moves, reloads and full storage, and test/tabs.mjs opens three links at once in real tabs.
 - The form, the reading of a link from the address, the message for a damaged one, and that the bubbles, the list and the messages show what's given and keep back what's hidden, with each mark against its blanks.
 - That typing is quick. The page searches for the best letters only for a word or the start of one, since other text can fit in hundreds of thousands of ways. In the tests, a word that fits a sent ribbon in 78,315 ways has to be lifted in a limited number of steps. Timed by hand in Chromium, on remarks that were chosen to be slow, the worst key took about a tenth of a second.
@@ -103,7 +103,7 @@ The sound is only tested to run without an error. Nobody has listened to it.
 - The built-in words are about 9,900 everyday words of three letters or more, written for this game. No list is complete, so a real word may be missing. Add it, with each of its forms, at the end of site/src/words/later.txt. A link records how long that list was, so a new word is hidden in new links and stays given in old ones.
 - The words that greetings need are built in, in every room: the days of the week, the months, anniversary, bridesmaid, christmas, congrats, congratulations, diwali, easter, eid, graduation, halloween, hanukkah, pregnant, retirement, sweetheart and valentine.
 - A link from before those were added keeps its party, and so it keeps the rule that it was made with, which looked past only a . , ! or ? at a word's end. Sending the same remark again makes a new link, and a different party.
-- In the same way, a link from before skin tones and unseen characters were marks still gives the word that has one at its end. A new link names today's rule only if that divides its remark differently, so any other remark gets the link that it did before.
+- In the same way, a link from before skin tones and unseen characters were marks still shows a word that ends in one. A new link names today's rule only if that divides its remark differently, so any other remark gets the link that it did before.
 - The "intended remainder" is the spoken words that are still whole.
 - Winning with your own words still shows what everyone really said.
 - A character is what a reader would call one, so a flag or a letter with its accents counts once. Any kind of space is a space. A character that doesn't print is refused, and so is one made of over 31 code points, since a few links of those could fill the browser's storage.

@@ -98,6 +98,7 @@ pub fn Note.can_be_sent(self) -> Bool {
       and 1 <= unicode.grapheme_count(@topic) <= 15
       and unicode.grapheme_count(@remark) <= 30
       and not @hidden_words().is_empty()
+      and (@edition > 0 or @rule is none)
   }
 
   is_an_edition = @edition == 0 or greetings_edition <= @edition <= later_words.size
@@ -136,10 +137,11 @@ pub data Piece { before: Text = "", hidden: Text = "", after: Text = "" }
 
 pub fn Note.pieces(self) -> List<Piece> {
   spec words = @remark.split(' ').list()
+  spec rule = @rule else (if @edition == 0 { Rule.stops } else { Rule.marks })
 
   // Each word of the remark is there, in its place, and is divided by the rule.
   claim result.size == words.size
-  claim every i, piece in result { divides(piece, words[i], @edition, @rule_used()) }
+  claim every i, piece in result { divides(piece, words[i], @edition, rule) }
 
   // What's given and what's hidden, read in order, are the remark as it was written.
   claim result.map(piece => piece.written()).join(" ".bytes) == @remark.bytes
