@@ -1,6 +1,6 @@
 import test_tabs { css, wait }
 
-import ./helpers { hall_ribbon, lift, open_party, ribbon_text, status }
+import ./helpers { go_to, hall_ribbon, lift, open_party, ribbon_text, status }
 
 with test_tabs
 
@@ -141,7 +141,7 @@ test "the sound starts off, and a game can be played through with it on" {
 
 test "a held key, which fits in thousands of ways, doesn't hang the page" {
   tab = open_party()
-  helpers.go_to(tab, "The Roof")
+  go_to(tab, "The Roof")
   lift(tab, "eeeeeeeeeeeeee")
   expect status(tab) == "“eeeeeeeeeeeeee” isn’t in the word list."
 }

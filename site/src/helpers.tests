@@ -1,11 +1,13 @@
 // Steps and questions that the page tests share.
-import test_tabs { BrowserTab, css, open_tab, role, wait }
+import json { Json }
+import test_tabs { BrowserTab, css, open_blank_tab, wait }
 
 import ./dictionary
-import ./game { Move, replay }
+import ./game { Move, Stars, replay }
 import ./link { Link }
 import ./note { Note }
 import ./party { PartyNumber, deal, deal_sent }
+import ./progress { Visit }
 import ./scene/folds { Folds }
 import ./scene/geometry { Point }
 import ./scene/scene { Scene }
@@ -14,11 +16,22 @@ import ./script { Room }
 pub const hall_ribbon = "winiccoleglapedyodyournigfeeuhacamhttet"
 pub const hall_words = "glad you came nice hat cold night wipe your feet"
 
-// A small window and few frames keep the tests quick, since they paint without a GPU.
-pub fn open_party(address: Str = "/", browser: Str = "tab") -> BrowserTab {
-  tab = open_tab(address, browser: browser)
-  tab.resize(720, 660)
+pub data Screen { width: Int, height: Int, has_touch: Bool = false }
+
+// A small window and few frames keep the tests quick, since they paint without a GPU. `save` is
+// stored before the page loads.
+pub fn open_party(
+  address: Str = "/",
+  browser: Str = "tab",
+  screen: Screen = Screen { width: 720, height: 660 },
+  save: Str? = none,
+) -> BrowserTab {
+  tab = open_blank_tab(browser: browser)
+  if screen.has_touch { tab.add_touch_screen() }
+  tab.resize(screen.width, screen.height)
   tab.set_frame_rate(2)
+  if save is not none { store_save(tab, save) }
+  tab.visit(address)
   tab
 }
 
@@ -39,6 +52,30 @@ pub fn ribbon_text(tab: BrowserTab) -> Text {
 }
 
 pub fn status(tab: BrowserTab) -> Text { tab.texts(css("footer [role=status]")).join(" ") }
+
+pub fn whereabouts(tab: BrowserTab) -> Text { tab.texts(css(".whereabouts")).join("|") }
+
+// What a screen reader is told of each letter that's left, in order.
+pub fn told(tab: BrowserTab) -> List<Text> {
+  List.filled_by(tab.count(css(".letter")), i => tab.name_of(css(".letter:nth-child({i + 1})")))
+}
+
+// The letters that are told to be this guest's.
+pub fn letters_of(tab: BrowserTab, name: Str) -> Text {
+  told(tab).filter(text => text.ends_with("{name}’s")).map(text => Text(text[..1])).join("")
+}
+
+pub fn bubble_of(tab: BrowserTab, name: Str) -> Text {
+  tab.texts(css(".stage li")).filter(text => text.starts_with(name)).join("|")
+}
+
+pub fn fill_in(tab: BrowserTab, name: Str, topic: Str, remark: Str) {
+  tab.type("Your name", name)
+  tab.type("Topic", topic)
+  tab.type("Remark", remark)
+}
+
+pub fn code_shown(tab: BrowserTab) -> Text { tab.value("Your link").cut('#').1 else "" }
 
 pub fn sent_rows(tab: BrowserTab) -> List<Text> {
   tab.click(css(".whereabouts"))
@@ -83,10 +120,26 @@ pub fn pick_letters(tab: BrowserTab, letters: [Int]) {
   tab.press("down")
 }
 
-// The moves that lift these words, as they're saved.
-pub fn saved_lifts(words: Str) -> Text {
-  "[" + words.words().list().map(word => `{"lift":"` + word + `"}`).join(",") + "]"
+pub fn lifts(words: Str) -> List<Move> { words.words().list().map(word => Move.lift(word)) }
+
+// This can hold stars that its moves didn't earn, which no Progress could be brought to.
+data Save is Json { current: PartyNumber, visits: Map<Int, Visit> }
+
+pub fn save_of(current: PartyNumber, visits: [(PartyNumber, Visit)]) -> Text {
+  json.encode(Save { current, visits: Map.of(visits, ((number, visit)) => (Int(number), visit)) })
 }
+
+// A save that's in this room, and has no other.
+pub fn save_in(number: PartyNumber, moves: [Move], best: Stars = 0) -> Text {
+  save_of(number, [(number, Visit { moves, best })])
+}
+
+// Saves as another tab would. A tab that's frozen, or in the back/forward cache, doesn't hear that.
+pub fn store_save(tab: BrowserTab, save: Str?, is_heard: Bool = true) {
+  tab.store(:local, "progress", save, is_heard: is_heard)
+}
+
+pub fn stored_save(tab: BrowserTab) -> Text? { tab.stored(:local, "progress") }
 
 pub fn link_to(
   remark: Str,

@@ -2,7 +2,8 @@
 import test_tabs { BrowserTab, css }
 
 import ./helpers {
-  go_to, hall_ribbon, lift, open_party, pick_letters, ribbon_text, status, tap_letters,
+  go_to, hall_ribbon, hall_words, lift, lifts, open_party, pick_letters, ribbon_text, save_in,
+  status, store_save, tap_letters,
 }
 import ./party { PartyNumber }
 
@@ -110,19 +111,18 @@ test "an insisted word is misheard, keeps its letters through a reload, and is a
   expect ribbon_text(tab) == "wicoleglapdyodyournigfeeuhacamhttet"
   tab.click("Put back nice")
   expect ribbon_text(tab) == hall_ribbon
-  lift(tab, helpers.hall_words)
+  lift(tab, hall_words)
   expect tab.texts(css(".score")) == ["★★★ 0 hints, 1 misheard word put back"]
 }
 
 test "a tab that insists on a letter which another has lifted only catches up" {
   set_time_limit(120s)
   tab = open_party()
-  save = `{"current":1,"visits":[[1,{"moves":[{"lift":"wipe"}],"best":0}]]}`
-  tab.store(:local, "progress", save, is_heard: false)
+  store_save(tab, save_in(1, lifts("wipe")), is_heard: false)
   insist_on(tab, 1, [3, 4, 5, 14])
   expect status(tab) == "Some of those letters have already been lifted."
   expect ribbon_text(tab) == "niccolegladyodyournigfeeuhacamhttet"
-  lift(tab, helpers.hall_words.replace(" wipe", ""))
+  lift(tab, hall_words.replace(" wipe", ""))
   expect has_three_stars(tab)
 }
 

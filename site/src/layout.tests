@@ -1,31 +1,21 @@
 // Everything that's needed for a word is on a small screen together.
-import test_tabs { BoundingBox, BrowserTab, css, open_blank_tab, wait }
+import test_tabs { BoundingBox, BrowserTab, css, wait }
 
 import ./fit { all_fits }
-import ./helpers { address_of, lift, link_to, saved_lifts, status, tap_letters, words_in }
+import ./helpers {
+  Screen, address_of, birthday, code_shown, fill_in, lift, lifts, link_to, open_party, save_in,
+  status, store_save, tap_letters, words_in,
+}
 import ./party { PartyNumber, deal, deal_sent }
 
 with test_tabs
 
-data Screen { width: Int, height: Int }
-
-const upright = Screen { width: 320, height: 568 }
-const sideways = Screen { width: 844, height: 390 }
-
 // Stet's look gives a touch screen larger buttons, so that's the tighter fit.
-fn open_on(screen: Screen, number: PartyNumber, has_touch: Bool = true) -> BrowserTab {
-  tab = open_blank_tab()
-  if has_touch { tab.add_touch_screen() }
-  tab.resize(screen.width, screen.height)
-  tab.set_frame_rate(2)
-  tab.visit("/")
-  show_save(tab, number, "")
-  tab
-}
+const upright = Screen { width: 320, height: 568, has_touch: true }
+const sideways = Screen { width: 844, height: 390, has_touch: true }
 
 fn show_save(tab: BrowserTab, number: PartyNumber, words: Str) {
-  visit = "[{number}," + `{"moves":` + saved_lifts(words) + `,"best":0}]`
-  tab.store(:local, "progress", `{"current":` + "{number}" + `,"visits":[` + visit + "]}")
+  store_save(tab, save_in(number, lifts(words)))
   wait(1s)
 }
 
@@ -62,7 +52,8 @@ test "the hall, the roof and the longest after-party fit a small screen, with le
   set_time_limit(120s)
   screen = each(upright, sideways)
   (number, letter_width) = each((1, 23.0), (10, 17.55), (55, 16.45))
-  tab = open_on(screen, number, has_touch: each(true, false))
+  tab = open_party(screen: Screen { ..screen, has_touch: each(true, false) })
+  show_save(tab, number, "")
   expect_all_in_sight(tab, screen)
   letters = tab.bounding_boxes(css(".letter"))
   expect letters.size == deal(number).letters.size and tab.count(css(".guest")) == 4
@@ -75,7 +66,7 @@ test "the hall, the roof and the longest after-party fit a small screen, with le
 test "every room fits a small screen, and its canvas has the height that the picture needs" {
   set_time_limit(120s)
   (screen, least_height) = each((upright, 384.0), (sideways, 272.0))
-  tab = open_on(screen, 1)
+  tab = open_party(screen: screen)
 
   // The last of these has a long title.
   for number in [2, 3, 4, 5, 6, 7, 8, 9, 110] {
@@ -100,14 +91,14 @@ test "a long message, many misheard words and a win all fit, on any screen that'
   screen = each(
     upright,
     sideways,
-    Screen { width: 390, height: 664 },
-    Screen { width: 600, height: 568 },
-    Screen { width: 601, height: 568 },
-    Screen { width: 800, height: 652 },
-    Screen { width: 1280, height: 600 },
+    Screen { width: 390, height: 664, has_touch: true },
+    Screen { width: 600, height: 568, has_touch: true },
+    Screen { width: 601, height: 568, has_touch: true },
+    Screen { width: 800, height: 652, has_touch: true },
+    Screen { width: 1280, height: 600, has_touch: true },
   )
 
-  tab = open_on(screen, 10)
+  tab = open_party(screen: screen)
   show_save(tab, 10, "meant boy tent hand cost note went hero")
   lift(tab, "this")
   expect status(tab).size > 90 and tab.count(css(".misheard button")) >= 7
@@ -142,7 +133,7 @@ test "the keyboard alone sends the longest remarks on a small screen, and wins t
     "sees sees sees sees sees sees",
   )
 
-  tab = open_on(screen, 1)
+  tab = open_party(screen: screen)
   tab_to(tab, "Send a remark")
   tab.press("enter")
   for text in ["Christabella", "our anniversary", remark] {
@@ -176,7 +167,7 @@ test "a sender's widest name and remark leave the messages room on a small scree
   screen = each(upright, sideways)
   wide = each("W", "😀")
   link = link_to("you " + wide.repeat(26), :hall, wide.repeat(12), wide.repeat(15))
-  tab = open_on(screen, 1)
+  tab = open_party(screen: screen)
   tab.visit(address_of(link))
   wait(1s)
   expect_all_in_sight(tab, screen)
@@ -191,15 +182,13 @@ test "a sender's widest name and remark leave the messages room on a small scree
 test "a remark with marks round every word is sent, and needs no scroll" {
   set_time_limit(120s)
   screen = each(upright, sideways)
-  tab = open_on(screen, 1)
+  tab = open_party(screen: screen)
   tab.click("Send a remark")
-  tab.type("Your name", "Sam")
-  tab.type("Topic", "a secret")
-  tab.type("Remark", "*sorry* (about) “every” night…")
+  fill_in(tab, "Sam", "a secret", "*sorry* (about) “every” night…")
   tab.type("Room", "The Roof")
   tab.click("Make a link")
   expect tab.texts(css("mark")).join("").size == 20
-  tab.visit("/#" + (tab.value("Your link").cut('#').1 else ""))
+  tab.visit("/#{code_shown(tab)}")
   wait(1s)
   expect tab.texts(css(".stage li"))
     .has("Sam, on a secret: *(5 letters)* ((5 letters)) “(5 letters)” (5 letters)…")
@@ -210,7 +199,7 @@ test "a newcomer in The Kitchen is told who's speaking and what to do, with ever
   set_time_limit(120s)
   screen = each(upright, sideways)
   name = each("Sam", "W".repeat(12), "😀".repeat(12))
-  tab = open_on(screen, 1)
+  tab = open_party(screen: screen)
   tab.visit(address_of(link_to("Happy birthday", :kitchen, name)))
   wait(1s)
   expect status(tab)

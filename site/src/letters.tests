@@ -2,17 +2,12 @@ import json
 import test_tabs { BrowserTab, css }
 
 import ./game { Game }
-import ./helpers { go_to, lift, open_party }
+import ./helpers { go_to, lift, open_party, store_save, told }
 import ./party { PartyId }
 import ./progress { Progress }
 import ./scene/tiles { tiles_of }
 
 with test_tabs
-
-// What a screen reader is told of each letter that's left, in order.
-fn told(tab: BrowserTab) -> List<Text> {
-  List.filled_by(tab.count(css(".letter")), i => tab.name_of(css(".letter:nth-child({i + 1})")))
-}
 
 test "a screen reader is told which letters are stranded" {
   set_time_limit(120s)
@@ -63,6 +58,6 @@ test "a screen reader is told all that the tiles show and no more, after hints a
   expect progress.game(id).stranded_count() > 0
 
   tab = open_party()
-  tab.store(:local, "progress", json.encode(progress))
+  store_save(tab, json.encode(progress))
   expect told(tab) == seen(progress.game(id))
 }

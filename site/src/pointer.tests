@@ -1,6 +1,9 @@
 import test_tabs { BrowserTab, css }
 
-import ./helpers { click_at, go_to, lift, open_party, pick_letters, scene_in, status }
+import ./helpers {
+  click_at, go_to, hall_words, lift, open_party, pick_letters, scene_in, status, store_save,
+  stored_save,
+}
 import ./scene/geometry { Point }
 import ./scene/scene { Scene, Target }
 
@@ -52,7 +55,7 @@ test "leaning in gives away letters, and costs stars" {
   tab.click("Lean in")
   tab.click("Lean in")
   expect tab.is_visible("Otto, on the doormat: wi(4 letters) (4 letters) (4 letters)")
-  lift(tab, helpers.hall_words)
+  lift(tab, hall_words)
   expect tab.texts(css(".score")) == ["★★☆ 3 hints, 0 misheard words put back"]
 }
 
@@ -97,13 +100,13 @@ test "the keyboard can do whatever a click on the canvas does" {
   // This leaves each guest one word, so that there are fewer letters to try.
   moves = ["glad", "came", "nice", "night", "wipe", "feet"]
   lift(tab, moves.join(" "))
-  save = tab.stored(:local, "progress")
+  save = stored_save(tab)
   scene = scene_in(tab, 1, moves.map(word => :lift(word)))
   targets = targets_in(scene)
   expect targets.size == scene.cells.size + 4
   for target, point in targets {
     screens = [true, false].map(uses_mouse => {
-      tab.store(:local, "progress", save)
+      store_save(tab, save)
       tab.press_in(css("#word"), "escape")
       if uses_mouse { click_at(tab, point) } else { use_keys_for(tab, scene, target) }
       tab.screen()

@@ -2,7 +2,10 @@
 import random { Rng }
 import test_tabs { BrowserTab, css, role }
 
-import ./helpers { address_of, go_to, lift, link_to, open_party, sent_rows, status }
+import ./helpers {
+  address_of, birthday, go_to, lift, link_to, open_party, sent_rows, status, store_save,
+  stored_save, whereabouts,
+}
 
 with test_tabs
 
@@ -15,13 +18,11 @@ table Friend | label: Str | remark: Str {
 fn Friend.address(self) -> Text { address_of(link_to(@remark, :hall, @label, "a secret")) }
 fn Friend.row(self) -> Text { "7 pm {@label}, on a secret ☆☆☆" }
 
-fn whereabouts(tab: BrowserTab) -> Text { tab.texts(css(".whereabouts")).join("") }
-
 // Another tab opens `other` at the same moment. It read the save before this tab wrote it, and
 // writes it afterward.
 fn open_both(tab: BrowserTab, friend: Friend, other: Friend, is_heard: Bool = true) {
   rival = open_party(browser: "elsewhere")
-  rival.store(:local, "progress", tab.stored(:local, "progress"))
+  store_save(rival, stored_save(tab))
   rival.visit(other.address())
   tab.visit(friend.address())
   for key in rival.stored_keys(:local) {

@@ -1,8 +1,10 @@
 import test_tabs { BrowserTab, css, wait }
 
 import ./helpers {
-  go_to, hall_ribbon, hall_words, lift, open_party, ribbon_text, saved_lifts, status,
+  go_to, hall_ribbon, hall_words, lift, lifts, open_party, ribbon_text, save_in, save_of, status,
+  store_save, tap_letters, whereabouts,
 }
+import ./progress { Visit }
 
 with test_tabs
 
@@ -14,7 +16,7 @@ test "a win leads on to the next room, but a second Enter doesn't skip the final
   wait(3s)
   expect tab.is_focused("On to The Kitchen")
   tab.press("enter")
-  expect tab.texts(css(".whereabouts")) == ["The Kitchen"] and tab.is_visible("61 letters left")
+  expect whereabouts(tab) == "The Kitchen" and tab.is_visible("61 letters left")
   expect tab.is_focused(css("#word"))
 }
 
@@ -81,7 +83,7 @@ test "the after-party follows the roof" {
   lift(tab, "here comes the sun anyone want eggs and coffee best party this year")
   lift(tab, "meet your new neighbor")
   tab.click("On to After-party 1")
-  expect tab.texts(css(".whereabouts")) == ["After-party 1"]
+  expect whereabouts(tab) == "After-party 1"
 }
 
 test "two tabs play the same game, and neither loses the other's words" {
@@ -96,7 +98,7 @@ test "two tabs play the same game, and neither loses the other's words" {
 
 test "the game can be played with a damaged save, or with no room to save" {
   tab = open_party()
-  tab.store(:local, "progress", `{"current": -3}`)
+  store_save(tab, `{"current": -3}`)
   tab.reload()
   expect ribbon_text(tab) == hall_ribbon
   tab.set_storage_full(true)
@@ -106,19 +108,14 @@ test "the game can be played with a damaged save, or with no room to save" {
 
 test "a save from the first release still gives its game" {
   tab = open_party()
-  moves = `[{"lift":"win"},{"lean_in":1},{"lift":"cold"},{"put_back":0}]`
-  tab.store(:local, "progress", `{"current":1,"visits":[[1,{"moves":` + moves + `,"best":2}]]}`)
+  save = `{"current":1,"visits":[[1,{"moves":`
+    + `[{"lift":"win"},{"lean_in":1},{"lift":"cold"},{"put_back":0}],"best":2}]]}`
+  store_save(tab, save)
   tab.reload()
   expect ribbon_text(tab) == "winiceglapedyoyournigfeeuhacamhttet"
   expect tab.is_visible("Wren, on seeing you: g(4 letters) (3 letters) (4 letters)")
   tab.click(css(".whereabouts"))
   expect tab.texts(css(".rooms li"))[0] == "7 pm The Hall “Glad you came.” ★★☆"
-}
-
-// A tab that's frozen, or in the back/forward cache, misses what the others save.
-fn save_unheard(tab: BrowserTab, moves: Str) {
-  save = `{"current":1,"visits":[[1,{"moves":` + moves + `,"best":0}]]}`
-  tab.store(:local, "progress", save, is_heard: false)
 }
 
 test "a tab that missed another's moves doesn't save stars for a game that isn't won" {
@@ -127,7 +124,7 @@ test "a tab that missed another's moves doesn't save stars for a game that isn't
   lift(tab, hall_words.replace(" feet", ""))
 
   // The other tab has started over.
-  save_unheard(tab, `[{"lift":"fee"}]`)
+  store_save(tab, save_in(1, lifts("fee")), is_heard: false)
   lift(tab, "feet")
   expect tab.is_visible("36 letters left")
   tab.click(css(".whereabouts"))
@@ -137,7 +134,7 @@ test "a tab that missed another's moves doesn't save stars for a game that isn't
 test "a tab that missed another's moves still saves the stars of a win" {
   set_time_limit(120s)
   tab = open_party()
-  save_unheard(tab, saved_lifts(hall_words.replace(" feet", "")))
+  store_save(tab, save_in(1, lifts(hall_words.replace(" feet", ""))), is_heard: false)
   lift(tab, "feet")
   tab.click(css(".whereabouts"))
   expect tab.texts(css(".rooms li"))[0] == "7 pm The Hall “Glad you came.” ★★★"
@@ -146,7 +143,7 @@ test "a tab that missed another's moves still saves the stars of a win" {
 test "a tab that missed another's moves doesn't put back the wrong word" {
   tab = open_party()
   lift(tab, "win")
-  save_unheard(tab, `[{"lift":"win"},{"put_back":0},{"lift":"ice"}]`)
+  store_save(tab, save_in(1, [:lift("win"), :put_back(0), :lift("ice")]), is_heard: false)
   tab.click("Put back win")
   expect tab.texts(css(".misheard button")) == ["ice"]
   tab.click("Put back ice")
@@ -157,17 +154,17 @@ test "a tab that still shows an old win doesn't wipe the game that another has b
   set_time_limit(120s)
   tab = open_party()
   lift(tab, hall_words)
-  save_unheard(tab, saved_lifts("glad cold"))
+  store_save(tab, save_in(1, lifts("glad cold")), is_heard: false)
   tab.click("Play it again")
   expect tab.is_visible("31 letters left")
 }
 
 test "a tab that missed another's change of room shows the room that its move was made in" {
   tab = open_party()
-  tab.store(:local, "progress", `{"current":2,"visits":[]}`, is_heard: false)
+  store_save(tab, save_of(2, []), is_heard: false)
   lift(tab, "win")
   expect status(tab) == "“win” is there, but nobody said it. 5 letters are stranded."
-  expect tab.texts(css(".whereabouts")) == ["The Hall"]
+  expect whereabouts(tab) == "The Hall"
 }
 
 type Act = lift_word | lift_nonsense | insist | undo | put_back | lean_in | play_again
@@ -175,15 +172,15 @@ type Act = lift_word | lift_nonsense | insist | undo | put_back | lean_in | play
 // What the page shows after this is done in the hall, when the save says that it's in `current`.
 fn screen_after(tab: BrowserTab, act: Act, current: Int) -> Text {
   words = if act == :play_again { hall_words } else { "glad win" }
-  visits = `,"visits":[[1,{"moves":` + saved_lifts(words) + `,"best":3}]]}`
-  tab.store(:local, "progress", `{"current":1` + visits)
-  tab.store(:local, "progress", `{"current":` + "{current}" + visits, is_heard: false)
+  hall = Visit { moves: lifts(words), best: 3 }
+  store_save(tab, save_of(1, [(1, hall)]))
+  store_save(tab, save_of(current, [(1, hall)]), is_heard: false)
   match act {
     :lift_word => lift(tab, "cold")
     :lift_nonsense => lift(tab, "zzz")
     :insist => {
       // This is "cold", with the "c" of "nice".
-      helpers.tap_letters(tab, 1, [2, 4, 5, 11])
+      tap_letters(tab, 1, [2, 4, 5, 11])
       tab.click("Lift these letters")
     }
     :undo => tab.click("Undo")
@@ -217,8 +214,8 @@ test "starting a room over leaves the other rooms' words" {
 test "the next room, and the list's last after-party, are the first that haven't been won" {
   set_time_limit(120s)
   tab = open_party()
-  won = [2, 3, 11].map(number => "[{number}," + `{"moves":[],"best":1}]`).join(",")
-  tab.store(:local, "progress", `{"current":1,"visits":[` + won + "]}")
+  won = Visit { best: 1 }
+  store_save(tab, save_of(1, [(2, won), (3, won), (11, won)]))
   lift(tab, hall_words)
   expect tab.is_visible("On to The Ballroom")
   tab.click(css(".whereabouts"))
@@ -228,8 +225,7 @@ test "the next room, and the list's last after-party, are the first that haven't
 
 test "an after-party that's being played again can be left, and found again" {
   tab = open_party()
-  save = `{"current":11,"visits":[[11,{"moves":[{"lift":"the"}],"best":1}]]}`
-  tab.store(:local, "progress", save)
+  store_save(tab, save_in(11, lifts("the"), best: 1))
   go_to(tab, "The Hall")
   go_to(tab, "After-party 1")
   expect tab.is_visible("57 letters left")

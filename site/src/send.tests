@@ -1,18 +1,12 @@
 import test_tabs { BrowserTab, css, role }
 
 import ./helpers {
-  address_of, birthday, hall_words, homecoming, lift, link_to, love_note, open_party, proposal,
-  ribbon_text, words_in,
+  address_of, birthday, code_shown, fill_in, hall_words, homecoming, lift, link_to, love_note,
+  open_party, proposal, ribbon_text, stored_save, words_in,
 }
 import ./party { deal_sent }
 
 with test_tabs
-
-fn fill_in(tab: BrowserTab, name: Str, topic: Str, remark: Str) {
-  tab.type("Your name", name)
-  tab.type("Topic", topic)
-  tab.type("Remark", remark)
-}
 
 fn open_form() -> BrowserTab {
   tab = open_party()
@@ -20,13 +14,11 @@ fn open_form() -> BrowserTab {
   tab
 }
 
-fn code_shown(tab: BrowserTab) -> Text { tab.value("Your link").cut('#').1 else "" }
-
 test "the form shows what will be hidden, makes a link to copy, and changes no game" {
   set_time_limit(120s)
   tab = open_party()
   lift(tab, "glad")
-  (save, ribbon) = (tab.stored(:local, "progress"), ribbon_text(tab))
+  (save, ribbon) = (stored_save(tab), ribbon_text(tab))
   tab.click("Send a remark")
   expect tab.count(css(".problem")) == 0
   fill_in(tab, "Sam", "a question", "Will you mar")
@@ -44,7 +36,7 @@ test "the form shows what will be hidden, makes a link to copy, and changes no g
   expect tab.texts(css("mark")) == ["HOME"] and not tab.is_visible("Copied.")
   expect code_shown(tab) == link_to(homecoming, :roof).code
   tab.click("Close")
-  expect tab.stored(:local, "progress") == save and ribbon_text(tab) == ribbon
+  expect stored_save(tab) == save and ribbon_text(tab) == ribbon
   expect tab.value(css("#word")) == ""
 }
 

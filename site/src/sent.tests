@@ -1,21 +1,13 @@
 // Opening, playing and keeping a party that someone has sent.
-import test_tabs { BrowserTab, css, open_blank_tab, wait }
+import test_tabs { BrowserTab, css }
 
 import ./helpers {
-  address_of, birthday, go_to, hall_words, homecoming, lift, link_to, love_note, open_party,
-  proposal, ribbon_text, saved_lifts, sent_rows, status, words_in,
+  address_of, birthday, bubble_of, fill_in, go_to, hall_words, homecoming, letters_of, lift, lifts,
+  link_to, love_note, open_party, proposal, ribbon_text, save_in, sent_rows, status, store_save,
+  stored_save, whereabouts, words_in,
 }
 
 with test_tabs
-
-fn bubble_of(tab: BrowserTab, name: Str) -> Text {
-  tab.texts(css(".stage li")).filter(text => text.starts_with(name)).join("|")
-}
-
-fn letters_of(tab: BrowserTab, name: Str) -> Text {
-  names = List.filled_by(ribbon_text(tab).size, i => tab.name_of(css(".letter:nth-child({i + 1})")))
-  names.filter(told => told.ends_with("{name}’s")).map(told => Text(told[..1])).join("")
-}
 
 test "a link opens the same party in any browser, and its guests' words win it" {
   set_time_limit(120s)
@@ -52,7 +44,7 @@ test "only a sender's hidden letters are hints, and a win leads back to the room
   expect tab.texts(css(".score")) == ["★★☆ 4 hints, 0 misheard words put back"]
   expect status(tab) == "The room falls quiet. Sam turns around: “I'm HOME at 7, José!”"
   tab.click("Back to the evening")
-  expect tab.texts(css(".whereabouts")) == ["The Gallery"]
+  expect whereabouts(tab) == "The Gallery"
 }
 
 test "a cake doesn't give a birthday away" {
@@ -70,9 +62,7 @@ test "nor does a skin tone" {
   set_time_limit(120s)
   tab = open_party()
   tab.click("Send a remark")
-  tab.type("Your name", "Sam")
-  tab.type("Topic", "a secret")
-  tab.type("Remark", "Happy birthday🏽")
+  fill_in(tab, "Sam", "a secret", "Happy birthday🏽")
   expect tab.texts(css("mark")) == ["Happy", "birthday"]
   tab.click("Make a link")
   link = link_to("Happy birthday🏽", :hall, "Sam", "a secret")
@@ -111,16 +101,14 @@ test "the longest word can be typed, a key at a time, and lifted by Enter or Spa
 
 test "a name that looks like markup is shown as it was typed" {
   tab = open_party(address_of(link_to(proposal, name: "<b>Al</b>")))
-  expect tab.texts(css(".whereabouts")) == ["From <b>Al</b>"]
-    and tab.is_visible("Lean toward <b>Al</b>")
+  expect whereabouts(tab) == "From <b>Al</b>" and tab.is_visible("Lean toward <b>Al</b>")
   expect sent_rows(tab) == ["7 pm <b>Al</b>, on a question ☆☆☆"]
 }
 
 // The save is from before there were links. Then "marry" is lifted and a hint is taken.
 fn begin_two_games() -> BrowserTab {
   tab = open_party()
-  visits = `[[1,{"moves":` + saved_lifts("glad") + `,"best":0}]]`
-  tab.store(:local, "progress", `{"current":1,"visits":` + visits + "}")
+  store_save(tab, `{"current":1,"visits":[[1,{"moves":[{"lift":"glad"}],"best":0}]]}`)
   tab.visit(address_of(link_to(proposal)))
   lift(tab, "marry")
   tab.press_in("Lean toward Sam", "enter")
@@ -136,7 +124,7 @@ test "a sent party is kept apart from the rooms, and its link resumes it" {
   expect bubble_of(tab, "Sam") == begun
   go_to(tab, "The Hall")
   tab.reload()
-  expect tab.texts(css(".whereabouts")) == ["The Hall"] and tab.is_visible("35 letters left")
+  expect whereabouts(tab) == "The Hall" and tab.is_visible("35 letters left")
   expect sent_rows(tab) == ["7 pm Sam, on a question ☆☆☆"]
   lift(tab, hall_words.replace("glad ", ""))
   expect tab.texts(css(".score")) == ["★★★ 0 hints, 0 misheard words put back"]
@@ -159,8 +147,9 @@ test "a game that was begun from an old link goes on, with the same words given"
   code = "eyJuIjoiU2FtIiwidCI6ImEgcXVlc3Rpb24iLCJyIjoiSGFwcHkgYmlydGhkYXnwn46CIiwicCI6ImhhbGwi"
     + "LCJlIjowfQ30c8b6a7"
   tab = open_party()
-  sent = `{"` + code + `":{"moves":` + saved_lifts("happy") + `,"best":0}}`
-  tab.store(:local, "progress", `{"current":1,"visits":[],"current_code":null,"sent":` + sent + "}")
+  save = `{"current":1,"visits":[],"current_code":null,`
+    + `"sent":{"CODE":{"moves":[{"lift":"happy"}],"best":0}}}`
+  store_save(tab, save.replace("CODE", code))
   expect sent_rows(tab) == ["7 pm Sam, on a question ☆☆☆"]
   tab.visit("/#{code}")
   expect bubble_of(tab, "Sam") == "Sam, on a question: happy birthday🎂"
@@ -175,7 +164,7 @@ test "a damaged link says so, changes nothing, and leaves the room to be played"
   set_time_limit(120s)
   tab = begin_two_games()
   go_to(tab, "The Hall")
-  save = tab.stored(:local, "progress")
+  save = stored_save(tab)
   code = link_to(proposal).code
   changed = ["A", "%", "#", "?", "é"].map(char => code[..20] + char + code[21..])
   for broken in changed + [code[..1], code[..40], code[..code.size - 1], "a".repeat(10_000)] {
@@ -183,7 +172,7 @@ test "a damaged link says so, changes nothing, and leaves the room to be played"
     expect status(tab) != damaged
     tab.visit("/#{broken}")
     expect status(tab) == damaged and tab.is_visible("35 letters left")
-    expect tab.stored(:local, "progress") == save
+    expect stored_save(tab) == save
   }
 
   lift(tab, "you")
@@ -192,8 +181,7 @@ test "a damaged link says so, changes nothing, and leaves the room to be played"
 
 test "a damaged link says so over a room that has been won" {
   tab = open_party()
-  visits = `[[1,{"moves":` + saved_lifts(hall_words) + `,"best":3}]]`
-  tab.store(:local, "progress", `{"current":1,"visits":` + visits + "}")
+  store_save(tab, save_in(1, lifts(hall_words), best: 3))
   other = open_party("/#x")
   expect status(other) == damaged
   other.click("Play it again")
@@ -215,7 +203,7 @@ test "a tab that missed another's link plays in the party that it shows, and bot
   second = open_party(address_of(link_to(proposal)), browser: "elsewhere")
   second.visit(address_of(link_to(homecoming, name: "Jo")))
   lift(second, "home")
-  first.store(:local, "progress", second.stored(:local, "progress"), is_heard: false)
+  store_save(first, stored_save(second), is_heard: false)
   lift(first, "will")
   expect bubble_of(first, "Sam") == "Sam, on a question: will (3 letters) (5 letters) me?"
   expect ribbon_text(first).size == words_in(link_to(proposal)).replace(" ", "").size - 4

@@ -1,9 +1,9 @@
 // A save that can't be read is never passed over without a word.
-import test_tabs { BrowserTab, css, open_blank_tab }
+import test_tabs { BrowserTab, css }
 
 import ./helpers {
   address_of, go_to, hall_ribbon, hall_words, lift, link_to, open_party, proposal, ribbon_text,
-  status,
+  status, store_save, stored_save, whereabouts,
 }
 
 with test_tabs
@@ -12,26 +12,17 @@ const warning = "Your saved games couldn’t be read, so the evening starts afre
 const four_stars = `{"current":1,"visits":[[1,{"moves":[],"best":4}]]}`
 const cut_short = `{"current":1,"visits":[[1,{"mo`
 
-fn arrive_with(save: Str, address: Str) -> BrowserTab {
-  tab = open_blank_tab()
-  tab.resize(720, 660)
-  tab.set_frame_rate(2)
-  tab.store(:local, "progress", save)
-  tab.visit(address)
-  tab
-}
-
 test "a save that was cut in half gets a warning until the next move, and is kept" {
   set_time_limit(120s)
   tab = open_party()
   expect status(tab).starts_with("Your friend Wren")
   lift(tab, hall_words)
-  save = tab.stored(:local, "progress") else panic("a win is saved")
+  save = stored_save(tab) else panic("a win is saved")
   half = save[..save.size / 2]
-  tab.store(:local, "progress", half, is_heard: false)
+  store_save(tab, half, is_heard: false)
   tab.reload()
   expect status(tab) == warning and ribbon_text(tab) == hall_ribbon
-  expect tab.stored(:local, "progress") == half
+  expect stored_save(tab) == half
   lift(tab, "glad")
   expect status(tab) == "Wren said “glad”. The room gets a little quieter."
   tab.reload()
@@ -43,8 +34,8 @@ test "so does one with four stars, and so does either after arriving by a link" 
   set_time_limit(120s)
   save = each(four_stars, cut_short)
   (address, title) = each((Text("/"), "The Hall"), (address_of(link_to(proposal)), "From Sam"))
-  tab = arrive_with(save, address)
-  expect status(tab) == warning and tab.texts(css(".whereabouts")) == [title]
+  tab = open_party(address, save: save)
+  expect status(tab) == warning and whereabouts(tab) == title
   go_to(tab, "The Kitchen")
   expect status(tab).starts_with("Only some letters")
   expect tab.stored(:local, "progress.unread") == save
@@ -56,11 +47,11 @@ type Meeting = load | load_link | hear | miss_then_link | miss_then_move | miss_
 fn meet(meeting: Meeting) -> BrowserTab {
   address = address_of(link_to(proposal))
   if meeting is :load | :load_link {
-    return arrive_with(cut_short, if meeting == :load { "/" } else { address })
+    return open_party(if meeting == :load { "/" } else { address }, save: cut_short)
   }
 
   tab = open_party()
-  tab.store(:local, "progress", cut_short, is_heard: meeting == :hear)
+  store_save(tab, cut_short, is_heard: meeting == :hear)
   match meeting {
     :miss_then_link => tab.visit(address)
     :miss_then_move => lift(tab, "cold")
@@ -88,7 +79,7 @@ test "a tab that still has the game goes on with it, and has nothing to warn of"
   set_time_limit(120s)
   tab = open_party()
   lift(tab, "glad")
-  tab.store(:local, "progress", cut_short, is_heard: each(true, false))
+  store_save(tab, cut_short, is_heard: each(true, false))
   lift(tab, "cold")
   expect status(tab) == "Hugo said “cold”. The room gets a little quieter."
   tab.reload()
@@ -97,7 +88,7 @@ test "a tab that still has the game goes on with it, and has nothing to warn of"
 
 test "a refused word ends the warning, as does any move or change of room with storage full" {
   set_time_limit(120s)
-  tab = arrive_with(cut_short, "/")
+  tab = open_party(save: cut_short)
   tab.set_storage_full(each(true, false))
   if each(true, false) { tab.visit(address_of(link_to(proposal))) }
   expect status(tab) == warning
@@ -111,7 +102,7 @@ test "a refused word ends the warning, as does any move or change of room with s
 
 test "a link in another tab leaves the warning in both, until a move in either" {
   set_time_limit(120s)
-  first = arrive_with(cut_short, address_of(link_to(proposal)))
+  first = open_party(address_of(link_to(proposal)), save: cut_short)
   second = open_party(address_of(link_to(proposal, name: "Jo")))
   expect status(first) == warning and status(second) == warning
   lift(second, "marry")
@@ -120,11 +111,11 @@ test "a link in another tab leaves the warning in both, until a move in either" 
 
 test "a second link in the same tab is a change of room" {
   set_time_limit(120s)
-  tab = arrive_with(cut_short, address_of(link_to(proposal)))
+  tab = open_party(address_of(link_to(proposal)), save: cut_short)
   tab.visit(address_of(link_to(proposal, name: "Jo")))
   expect status(tab).starts_with("Your friend Jo")
 }
 
 test "a damaged link doesn't hide the warning" {
-  expect status(arrive_with(cut_short, "/#x")) == "{warning} That link is damaged, too."
+  expect status(open_party("/#x", save: cut_short)) == "{warning} That link is damaged, too."
 }
