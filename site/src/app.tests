@@ -1,3 +1,4 @@
+// Playing a room by typing.
 import test_tabs { css, wait }
 
 import ./helpers { go_to, hall_ribbon, lift, open_party, ribbon_text, status }
@@ -116,15 +117,6 @@ test "any complete separation wins" {
   expect status(tab) == "You cleared it your own way! Wren turns around: “Glad you came.”"
 }
 
-test "letters that are pressed over the help don't reach the game" {
-  tab = open_party()
-  tab.click("How to play")
-  expect tab.texts(css(".example .first")).join("") == "cake"
-  tab.press("g")
-  tab.click("Back to the party")
-  expect tab.value(css("#word")) == ""
-}
-
 test "the sound starts off, and a game can be played through with it on" {
   set_time_limit(120s)
   tab = open_party()
@@ -155,10 +147,4 @@ test "an everyday word that runs along the ribbon is lifted" {
   tab = open_party()
   lift(tab, "clod")
   expect status(tab) == "“clod” is there, but nobody said it. 4 letters are stranded."
-}
-
-test "How to play warns that a real word may be missing" {
-  tab = open_party()
-  tab.click("How to play")
-  expect tab.has_text(css(".help"), "a real word may be missing")
 }

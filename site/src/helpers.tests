@@ -122,6 +122,9 @@ pub fn pick_letters(tab: BrowserTab, letters: [Int]) {
 
 pub fn lifts(words: Str) -> List<Move> { words.words().list().map(word => Move.lift(word)) }
 
+pub const unread_warning = "Your saved games couldn’t be read, so the evening starts afresh."
+pub const cut_short = `{"current":1,"visits":[[1,{"mo`
+
 // This can hold stars that its moves didn't earn, which no Progress could be brought to.
 data Save is Json { current: PartyNumber, visits: Map<Int, Visit> }
 
@@ -181,4 +184,25 @@ pub fn address_of(link: Link) -> Text { "/#{link.code}" }
 
 pub fn words_in(link: Link) -> Text {
   deal_sent(link).guests.map(guest => guest.remark.text).join(" ")
+}
+
+// Three people who send links, on "a secret" in The Hall.
+pub table Friend | label: Str | remark: Str {
+  sam            | "Sam"      | "Happy birthday"
+  alex           | "Alex"     | "love you"
+  kim            | "Kim"      | "well done"
+}
+
+pub fn Friend.address(self) -> Text { address_of(link_to(@remark, :hall, @label, "a secret")) }
+
+pub fn Friend.row(self) -> Text { "7 pm {@label}, on a secret ☆☆☆" }
+
+// The save is from before there were links. Then "marry" is lifted and a hint is taken.
+pub fn begin_two_games() -> BrowserTab {
+  tab = open_party()
+  store_save(tab, `{"current":1,"visits":[[1,{"moves":[{"lift":"glad"}],"best":0}]]}`)
+  tab.visit(address_of(link_to(proposal)))
+  lift(tab, "marry")
+  tab.press_in("Lean toward Sam", "enter")
+  tab
 }

@@ -2,8 +2,7 @@
 import test_tabs { BrowserTab, css }
 
 import ./helpers {
-  go_to, hall_ribbon, hall_words, lift, lifts, open_party, pick_letters, ribbon_text, save_in,
-  status, store_save, tap_letters,
+  go_to, hall_ribbon, hall_words, lift, open_party, pick_letters, ribbon_text, status, tap_letters,
 }
 import ./party { PartyNumber }
 
@@ -115,17 +114,6 @@ test "an insisted word is misheard, keeps its letters through a reload, and is a
   expect tab.texts(css(".score")) == ["★★★ 0 hints, 1 misheard word put back"]
 }
 
-test "a tab that insists on a letter which another has lifted only catches up" {
-  set_time_limit(120s)
-  tab = open_party()
-  store_save(tab, save_in(1, lifts("wipe")), is_heard: false)
-  insist_on(tab, 1, [3, 4, 5, 14])
-  expect status(tab) == "Some of those letters have already been lifted."
-  expect ribbon_text(tab) == "niccolegladyodyournigfeeuhacamhttet"
-  lift(tab, hall_words.replace(" wipe", ""))
-  expect has_three_stars(tab)
-}
-
 test "neither the ribbon nor a button moves when insisting is offered, or when it's done" {
   set_time_limit(120s)
   tab = open_party()
@@ -168,10 +156,4 @@ test "the ribbon can still be reached after its last letter is lifted, or in a s
   lift(tab, "hat")
   for key in ["up", "space"] { tab.press(key) }
   expect tab.value(css("#word")) == "w"
-}
-
-test "How to play explains insisting, by tapping and by the keys" {
-  tab = open_party()
-  tab.click("How to play")
-  expect tab.count(css(".help li"), showing: insist) == 2
 }

@@ -3,8 +3,8 @@ import test_tabs { BoundingBox, BrowserTab, css, wait }
 
 import ./fit { all_fits }
 import ./helpers {
-  Screen, address_of, birthday, code_shown, fill_in, lift, lifts, link_to, open_party, save_in,
-  status, store_save, tap_letters, words_in,
+  Screen, address_of, birthday, code_shown, fill_in, go_to, lift, lifts, link_to, open_party,
+  save_in, status, store_save, tap_letters, words_in,
 }
 import ./party { PartyNumber, deal, deal_sent }
 
@@ -205,4 +205,11 @@ test "a newcomer in The Kitchen is told who's speaking and what to do, with ever
   expect status(tab)
     == "Your friend {name} is being drowned out. Type a word that runs left to right along the ribbon."
   expect_all_in_sight(tab, screen)
+}
+
+test "the page fits a small phone" {
+  tab = open_party()
+  tab.resize(320, 640, pixel_ratio: 2.0)
+  go_to(tab, "The Ballroom")
+  expect not tab.overflows_horizontally(css("html"))
 }

@@ -121,10 +121,3 @@ test "only the last word turns the guests around and unrolls the golden ribbon" 
   expect chins(tab, scene) == ["a17b72", "f2c29b", "a38375", "a28978"]
   expect code_of(hex_at(tab, on_banner)) == "G"
 }
-
-test "the page fits a small phone" {
-  tab = open_party()
-  tab.resize(320, 640, pixel_ratio: 2.0)
-  go_to(tab, "The Ballroom")
-  expect not tab.overflows_horizontally(css("html"))
-}

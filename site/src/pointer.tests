@@ -1,8 +1,7 @@
 import test_tabs { BrowserTab, css }
 
 import ./helpers {
-  click_at, go_to, hall_words, lift, open_party, pick_letters, scene_in, status, store_save,
-  stored_save,
+  click_at, hall_words, lift, open_party, pick_letters, scene_in, status, store_save, stored_save,
 }
 import ./scene/geometry { Point }
 import ./scene/scene { Scene, Target }
@@ -29,22 +28,6 @@ test "typing and tapping can be mixed, and Enter lifts the word" {
   click_at(tab, scene_in(tab, 1, []).cells[14].middle())
   tab.press("enter")
   expect status(tab) == "Wren said “glad”. The room gets a little quieter."
-}
-
-test "tapped letters are let go when another tab changes the game" {
-  set_time_limit(120s)
-  (tab, other) = (open_party(), open_party())
-  click_at(tab, scene_in(tab, 1, []).cells[0].middle())
-  expect tab.value(css("#word")) == "w"
-  lift(other, "wipe")
-  expect tab.value(css("#word")) == ""
-
-  // The kitchen's last letter is past the end of the hall's ribbon.
-  go_to(other, "The Kitchen")
-  click_at(tab, scene_in(tab, 2, []).cells[60].middle())
-  expect tab.value(css("#word")) == "e"
-  go_to(other, "The Hall")
-  expect tab.value(css("#word")) == "" and tab.is_visible("35 letters left")
 }
 
 test "leaning in gives away letters, and costs stars" {

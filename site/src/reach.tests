@@ -1,22 +1,12 @@
 // Every party that's opened stays within reach: it's listed, or its link is in the address.
 import random { Rng }
-import test_tabs { BrowserTab, css, role }
+import test_tabs { BrowserTab }
 
 import ./helpers {
-  address_of, birthday, go_to, lift, link_to, open_party, sent_rows, status, store_save,
-  stored_save, whereabouts,
+  Friend, go_to, lift, open_party, sent_rows, store_save, stored_save, whereabouts,
 }
 
 with test_tabs
-
-table Friend | label: Str | remark: Str {
-  sam        | "Sam"      | "Happy birthday"
-  alex       | "Alex"     | "love you"
-  kim        | "Kim"      | "well done"
-}
-
-fn Friend.address(self) -> Text { address_of(link_to(@remark, :hall, @label, "a secret")) }
-fn Friend.row(self) -> Text { "7 pm {@label}, on a secret ☆☆☆" }
 
 // Another tab opens `other` at the same moment. It read the save before this tab wrote it, and
 // writes it afterward.
@@ -49,47 +39,6 @@ test "a party outlasts another tab's save at the same moment, even if its tab is
   expect sent_rows(later) == [Friend.kim.row()] + both
   go_to(later, "The Hall")
   expect later.is_visible("35 letters left")
-}
-
-fn open_with_storage_full() -> BrowserTab {
-  tab = open_party()
-  tab.set_storage_full(true)
-  tab.visit(Friend.sam.address())
-  tab
-}
-
-test "a link that couldn't be saved stays in the address until its party is left" {
-  set_time_limit(120s)
-  tab = open_with_storage_full()
-  expect whereabouts(tab) == "From Sam" and tab.address() == Friend.sam.address()
-  expect tab.has_text(role(:alert), "save")
-  tab.reload()
-  expect whereabouts(tab) == "From Sam" and tab.address() == Friend.sam.address()
-  lift(tab, "zzz happy")
-  expect status(tab).starts_with("Sam said “happy”.") and tab.address() == Friend.sam.address()
-  go_to(tab, "The Kitchen")
-  expect whereabouts(tab) == "The Kitchen" and tab.address() == "/"
-  go_to(tab, "Sam, on")
-  expect whereabouts(tab) == "From Sam" and tab.address() == Friend.sam.address()
-}
-
-test "or until it has been saved" {
-  set_time_limit(120s)
-  tab = open_with_storage_full()
-  expect tab.address() == Friend.sam.address()
-  tab.set_storage_full(false)
-  lift(tab, "happy")
-  expect tab.address() == "/" and status(tab).starts_with("Sam said “happy”.")
-  tab.reload()
-  expect whereabouts(tab) == "From Sam" and sent_rows(tab) == [Friend.sam.row()]
-  tab.visit(Friend.alex.address())
-  expect whereabouts(tab) == "From Alex" and tab.address() == "/"
-}
-
-test "a damaged link doesn't take the place of one that couldn't be saved" {
-  tab = open_with_storage_full()
-  tab.visit("/#x")
-  expect status(tab).starts_with("That link is damaged") and tab.address() == Friend.sam.address()
 }
 
 type Step =

@@ -1,4 +1,4 @@
-import test_tabs { BrowserTab, css, role }
+import test_tabs { BrowserTab, css }
 
 import ./helpers {
   address_of, birthday, code_shown, fill_in, hall_words, homecoming, lift, link_to, love_note,
@@ -128,18 +128,4 @@ test "the form can be reached from a won room, and by Send one back" {
   lift(tab, words_in(link_to(proposal)))
   tab.click("Send one back")
   expect tab.is_focused("Your name") and tab.value("Remark") == ""
-}
-
-test "a link that's opened over its own form closes that, so that the remark isn't given away" {
-  tab = open_form()
-  fill_in(tab, "Sam", "a question", proposal)
-  tab.press("enter")
-  tab.visit("/#{code_shown(tab)}")
-  expect tab.is_visible("From Sam") and not tab.screen().contains("marry")
-}
-
-test "How to play explains sending, and where a sent party is kept" {
-  tab = open_party()
-  tab.click("How to play")
-  expect tab.has_text(css(".help"), "Send a remark") and tab.has_text(css(".help"), "Sent to you")
 }

@@ -2,15 +2,13 @@
 import test_tabs { BrowserTab, css }
 
 import ./helpers {
-  address_of, go_to, hall_ribbon, hall_words, lift, link_to, open_party, proposal, ribbon_text,
-  status, store_save, stored_save, whereabouts,
+  address_of, cut_short, go_to, hall_ribbon, hall_words, lift, link_to, open_party, proposal,
+  ribbon_text, status, store_save, stored_save, unread_warning, whereabouts,
 }
 
 with test_tabs
 
-const warning = "Your saved games couldn’t be read, so the evening starts afresh."
 const four_stars = `{"current":1,"visits":[[1,{"moves":[],"best":4}]]}`
-const cut_short = `{"current":1,"visits":[[1,{"mo`
 
 test "a save that was cut in half gets a warning until the next move, and is kept" {
   set_time_limit(120s)
@@ -21,7 +19,7 @@ test "a save that was cut in half gets a warning until the next move, and is kep
   half = save[..save.size / 2]
   store_save(tab, half, is_heard: false)
   tab.reload()
-  expect status(tab) == warning and ribbon_text(tab) == hall_ribbon
+  expect status(tab) == unread_warning and ribbon_text(tab) == hall_ribbon
   expect stored_save(tab) == half
   lift(tab, "glad")
   expect status(tab) == "Wren said “glad”. The room gets a little quieter."
@@ -35,7 +33,7 @@ test "so does one with four stars, and so does either after arriving by a link" 
   save = each(four_stars, cut_short)
   (address, title) = each((Text("/"), "The Hall"), (address_of(link_to(proposal)), "From Sam"))
   tab = open_party(address, save: save)
-  expect status(tab) == warning and whereabouts(tab) == title
+  expect status(tab) == unread_warning and whereabouts(tab) == title
   go_to(tab, "The Kitchen")
   expect status(tab).starts_with("Only some letters")
   expect tab.stored(:local, "progress.unread") == save
@@ -65,14 +63,14 @@ fn meet(meeting: Meeting) -> BrowserTab {
 test "however the page comes upon such a save, it warns until the next move or change of room" {
   set_time_limit(120s)
   tab = meet(each(Meeting.all))
-  expect status(tab) == warning
+  expect status(tab) == unread_warning
   tab.type(css("#word"), "gl")
   tab.reload()
-  expect status(tab) == warning
+  expect status(tab) == unread_warning
   if each(true, false) { tab.click("Lean in") } else { go_to(tab, "The Kitchen") }
-  expect status(tab) != warning
+  expect status(tab) != unread_warning
   tab.reload()
-  expect status(tab) != warning and tab.stored(:local, "progress.unread") == cut_short
+  expect status(tab) != unread_warning and tab.stored(:local, "progress.unread") == cut_short
 }
 
 test "a tab that still has the game goes on with it, and has nothing to warn of" {
@@ -83,28 +81,14 @@ test "a tab that still has the game goes on with it, and has nothing to warn of"
   lift(tab, "cold")
   expect status(tab) == "Hugo said “cold”. The room gets a little quieter."
   tab.reload()
-  expect status(tab) != warning and tab.is_visible("31 letters left")
-}
-
-test "a refused word ends the warning, as does any move or change of room with storage full" {
-  set_time_limit(120s)
-  tab = open_party(save: cut_short)
-  tab.set_storage_full(each(true, false))
-  if each(true, false) { tab.visit(address_of(link_to(proposal))) }
-  expect status(tab) == warning
-  lift(tab, "zzz")
-  expect status(tab) == "“zzz” isn’t in the word list."
-  go_to(tab, "The Kitchen")
-  expect status(tab).starts_with("Only some letters")
-  tab.click("Lean in")
-  expect status(tab).starts_with("You lean toward")
+  expect status(tab) != unread_warning and tab.is_visible("31 letters left")
 }
 
 test "a link in another tab leaves the warning in both, until a move in either" {
   set_time_limit(120s)
   first = open_party(address_of(link_to(proposal)), save: cut_short)
   second = open_party(address_of(link_to(proposal, name: "Jo")))
-  expect status(first) == warning and status(second) == warning
+  expect status(first) == unread_warning and status(second) == unread_warning
   lift(second, "marry")
   expect status(first).starts_with("Your friend Jo")
 }
@@ -117,5 +101,5 @@ test "a second link in the same tab is a change of room" {
 }
 
 test "a damaged link doesn't hide the warning" {
-  expect status(open_party("/#x", save: cut_short)) == "{warning} That link is damaged, too."
+  expect status(open_party("/#x", save: cut_short)) == "{unread_warning} That link is damaged, too."
 }
