@@ -84,20 +84,20 @@ await runTests({
     await tab.expect("35 letters left", lettersLeft);
   },
 
-  async "so is a room that has been won"(open) {
+  async "a room that has been won is drawn after the page has had almost no width"(open) {
     const tab = await open("/");
     await tab.lift("glad you came nice hat cold night wipe your feet");
     await passThroughTinySizes(tab);
     await tab.expect({ ...won, width: 1280 }, picture);
   },
 
-  async "so is a page that starts in a frame of no size"(open) {
+  async "a page that starts in a frame of no size is drawn once there's space"(open) {
     const tab = await openInFrame(open);
     await tab.run(styleFrame, "width: 900px; height: 700px");
     await tab.expect({ ...inPlay, width: 900 }, picture);
   },
 
-  async "so is one that has had every small width, and has been hidden"(open) {
+  async "a page is drawn after it has had every small width, and has been hidden"(open) {
     const tab = await openInFrame(open);
     const widths = Array.from({ length: 50 }, (_, width) => `width: ${width}px; height: ${width % 2 * 600}px`);
     for (const style of [...widths, "width: 900px; height: 0", "display: none", "width: 900px; height: 700px"]) {

@@ -48,7 +48,7 @@ test "a damaged link says so over a room that has been won" {
   expect status(other).starts_with("Your friend Wren")
 }
 
-test "a tab stops saying so when it follows another into a party" {
+test "a tab stops saying that a link is damaged when it follows another into a party" {
   tab = open_party("/#x")
   expect status(tab) == damaged
   _ = open_party(address_of(link_to(proposal)))

@@ -55,7 +55,7 @@ test "the words that the first links were made with are still just the same" {
   expect (first.size, crc.crc32(0, first.join(" "))) == (9949, 3747056789)
 }
 
-test "so are the words that came next, which are the greetings" {
+test "the greetings, which the next links were made with, are still just the same" {
   expect crc.crc32(0, later_words[..32].join(" ")) == 742439769
 }
 

@@ -8,7 +8,7 @@ import ./helpers {
 
 with test_tabs
 
-test "the game can be played with a damaged save, or with no room to save" {
+test "the game can be played when its save is damaged and there's no room for another" {
   tab = open_party()
   store_save(tab, `{"current": -3}`)
   tab.reload()
@@ -48,7 +48,7 @@ test "a link that couldn't be saved stays in the address until its party is left
   expect whereabouts(tab) == "From Sam" and tab.address() == Friend.sam.address()
 }
 
-test "or until it has been saved" {
+test "a link that couldn't be saved leaves the address once it has been saved" {
   set_time_limit(120s)
   tab = open_with_storage_full()
   expect tab.address() == Friend.sam.address()
@@ -67,7 +67,7 @@ test "a damaged link doesn't take the place of one that couldn't be saved" {
   expect status(tab).starts_with("That link is damaged") and tab.address() == Friend.sam.address()
 }
 
-test "a refused word ends the warning, as does any move or change of room with storage full" {
+test "a refused word, a move or a change of room ends an unread save's warning, even if unsaved" {
   set_time_limit(120s)
   tab = open_party(save: cut_short)
   tab.set_storage_full(each(true, false))

@@ -56,7 +56,7 @@ test "a separation of the whole hall wins in either order, and outlasts a reload
   expect has_three_stars(tab)
 }
 
-test "the keyboard alone can enter that separation" {
+test "the keyboard alone can enter a separation of the whole hall" {
   set_time_limit(120s)
   tab = open_party()
   separate(tab, hall_separation, letters => {

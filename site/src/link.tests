@@ -78,7 +78,7 @@ test "a link that the form couldn't have made is damaged, though its checksum is
   expect Link.read(code_for(forged)) is none
 }
 
-test "so is one whose JSON is written any other way" {
+test "a link whose JSON is written any other way is damaged, though its checksum is right" {
   (from, to) = each((`"hall"`, `"shed"`), (`{`, `{ `), (`{`, `{"x":1,`), ("Sam", `\u0053am`))
   body = codec.base64_url(json.encode(proposal).replace(from, to))
   expect Link.read(body + crc.crc32(0, body).hex(8)) is none

@@ -19,7 +19,7 @@ test "a cake doesn't give a birthday away" {
   expect tab.name_of(css(".score .stars")) == "3 of 3 stars"
 }
 
-test "nor does a skin tone" {
+test "a skin tone doesn't give a birthday away, in the form or in the party" {
   set_time_limit(120s)
   tab = open_party()
   tab.click("Send a remark")

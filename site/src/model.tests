@@ -200,7 +200,12 @@ test "a saved game agrees with a plain model" (number: PartyNumber, steps: Steps
   play_in_both(:numbered(number), steps)
 }
 
-test "so does a sent party's" (first: u16, rest: List<u16>, room: Room, steps: Steps) {
+test "a sent party's saved game agrees with a plain model" (
+  first: u16,
+  rest: List<u16>,
+  room: Room,
+  steps: Steps,
+) {
   set_time_limit(120s)
   play_in_both(:sent(link_to(drawn_remark(first, rest), room)), steps)
 }

@@ -52,7 +52,7 @@ test "a mark is any character that isn't a letter or a digit" {
   expect marked("{mark} ho{mark}me") == "{mark} ho{mark}me"
 }
 
-test "so is a skin tone at a word's end, and so is a character there that doesn't show" {
+test "at a word's end, a skin tone or a character that doesn't show is a mark" {
   mark = each("🏻", "🏼", "🏽", "🏾", "🏿", "\u{fe0e}", "\u{fe0f}", "\u{200d}") + each("", "🎂")
   expect marked("Happy birthday{mark}") == "[Happy] [birthday]{mark}"
   expect saying("Happy birthday{mark}").can_be_sent()

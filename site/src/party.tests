@@ -21,9 +21,19 @@ test "each room of the evening is won by its guests' words, in a shuffled order"
   check_can_be_won(deal(each(1..=10)), each(0..3))
 }
 
-test "so is any party" (number: PartyNumber, seed: u16) { check_can_be_won(deal(number), seed) }
+test "any numbered party is won by its guests' words, in a shuffled order" (
+  number: PartyNumber,
+  seed: u16,
+) {
+  check_can_be_won(deal(number), seed)
+}
 
-test "so is any sent party" (first: u16, rest: List<u16>, room: Room, seed: u16) {
+test "any sent party is won by its guests' words, in a shuffled order" (
+  first: u16,
+  rest: List<u16>,
+  room: Room,
+  seed: u16,
+) {
   check_can_be_won(deal_sent(link_to(drawn_remark(first, rest), room)), seed)
 }
 

@@ -28,7 +28,7 @@ test "a save that was cut in half gets a warning until the next move, and is kep
   expect tab.stored(:local, "progress.unread") == half
 }
 
-test "so does one with four stars, and so does either after arriving by a link" {
+test "a save with four stars or one that's cut short gets a warning, even on arriving by a link" {
   set_time_limit(120s)
   save = each(four_stars, cut_short)
   (address, title) = each((Text("/"), "The Hall"), (address_of(link_to(proposal)), "From Sam"))
@@ -60,7 +60,7 @@ fn meet(meeting: Meeting) -> BrowserTab {
   tab
 }
 
-test "however the page comes upon such a save, it warns until the next move or change of room" {
+test "however the page meets an unread save, it warns until the next move or change of room" {
   set_time_limit(120s)
   tab = meet(each(Meeting.all))
   expect status(tab) == unread_warning
@@ -73,7 +73,7 @@ test "however the page comes upon such a save, it warns until the next move or c
   expect status(tab) != unread_warning and tab.stored(:local, "progress.unread") == cut_short
 }
 
-test "a tab that still has the game goes on with it, and has nothing to warn of" {
+test "a tab that still has the game goes on with it, and doesn't warn of an unread save" {
   set_time_limit(120s)
   tab = open_party()
   lift(tab, "glad")
@@ -84,7 +84,7 @@ test "a tab that still has the game goes on with it, and has nothing to warn of"
   expect status(tab) != unread_warning and tab.is_visible("31 letters left")
 }
 
-test "a link in another tab leaves the warning in both, until a move in either" {
+test "a link in another tab leaves the warning of an unread save in both, until a move in either" {
   set_time_limit(120s)
   first = open_party(address_of(link_to(proposal)), save: cut_short)
   second = open_party(address_of(link_to(proposal, name: "Jo")))
@@ -93,13 +93,13 @@ test "a link in another tab leaves the warning in both, until a move in either" 
   expect status(first).starts_with("Your friend Jo")
 }
 
-test "a second link in the same tab is a change of room" {
+test "a second link in the same tab is a change of room, which ends the warning of an unread save" {
   set_time_limit(120s)
   tab = open_party(address_of(link_to(proposal)), save: cut_short)
   tab.visit(address_of(link_to(proposal, name: "Jo")))
   expect status(tab).starts_with("Your friend Jo")
 }
 
-test "a damaged link doesn't hide the warning" {
+test "a damaged link doesn't hide the warning of an unread save" {
   expect status(open_party("/#x", save: cut_short)) == "{unread_warning} That link is damaged, too."
 }

@@ -12,13 +12,13 @@ test "a real party is played through" (number: PartyNumber, seed: u16) {
   expect play_through(party, words).stars() == 3
 }
 
-test "so is one whose stranded letters have been used up by other accidents" {
+test "a game whose stranded letters have been used up by other accidents is played through" {
   game = replay(deal(1), [:lift("win"), :lift("ice"), :lift("fee"), :lift("pet")])
   expect game.stranded_count() == 0
   expect finish(game, ["hat", "your", "glad", "came", "night", "you", "cold"]).is_won()
 }
 
-test "so is a separation that the game wouldn't choose" {
+test "a separation that the game wouldn't choose is played through" {
   // These two have swapped their last letters.
   swapped = [
     Word { text: "feet", places: [25, 26, 27, 38] },

@@ -42,7 +42,7 @@ test "a canvas of any size can be painted" (number: PartyNumber, width: u16, hei
 }
 
 // After-party 45 has a ribbon that's as long as any.
-test "so can the smallest ones, whether or not the room has been won" {
+test "the smallest canvases can be painted, whether or not the room has been won" {
   (number, is_won) = each((1, false), (1, true), (55, false))
   words = if is_won { deal(number).ribbon().spoken } else { [] }
   game = replay(deal(number), words.map(word => Move.lift(word.text)))

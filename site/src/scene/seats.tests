@@ -59,12 +59,16 @@ test "bubbles fit on the canvas, keep apart and hold their blanks, above whole h
   expect_readable(deal(number), width, least_height(width) + spare_height)
 }
 
-test "so they do on the shortest canvases, in every room and a hundred after-parties" {
+test "bubbles fit on the shortest canvases, in every room and a hundred after-parties" {
   width = each(320, 360, 480, 600, 601, 667, 740, 844, 1280)
   for number in 1..=110 { expect_readable(deal(number), width, least_height(width)) }
 }
 
-test "so they do in a sent party" (first: u16, rest: List<u16>, room: Room) {
+test "bubbles fit on the shortest canvases in a sent party" (
+  first: u16,
+  rest: List<u16>,
+  room: Room,
+) {
   link = link_to(drawn_remark(first, rest), room, "Christabella", "our anniversary")
   for width in [320, 360, 600, 601, 844, 1280] {
     expect_readable(deal_sent(link), width, least_height(width))
@@ -87,7 +91,7 @@ test "the widest characters that the form takes still fit above the ribbon" {
   }
 }
 
-test "so do the widest marks, and the longest words" {
+test "the widest marks and the longest words still fit above the ribbon" {
   remark = each(
     "#############you##############",
     "######you ######you ######you#",
