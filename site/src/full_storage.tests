@@ -25,15 +25,7 @@ fn open_with_storage_full() -> BrowserTab {
   tab
 }
 
-test "a link can be played with no room to save it" {
-  tab = open_party()
-  tab.set_storage_full(true)
-  tab.visit(address_of(link_to(proposal)))
-  lift(tab, "will marry")
-  expect bubble_of(tab, "Sam") == "Sam, on a question: will (3 letters) marry me?"
-}
-
-test "a link that couldn't be saved stays in the address until its party is left" {
+test "a link that couldn't be saved can be played, and is in the address until its party is left" {
   set_time_limit(120s)
   tab = open_with_storage_full()
   expect whereabouts(tab) == "From Sam" and tab.address() == Friend.sam.address()
@@ -42,6 +34,8 @@ test "a link that couldn't be saved stays in the address until its party is left
   expect whereabouts(tab) == "From Sam" and tab.address() == Friend.sam.address()
   lift(tab, "zzz happy")
   expect status(tab).starts_with("Sam said “happy”.") and tab.address() == Friend.sam.address()
+  lift(tab, "birthday")
+  expect bubble_of(tab, "Sam") == "Sam, on a secret: happy birthday"
   go_to(tab, "The Kitchen")
   expect whereabouts(tab) == "The Kitchen" and tab.address() == "/"
   go_to(tab, "Sam, on")

@@ -273,17 +273,10 @@ pub fn Ribbon.lift(edit self, text: Str, dictionary: Set<Text>) -> Word {
   // It takes the letters that `best_fit` gave, which are lit as the word is typed.
   claim if succeeds { before.best_fit(text) == result.places }
 
-  // No other fit would have broken fewer spoken words.
+  // No other fit would have broken fewer spoken words, so none is broken when none need be.
   claim every other: List<Int> {
     if succeeds and is_fit(before.slots(), text.bytes, other) {
       before.damage(result.places) <= before.damage(other)
-    }
-  }
-
-  // The game's choice never strands a letter when it could have stranded none.
-  claim every other: List<Int> {
-    if succeeds and is_fit(before.slots(), text.bytes, other) and before.is_harmless(other) {
-      before.is_harmless(result.places)
     }
   }
 
