@@ -2,11 +2,33 @@
 import test_tabs { css }
 
 import ./helpers {
-  address_of, begin_two_games, code_shown, fill_in, go_to, hall_words, lift, lifts, link_to,
-  open_party, proposal, save_in, status, store_save, stored_save,
+  address_of, begin_two_games, code_shown, fill_in, go_to, hall_prompt, hall_words, lift, lifts,
+  link_to, open_party, proposal, sams_code, save_in, status, store_save, stored_save, whereabouts,
 }
 
 with test_tabs
+
+test "an empty # is no link, so it's taken out of the address and nothing is stored" {
+  tab = open_party("/#")
+  expect whereabouts(tab) == "The Hall" and status(tab) == hall_prompt
+  expect tab.address() == "/" and tab.stored_keys(:local).is_empty()
+}
+
+test "a link's code is taken out of the address, and its query stays" {
+  tab = open_party("/?from=mail#{sams_code}")
+  expect whereabouts(tab) == "From Sam" and tab.address() == "/?from=mail"
+}
+
+test "a link closes How to play or the list of rooms, and the keys then reach its party" {
+  set_time_limit(120s)
+  tab = open_party()
+  tab.click(each(Text("How to play"), css(".whereabouts")))
+  expect tab.count(css("dialog")) == 1
+  tab.visit("/#{sams_code}")
+  expect tab.count(css("dialog")) == 0 and whereabouts(tab) == "From Sam"
+  tab.press("h")
+  expect tab.value(css("#word")) == "h"
+}
 
 test "a link that's opened over its own form closes that, so that the remark isn't given away" {
   tab = open_party()
@@ -37,6 +59,14 @@ test "a damaged link says so, changes nothing, and leaves the room to be played"
 
   lift(tab, "you")
   expect status(tab) == "Wren said “you”. The room gets a little quieter."
+}
+
+test "a damaged link closes How to play, so that its message is seen" {
+  tab = open_party()
+  tab.click("How to play")
+  expect tab.count(css("dialog")) == 1
+  tab.visit("/#x")
+  expect tab.count(css("dialog")) == 0 and status(tab) == damaged
 }
 
 test "a damaged link says so over a room that has been won" {

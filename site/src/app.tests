@@ -1,7 +1,7 @@
 // Playing a room by typing.
 import test_tabs { css, wait }
 
-import ./helpers { go_to, hall_ribbon, lift, open_party, ribbon_text, status }
+import ./helpers { go_to, hall_ribbon, hall_words, lift, open_party, ribbon_text, status }
 
 with test_tabs
 
@@ -31,6 +31,14 @@ test "Lean in is off once every letter that's left is stranded" {
   expect not tab.is_disabled("Lean in")
   lift(tab, "fee")
   expect ribbon_text(tab) == "pet" and tab.is_disabled("Lean in")
+}
+
+test "one last letter that's stranded is counted in the singular, and is no hint" {
+  set_time_limit(120s)
+  tab = open_party()
+  lift(tab, "glad you came hat cold night wipe your feet ice")
+  expect tab.is_visible("1 letter left") and tab.is_disabled("Lean in")
+  expect status(tab) == "“ice” is only part of somebody’s word. 1 letter is stranded."
 }
 
 test "the keyboard can choose which guest to lean toward" {
@@ -82,6 +90,28 @@ test "typing carries on after a click on a button" {
   tab.click("Undo")
   for key in ["y", "o", "u", "enter"] { tab.press(key) }
   expect status(tab) == "Wren said “you”. The room gets a little quieter."
+}
+
+test "after a click on a button, a capital reaches the field, and a key with Ctrl or Alt doesn't" {
+  tab = open_party()
+  lift(tab, "cold")
+  tab.click("Undo")
+  for key in ["ctrl+g", "alt+g"] {
+    tab.press(key)
+    expect tab.value(css("#word")) == ""
+  }
+
+  tab.press("shift+g")
+  expect tab.value(css("#word")) == "G"
+}
+
+test "a letter that's pressed after a win isn't kept for the next game" {
+  set_time_limit(120s)
+  tab = open_party()
+  lift(tab, hall_words)
+  tab.press("g")
+  tab.click("Play it again")
+  expect tab.value(css("#word")) == "" and tab.is_visible("39 letters left")
 }
 
 test "a heard word fills in its own speaker's bubble, and an accident fills in none" {

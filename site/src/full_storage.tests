@@ -2,8 +2,8 @@
 import test_tabs { BrowserTab, css, role }
 
 import ./helpers {
-  Friend, address_of, bubble_of, cut_short, go_to, hall_ribbon, lift, link_to, open_party, proposal,
-  ribbon_text, sent_rows, status, store_save, unread_warning, whereabouts,
+  Friend, address_of, birthday, bubble_of, cut_short, go_to, hall_ribbon, lift, link_to, open_party,
+  proposal, ribbon_text, sams_code, sent_rows, status, store_save, unread_warning, whereabouts,
 }
 
 with test_tabs
@@ -53,6 +53,21 @@ test "a link that couldn't be saved leaves the address once it has been saved" {
   expect whereabouts(tab) == "From Sam" and sent_rows(tab) == [Friend.sam.row()]
   tab.visit(Friend.alex.address())
   expect whereabouts(tab) == "From Alex" and tab.address() == "/"
+}
+
+test "a link that was saved is back in the address while a later move isn't" {
+  set_time_limit(120s)
+  tab = open_party("/#{sams_code}")
+  expect tab.address() == "/"
+  tab.set_storage_full(true)
+  lift(tab, "happy")
+  expect tab.address() == "/#{sams_code}"
+  tab.set_storage_full(false)
+  lift(tab, "birthday")
+  expect tab.address() == "/"
+  tab.reload()
+  expect bubble_of(tab, "Sam") == "Sam, on a secret: happy birthday"
+  expect tab.is_visible("53 letters left")
 }
 
 test "a damaged link doesn't take the place of one that couldn't be saved" {

@@ -16,6 +16,9 @@ import ./script { Room }
 pub const hall_ribbon = "winiccoleglapedyodyournigfeeuhacamhttet"
 pub const hall_words = "glad you came nice hat cold night wipe your feet"
 
+pub const hall_prompt = "Your friend Wren is being drowned out. "
+  + "Follow one color along the ribbon, and type a word it spells."
+
 pub data Screen { width: Int, height: Int, has_touch: Bool = false }
 
 // A small window and few frames keep the tests quick, since they paint without a GPU. `save` is
@@ -185,6 +188,10 @@ pub fn address_of(link: Link) -> Text { "/#{link.code}" }
 pub fn words_in(link: Link) -> Text {
   deal_sent(link).guests.map(guest => guest.remark.text).join(" ")
 }
+
+// This is for "Happy birthday", on "a secret" in The Hall.
+pub const sams_code = "eyJuIjoiU2FtIiwidCI6ImEgc2VjcmV0IiwiciI6IkhhcHB5IGJpcnRoZGF5"
+  + "IiwicCI6ImhhbGwiLCJlIjozMn052d903c5"
 
 // Three people who send links, on "a secret" in The Hall.
 pub table Friend | label: Str | remark: Str {

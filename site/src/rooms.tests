@@ -25,6 +25,22 @@ test "the list keeps a room's best stars, and gives away only the remarks that w
   expect rows[..2] == ["7 pm The Hall “Glad you came.” ★★★", "8 pm The Kitchen ☆☆☆"]
 }
 
+test "six slips earn two stars and seven earn one, and the list keeps the two" {
+  set_time_limit(120s)
+  tab = open_party()
+  for _ in 0..6 { tab.click("Lean in") }
+  lift(tab, hall_words)
+  expect tab.texts(css(".score")) == ["★★☆ 6 hints, 0 misheard words put back"]
+  tab.click("Play it again")
+  for _ in 0..6 { tab.click("Lean in") }
+  lift(tab, "win")
+  tab.click("Put back win")
+  lift(tab, hall_words)
+  expect tab.texts(css(".score")) == ["★☆☆ 6 hints, 1 misheard word put back"]
+  tab.click(css(".whereabouts"))
+  expect tab.texts(css(".rooms li"))[0] == "7 pm The Hall “Glad you came.” ★★☆"
+}
+
 test "the after-party follows the roof" {
   set_time_limit(120s)
   tab = open_party()

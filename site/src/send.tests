@@ -110,6 +110,14 @@ test "marks alone, and words with a mark, an accent or a digit in them, make no 
   }
 }
 
+test "a character that doesn't print is the one problem with a remark, which gets the focus" {
+  tab = open_form()
+  fill_in(tab, "Sam", "a secret", "Love you\u{200b}")
+  tab.click("Make a link")
+  expect tab.texts(css(".problem")) == ["The remark has a character that doesn’t print."]
+  expect tab.count(css("#link")) == 0 and tab.is_focused("Remark")
+}
+
 test "an empty form says all that's missing" {
   tab = open_form()
   tab.click("Make a link")

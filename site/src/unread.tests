@@ -2,8 +2,9 @@
 import test_tabs { BrowserTab, css }
 
 import ./helpers {
-  address_of, cut_short, go_to, hall_ribbon, hall_words, lift, link_to, open_party, proposal,
-  ribbon_text, status, store_save, stored_save, unread_warning, whereabouts,
+  address_of, birthday, cut_short, go_to, hall_prompt, hall_ribbon, hall_words, lift, link_to,
+  open_party, proposal, ribbon_text, sams_code, sent_rows, status, store_save, stored_save,
+  unread_warning, whereabouts,
 }
 
 with test_tabs
@@ -102,4 +103,18 @@ test "a second link in the same tab is a change of room, which ends the warning 
 
 test "a damaged link doesn't hide the warning of an unread save" {
   expect status(open_party("/#x", save: cut_short)) == "{unread_warning} That link is damaged, too."
+}
+
+test "a sent party stays on the list after an unread save, without its moves or stars" {
+  set_time_limit(120s)
+  tab = open_party("/#{sams_code}")
+  lift(tab, "happy birthday the book was better found sand every time that goal should count")
+  expect sent_rows(tab) == ["7 pm Sam, on a secret “Happy birthday” ★★★"]
+  save = stored_save(tab) else panic("a win is saved")
+  store_save(tab, save[..save.size / 2], is_heard: false)
+  tab.reload()
+  expect whereabouts(tab) == "The Hall" and status(tab) == unread_warning
+  expect sent_rows(tab) == ["7 pm Sam, on a secret ☆☆☆"]
+  go_to(tab, "Sam, on")
+  expect tab.is_visible("66 letters left") and status(tab) == hall_prompt.replace("Wren", "Sam")
 }
