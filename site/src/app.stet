@@ -43,7 +43,7 @@ view Page() {
 
     (page, fragment) = router.url.cut('#')
     if fragment is some(code) and not code.is_empty() and code != @left_code {
-      session.open_link(code, is_arrival: router.arrival == :loaded)
+      session.open_link(code, if router.arrival == :loaded { :arrival } else { :link })
       @shows_rooms = false
       @shows_help = false
       @shows_send = false

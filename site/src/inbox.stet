@@ -3,6 +3,8 @@
 // undo.
 import storage
 
+import ./party { PartyId }
+
 const prefix = "opened/"
 
 pub var codes = read_codes()
@@ -12,8 +14,16 @@ fn read_codes() -> List<Text> {
   Storage.keys(:local).filter_map(key => key.strip_prefix(prefix)).map(code => Text(code))
 }
 
+// Keeps the code of a party that was sent. It returns the codes that this tab already knew of,
+// which go on the list ahead of that one.
+pub fn receive(id: PartyId) -> List<Text> {
+  earlier = copy @codes
+  if id is :sent(link) { add(link.code) }
+  earlier
+}
+
 // If storage is full, it's left to the save to say so, since that has the code too.
-pub fn add(code: Str) {
+fn add(code: Str) {
   if Storage.get(:local, prefix + code) is none { _ = Storage.set(:local, prefix + code, "") }
   @codes = read_codes()
 }

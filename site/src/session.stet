@@ -1,18 +1,19 @@
 // The state of the page: the game, the word that's being spelled, and what just happened.
-import storage
-
 import ./draft { Draft }
 import ./game { Move, Outcome }
 import ./inbox
 import ./link { Link }
 import ./party { PartyId }
 import ./progress { Progress }
+import ./save { Occasion, shared_save }
 import ./wording
 
-live saved = storage.slot("progress", Progress(), on.outside_change: follow_other_tab())
 var outcome: Outcome? = none
 var is_link_damaged = false
 var draft = Draft.typed("")
+
+// When another tab saves, typed text is kept, but tapped letters may no longer be on the ribbon.
+live saved = shared_save(@outcome is not none, on.outside_change: forget_turn(keeps_typed: true))
 
 pub live progress = {
   var listed = copy @saved.value
@@ -32,15 +33,9 @@ pub live unsaved_code: Text? = match @showing {
   else => none
 }
 
-// A tab that has a game of its own keeps it, whatever becomes of the save.
-live is_save_lost = @saved.is_unreadable and @saved.found is none
-
-// Once a lost save has been replaced, it's the new one that says so.
-live is_afresh = @progress.is_afresh or (@is_save_lost and @outcome is none)
-
 pub live message = match @outcome {
-  _ if @is_afresh and @is_link_damaged => wording.unread_save_and_damaged_link
-  _ if @is_afresh => wording.unread_save
+  _ if @saved.warns and @is_link_damaged => wording.unread_save_and_damaged_link
+  _ if @saved.warns => wording.unread_save
   _ if @is_link_damaged => wording.damaged_link
   _ if @game.is_won() => wording.victory(@game)
   some(last) => wording.describe(last, @game)
@@ -73,19 +68,16 @@ pub fn lean_in() {
 
 pub fn undo() { play(:put_back(@game.ribbon.lifted.size - 1)) }
 
-// This tab may have missed what another did. So a change is made to the newest save, which is first
-// brought to the party that the change is for. That ends the warning about a lost save, unless this
-// tab is only now finding that it's lost.
-fn change_in<R: Owned>(id: PartyId, make_change: pure fn(edit Progress) -> R) -> R {
-  was_lost = @is_save_lost
-  @saved.read_again()
-  is_newly_lost = @is_save_lost and not was_lost
-  opened = copy inbox.codes
-  if id is :sent(link) { inbox.add(link.code) }
-  @saved.change(it => {
-    it.list(opened)
+// Another tab may have gone elsewhere, so the save is first brought to the party that's changing.
+fn change_in<R: Owned>(
+  id: PartyId,
+  make_change: pure fn(edit Progress) -> R,
+  occasion: Occasion = :play,
+) -> R {
+  earlier_codes = inbox.receive(id)
+  @saved.change(occasion, it => {
+    it.list(earlier_codes)
     it.go_to(id)
-    it.set_afresh(is_newly_lost)
     make_change(edit it)
   })
 }
@@ -112,28 +104,19 @@ pub fn go_to(id: PartyId) {
   forget_turn()
 }
 
-// A damaged link saves nothing. Arriving by a good one isn't a change of room, so it leaves the
-// warning about a save that couldn't be read.
-pub fn open_link(code: Str, is_arrival: Bool) {
+// A damaged link saves nothing.
+pub fn open_link(code: Str, occasion: Occasion) {
   link = Link.read(code) else {
     @is_link_damaged = true
     return
   }
 
-  keeps_warning = @is_save_lost or (is_arrival and @progress.is_afresh)
-  change_in(:sent(link), it => if keeps_warning { it.set_afresh(true) })
+  change_in(:sent(link), _ => {}, occasion: occasion)
   forget_turn()
 }
 
-fn forget_turn() {
+fn forget_turn(keeps_typed: Bool = false) {
   @outcome = none
   @is_link_damaged = false
-  @draft = :typed("")
-}
-
-// Typed text is kept, but tapped letters may no longer be on the ribbon.
-fn follow_other_tab() {
-  @outcome = none
-  @is_link_damaged = false
-  if @draft is :tapped(_) { @draft = :typed("") }
+  if not (keeps_typed and @draft is :typed(_)) { @draft = :typed("") }
 }
