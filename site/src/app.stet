@@ -1,8 +1,8 @@
 // A word game, in which four guests' remarks are pulled out of one ribbon of letters.
 import icons { Icon }
-import router
 import widgets/tooltips
 
+import ./address { follow_links }
 import ./controls { Controls }
 import ./dictionary { begins_a_word }
 import ./help { Help }
@@ -31,27 +31,12 @@ view Page() {
   var shows_rooms = false
   var shows_help = false
   var shows_send = false
+  live links = follow_links(on.link: close_dialogs())
 
-  // The code that the page itself has left in the address, which isn't one to follow.
-  var left_code: Text? = none
-
-  // A link's code is all that follows its #. It's then taken out of the address, so that a reload
-  // goes by the save, and stays in whichever room the player has gone on to. But a party that can't
-  // be saved has only its link to bring it back.
-  task follow_link {
-    restart on router.url, session.unsaved_code
-
-    (page, fragment) = router.url.cut('#')
-    if fragment is some(code) and not code.is_empty() and code != @left_code {
-      session.open_link(code, if router.arrival == :loaded { :arrival } else { :link })
-      @shows_rooms = false
-      @shows_help = false
-      @shows_send = false
-    }
-
-    @left_code = session.unsaved_code
-    address = if @left_code is some(code) { "{page}#{code}" } else { Text(page) }
-    if address != router.url { router.replace(Href.on_this_site(address) else "/") }
+  fn close_dialogs() {
+    @shows_rooms = false
+    @shows_help = false
+    @shows_send = false
   }
 
   <main class="dark" on.keydown={catch_letter(event)}>
