@@ -156,6 +156,16 @@ pub fn link_to(
   Link.to(Note(name, topic, remark, room)) else panic("that can't be sent")
 }
 
+pub fn saying(remark: Str) -> Note { Note("Sam", "a question", remark, :hall) }
+
+// The remark, with brackets round what's hidden.
+pub fn bracketed(note: Note) -> Text {
+  pieces = note.pieces()
+  pieces
+    .map(it => it.before + (if it.hidden.is_empty() { "" } else { "[{it.hidden}]" }) + it.after)
+    .join(" ")
+}
+
 // The link that the first release made.
 pub fn first_link_to(remark: Str, room: Room = :hall, name: Str = "Sam") -> Link {
   Link.to(Note { ..Note(name, "a question", remark, room), edition: 0, rule: none })

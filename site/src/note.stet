@@ -3,6 +3,8 @@ import json { Json }
 import unicode
 
 import ./dictionary { built_in, later_words }
+import ./piece { Piece, Rule, divides, piece_of }
+import ./printing { prints }
 import ./script { Room }
 
 // `edition` is how many words had been added to the word list when the note was written. `rule` is
@@ -16,10 +18,6 @@ pub data Note {
   rule: Rule? = none,
 }
 
-// What's left out of a word's stem, in the order that the rules came. A link hides the same words
-// for good, so it keeps the rule that it was made with.
-pub type Rule = stops | marks | clinging_marks
-
 // The first release wrote 0, and the next one added this many words at once.
 const greetings_edition = 32
 
@@ -32,8 +30,6 @@ Note is Json {
   edition as "e"
   rule as "u"
 }
-
-Rule is Json { clinging_marks as "c" }
 
 pub fn Note.new(name: Str, topic: Str, remark: Str, room: Room) -> Note {
   // A new note has today's word list, and is divided by today's rule.
@@ -108,33 +104,6 @@ pub fn Note.can_be_sent(self) -> Bool {
   })
 }
 
-// Unicode's stream-safe text allows a letter 30 marks. With no limit, one link could fill the
-// browser's storage, and no room's moves would be saved after that.
-const most_code_points = 31
-
-// A character may have parts that don't show, such as the joiners in an emoji.
-fn prints(text: Str) -> Bool {
-  for word in text.split(' ') {
-    for character in unicode.graphemes(word) {
-      if character.char_count() > most_code_points or not shows(character) { return false }
-    }
-  }
-
-  true
-}
-
-pub fn shows(character: Str) -> Bool {
-  for char in character.chars {
-    if unicode.is_printable(char) and not unicode.is_default_ignorable(char) { return true }
-  }
-
-  false
-}
-
-// One word of a remark, as it was written. What's `before` and `after` the hidden part is given. A
-// word that hides nothing is all in `after`.
-pub data Piece { before: Text = "", hidden: Text = "", after: Text = "" }
-
 pub fn Note.pieces(self) -> List<Piece> {
   spec words = @remark.split(' ').list()
   spec rule = @rule else (if @edition == 0 { Rule.stops } else { Rule.marks })
@@ -149,113 +118,6 @@ pub fn Note.pieces(self) -> List<Piece> {
   pieces = @remark.split(' ').list().map(word => piece_of(word, @edition, @rule_used()))
   prove pieces.map(piece => piece.written()) == @remark.bytes.parts(' ')
   pieces
-}
-
-spec fn Piece.written(self) -> [u8] { @before.bytes + @hidden.bytes + @after.bytes }
-
-// A word is hidden just when it's built in, ignoring capitals and what's round its stem. A word
-// that the sender's page didn't have is given.
-spec fn divides(piece: Piece, word: Str, edition: Int, rule: Rule) -> Bool {
-  piece.written() == word.bytes and any cut: Piece {
-    spoken = cut.hidden.lower_ascii()
-    is_hidden = built_in.has(spoken) and not later_words[edition..].has(spoken)
-    cut.written() == word.bytes
-      and (if rule == :stops { is_cut_at_stops(cut) } else { is_cut_at_marks(cut, word, rule) })
-      and piece == if is_hidden { cut } else { Piece { after: word } }
-  }
-}
-
-// Just the . , ! and ? at the end are left out of the stem.
-spec fn is_cut_at_stops(cut: Piece) -> Bool {
-  cut.before.is_empty()
-    and every char in cut.after.bytes { ".,!?".bytes.has(char) }
-    and (cut.hidden.is_empty() or not ".,!?".bytes.has(cut.hidden[cut.hidden.size - 1]))
-}
-
-// Just the marks at the start and the end are left out of the stem.
-spec fn is_cut_at_marks(cut: Piece, word: Str, rule: Rule) -> Bool {
-  characters = characters_of(word, rule)
-  any start in 0..=characters.size {
-    any end in start..=characters.size {
-      cut.before == characters[..start].join("")
-        and cut.hidden == characters[start..end].join("")
-        and every i, character in characters { start <= i < end or is_mark(character, rule) }
-        and (start == end
-          or (not is_mark(characters[start], rule) and not is_mark(characters[end - 1], rule)))
-    }
-  }
-}
-
-fn piece_of(word: Str, edition: Int, rule: Rule) -> Piece {
-  claim divides(result, word, edition, rule)
-  claim result.hidden.is_empty() or built_in.has(result.hidden.lower_ascii())
-
-  newer = later_words[edition..]
-  piece = if rule == :stops { cut_at_stops(word) } else { cut_at_marks(word, rule) }
-  spoken = piece.hidden.lower_ascii()
-  is_hidden = built_in.has(spoken) and not newer.has(spoken)
-  if is_hidden { piece } else { Piece { after: word } }
-}
-
-fn cut_at_stops(word: Str) -> Piece {
-  claim result.written() == word.bytes and is_cut_at_stops(result)
-
-  end = (word.bytes.find_last_where(char => char is not '.' | ',' | '!' | '?') else -1) + 1
-  Piece { hidden: word[..end], after: word[end..] }
-}
-
-fn cut_at_marks(word: Str, rule: Rule) -> Piece {
-  claim result.written() == word.bytes and is_cut_at_marks(result, word, rule)
-
-  characters = characters_of(word, rule)
-  start = characters.find_where(character => not is_mark(character, rule)) else 0
-  end = (characters.find_last_where(character => not is_mark(character, rule)) else -1) + 1
-  proof joins_in_two(characters[..end], start)
-  proof joins_in_two(characters, end)
-  Piece {
-    before: characters[..start].join(""),
-    hidden: characters[start..end].join(""),
-    after: characters[end..].join(""),
-  }
-}
-
-proof fn joins_in_two(texts: [Text], at: Int) {
-  require 0 <= at <= texts.size
-  claim texts[..at].join("").bytes + texts[at..].join("").bytes == texts.join("").bytes
-  decreases texts.size
-
-  if at < texts.size { joins_in_two(texts[..texts.size - 1], at) }
-}
-
-fn characters_of(word: Str, rule: Rule) -> List<Text> {
-  claim result.join("") == word
-
-  var characters = List<Text>(), rest = word
-  while not rest.is_empty() {
-    whole = unicode.first_graphemes(rest, 1)
-    (base, _) = unicode.split_suffix_where(whole, char => clings(char, rule))
-    size = if base.is_empty() { whole.size } else { base.size }
-    characters.push(rest[..size])
-    rest = rest[size..]
-  }
-
-  characters
-}
-
-// Unicode counts a skin tone, or something that doesn't show, as part of the character before it.
-// By today's rule, it's a mark of its own.
-fn clings(char: Char, rule: Rule) -> Bool {
-  rule == :clinging_marks and (char is '🏻'..='🏿' or unicode.is_default_ignorable(char))
-}
-
-// An accent is part of its letter's character. Unicode builds the emoji ℹ️ from a letter, and
-// keycaps such as 1️⃣ from digits, but they're marks like any other emoji.
-fn is_mark(character: Str, rule: Rule) -> Bool {
-  is_keycap = character.bytes.first() is some('0'..='9') and character.ends_with("\u{20e3}")
-  if is_keycap or character.starts_with("\u{2139}") { return true }
-  character.chars.all(char => {
-    clings(char, rule) or not (unicode.is_letter(char) or unicode.is_digit(char))
-  })
 }
 
 // The words that the form shows, with their capitals.

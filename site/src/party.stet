@@ -5,7 +5,7 @@ import unicode
 import ./dictionary { built_in }
 import ./link { Link }
 import ./merge { Burst, Letter, merge, said_by, without_spaces }
-import ./note { Piece }
+import ./piece { Piece }
 import ./ribbon { Ribbon }
 import ./script { FourRemarks, Person, Remark, Room, friend, remark_of }
 import ./word { Word, are_apart, are_in_order, is_in_one_of, joined, share_out, spells }

@@ -1,7 +1,8 @@
 // Breaks what's in a speech bubble into lines.
 import unicode
 
-import ../note { Piece, shows }
+import ../piece { Piece }
+import ../printing { shows }
 
 // One character of a remark. A blank has its letter's `offset` in the guest's spoken words, and
 // anything else is given. `width` is in cells, and `is_mark` is for those round a hidden word.
