@@ -18,9 +18,9 @@ fn is_all_letters(word: Str) -> Bool { word.bytes.all(char => char is 'a'..='z')
 
 pub const built_in: Words = all_words()
 
-// A link has to hide the same words for good, so it says how many of these there were when it was
-// made. New words go at the end of later.txt, with each of their forms spelled out. A word
-// that's already built in mustn't go there, or the old links would stop hiding it.
+// A link says how many of these there were when it was made, as version.stet explains. New words go
+// at the end of later.txt, with each of their forms spelled out. A word that's already built in
+// mustn't go there, or the old links would stop hiding it.
 pub const later_words: List<Text> = later.words().list().map(word => Text(word))
 
 pub const longest_word: Int = built_in.keys().map(word => word.size).max() else panic("no words")

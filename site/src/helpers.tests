@@ -168,7 +168,7 @@ pub fn bracketed(note: Note) -> Text {
 
 // The link that the first release made.
 pub fn first_link_to(remark: Str, room: Room = :hall, name: Str = "Sam") -> Link {
-  Link.to(Note { ..Note(name, "a question", remark, room), edition: 0, rule: none })
+  Link.to(Note { ..Note(name, "a question", remark, room), version: :first })
     else panic("that couldn't be sent")
 }
 

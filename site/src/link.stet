@@ -1,9 +1,11 @@
 // The part of a link that holds a party. It's a note's JSON in base64, and then a checksum of that.
 import codec
 import crc
-import json
+import json { Json }
 
 import ./note { Note }
+import ./script { Room }
+import ./version { Tag, Version }
 
 // Equal codes hold equal notes, so a save can know a party by its code.
 pub type Link { pub readonly code: Text, pub readonly note: Note }
@@ -24,7 +26,7 @@ pub fn Link.read(code: Str) -> Link? {
 pub fn Link.to(note: Note) -> Link? {
   claim if note.can_be_sent() { result is some(link) and link.note == note } else { result is none }
 
-  proof codec.base64_round_trip(json.encode(note).bytes, codec.base64_url_safe)
+  proof codec.base64_round_trip(json_of(note).bytes, codec.base64_url_safe)
   Link.read(code_for(note))
 }
 
@@ -33,8 +35,8 @@ pub proof fn a_change_shows(link: Link, other: Link, at: Int, byte: u8) {
   require 0 <= at < link.code.size, other.code.bytes == link.code.bytes.with_item_at(at, byte)
   claim byte == link.code[at]
 
-  body = codec.base64_url(json.encode(link.note))
-  other_body = codec.base64_url(json.encode(other.note))
+  body = codec.base64_url(json_of(link.note))
+  other_body = codec.base64_url(json_of(other.note))
   prove link.code.size == body.size + 8 and other.code.size == other_body.size + 8
   if at < body.size {
     prove other_body.bytes == body.bytes.with_item_at(at, byte)
@@ -48,14 +50,34 @@ pub proof fn a_change_shows(link: Link, other: Link, at: Int, byte: u8) {
 const checksum_size = 8
 
 fn code_for(note: Note) -> Text {
-  body = codec.base64_url(json.encode(note))
+  body = codec.base64_url(json_of(note))
   body + crc.crc32(0, body).hex(checksum_size)
 }
 
 fn note_in(code: Str) -> Note? {
   body = try code.bytes.slice(0, code.size - checksum_size)
   bytes = try codec.from_base64_exact(body, codec.base64_url_safe)
-  json.try_decode<Note>(try bytes.utf8())
+  Written { name, topic, remark, room, edition, tag } =
+    try json.try_decode<Written>(try bytes.utf8())
+  Note { name, topic, remark, room, version: try Version.read(edition, tag) }
+}
+
+// A note as it's written in a link. The names in the JSON are short, and mustn't change.
+data Written { name: Text, topic: Text, remark: Text, room: Room, edition: Int, tag: Tag? = none }
+
+Written is Json {
+  name as "n"
+  topic as "t"
+  remark as "r"
+  room as "p"
+  edition as "e"
+  tag as "u"
+}
+
+fn json_of(note: Note) -> Text {
+  Note { name, topic, remark, room, version } = note
+  terms = version.terms()
+  json.encode(Written { name, topic, remark, room, edition: terms.edition, tag: terms.tag })
 }
 
 // The party is dealt from this.

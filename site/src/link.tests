@@ -1,12 +1,11 @@
 import ./dictionary { later_words }
-import ./script { Room }
 
 const proposal = Note {
   name: "Sam",
   topic: "a question",
   remark: "Will you marry me?",
   room: :hall,
-  edition: 0,
+  version: :first,
 }
 
 // People have these links, so they have to go on being read just so.
@@ -65,23 +64,37 @@ test "a link that the form couldn't have made is damaged, though its checksum is
     Note { ..proposal, remark: "Thank you for everything, Mabel" },
     Note { ..proposal, remark: "you e" + "\u{301}".repeat(10_000) },
     Note { ..proposal, remark: "I'm pregnant!" },
-    Note { ..proposal, edition: -1 },
-    Note { ..proposal, edition: 1 },
-    Note { ..proposal, edition: 31 },
-    Note { ..proposal, edition: later_words.size + 1 },
-    Note { ..proposal, remark: "you🏽", rule: :clinging_marks },
-    Note { ..proposal, edition: 32, rule: :clinging_marks },
-    Note { ..proposal, edition: 32, rule: :marks },
-    Note { ..proposal, edition: 32, remark: "(love) you", rule: :stops },
+    Note { ..proposal, version: :clinging_marks(32) },
   )
 
   expect Link.read(code_for(forged)) is none
 }
 
+fn code_with(written: Str) -> Text {
+  body = codec.base64_url(written)
+  body + crc.crc32(0, body).hex(8)
+}
+
+// No Note can have these versions, so they're written by hand.
+test "a link with a version that no release has written is damaged" {
+  (remark, version) = each(
+    (proposal.remark, Text(`"e":-1`)),
+    (proposal.remark, `"e":1`),
+    (proposal.remark, `"e":31`),
+    (proposal.remark, `"e":` + "{later_words.size + 1}"),
+    ("you🏽", `"e":0,"u":"c"`),
+    (proposal.remark, `"e":32,"u":"marks"`),
+    ("(love) you", `"e":32,"u":"stops"`),
+  )
+
+  written = json_of(Note { ..proposal, remark })
+  expect Link.read(code_with(written.replace(`"e":0`, version))) is none
+}
+
 test "a link whose JSON is written any other way is damaged, though its checksum is right" {
   (from, to) = each((`"hall"`, `"shed"`), (`{`, `{ `), (`{`, `{"x":1,`), ("Sam", `\u0053am`))
-  body = codec.base64_url(json.encode(proposal).replace(from, to))
-  expect Link.read(body + crc.crc32(0, body).hex(8)) is none
+  expect Link.read(code_with(json_of(proposal))) is not none
+  expect Link.read(code_with(json_of(proposal).replace(from, to))) is none
 }
 
 test "any text can be tried as a link" (code: Text) { expect Link.read(code) is none }

@@ -1,60 +1,22 @@
-// What a sender writes in the form: whether it can be sent, and which of its words are hidden.
-import json { Json }
+// What a sender writes in the form, and whether it can be sent.
 import unicode
 
 import ./dictionary { built_in, later_words }
-import ./piece { Piece, Rule, divides, piece_of }
+import ./piece { Piece }
 import ./printing { prints }
 import ./script { Room }
+import ./version { Version }
 
-// `edition` is how many words had been added to the word list when the note was written. `rule` is
-// none unless the note needs a later one than its edition came with.
-pub data Note {
-  name: Text,
-  topic: Text,
-  remark: Text,
-  room: Room,
-  edition: Int,
-  rule: Rule? = none,
-}
-
-// The first release wrote 0, and the next one added this many words at once.
-const greetings_edition = 32
-
-// Links hold this, so the names are short and mustn't change.
-Note is Json {
-  name as "n"
-  topic as "t"
-  remark as "r"
-  room as "p"
-  edition as "e"
-  rule as "u"
-}
+pub data Note { name: Text, topic: Text, remark: Text, room: Room, version: Version }
 
 pub fn Note.new(name: Str, topic: Str, remark: Str, room: Room) -> Note {
   // A new note has today's word list, and is divided by today's rule.
-  claim result.edition == later_words.size
-  claim result.pieces() == Note { ..result, rule: :clinging_marks }.pieces()
+  claim result.version.terms().edition == later_words.size
+  claim result.pieces() == Note { ..result, version: :clinging_marks(later_words.size) }.pieces()
 
-  note = Note {
-    name: tidy(name),
-    topic: tidy(topic),
-    remark: tidy(remark),
-    room,
-    edition: later_words.size,
-  }
-
-  Note { ..note, rule: note.rule_needed() }
-}
-
-// If today's rule makes no difference to a remark, it gets the link that it always did.
-fn Note.rule_needed(self) -> Rule? {
-  is_same = Note { ..self, rule: :clinging_marks }.pieces() == Note { ..self, rule: none }.pieces()
-  if is_same { none } else { :clinging_marks }
-}
-
-fn Note.rule_used(self) -> Rule {
-  @rule else (if @edition == 0 { :stops } else { :marks })
+  tidied = tidy(remark)
+  version = Version.for_new(tidied)
+  Note { name: tidy(name), topic: tidy(topic), remark: tidied, room, version }
 }
 
 fn tidy(text: Str) -> Text { unicode.words(text).map(word => Text(word)).join(" ") }
@@ -94,31 +56,15 @@ pub fn Note.can_be_sent(self) -> Bool {
       and 1 <= unicode.grapheme_count(@topic) <= 15
       and unicode.grapheme_count(@remark) <= 30
       and not @hidden_words().is_empty()
-      and (@edition > 0 or @rule is none)
+      and (@version.terms().edition > 0 or @version.terms().tag is none)
   }
 
-  is_an_edition = @edition == 0 or greetings_edition <= @edition <= later_words.size
-  is_its_rule = @rule is none or (@edition > 0 and @rule == @rule_needed())
-  is_an_edition and is_its_rule and Field.all.all(field => {
+  @version.suits(@remark) and Field.all.all(field => {
     @problem_with(field) is none and @text_in(field) == tidy(@text_in(field))
   })
 }
 
-pub fn Note.pieces(self) -> List<Piece> {
-  spec words = @remark.split(' ').list()
-  spec rule = @rule else (if @edition == 0 { Rule.stops } else { Rule.marks })
-
-  // Each word of the remark is there, in its place, and is divided by the rule.
-  claim result.size == words.size
-  claim every i, piece in result { divides(piece, words[i], @edition, rule) }
-
-  // What's given and what's hidden, read in order, are the remark as it was written.
-  claim result.map(piece => piece.written()).join(" ".bytes) == @remark.bytes
-
-  pieces = @remark.split(' ').list().map(word => piece_of(word, @edition, @rule_used()))
-  prove pieces.map(piece => piece.written()) == @remark.bytes.parts(' ')
-  pieces
-}
+pub fn Note.pieces(self) -> List<Piece> { @version.pieces(@remark) }
 
 // The words that the form shows, with their capitals.
 pub fn Note.hidden_as_written(self) -> List<Text> {

@@ -1,13 +1,11 @@
 // Cuts one word of a remark into what's hidden and what's given.
-import json { Json }
 import unicode
 
 import ./dictionary { built_in, later_words }
 
 // What's left out of a word's stem. Links rely on these for good, so a change needs a new rule.
+// version.stet says which links go by each.
 pub type Rule = stops | marks | clinging_marks
-
-pub Rule is Json { clinging_marks as "c" }
 
 // One word of a remark, as it was written. What's `before` and `after` the hidden part is given. A
 // word that hides nothing is all in `after`.
