@@ -13,6 +13,7 @@ import ./send { Send }
 import ./session
 import ./sound
 import ./stage { Stage }
+import ./wording
 
 // Weighing every fit is quick only for real words, so the page never does that for other text.
 claim before Ribbon.best_fit(_, text) { begins_a_word(text) }
@@ -43,7 +44,7 @@ view Page() {
     <header>
       <h1>"A Voice Across the Party"</h1>
       <button class="ghost whereabouts" aria-haspopup="dialog" on.click={@shows_rooms = true}>
-        <span>{session.game.party.title()}</span><Icon name={icons.chevron_down}/>
+        <span>{wording.title(session.showing)}</span><Icon name={icons.chevron_down}/>
       </button>
       <button class="ghost" aria-haspopup="dialog" on.click={@shows_send = true}>
         <Icon name={icons.send}/><span class="caption">"Send a remark"</span>

@@ -47,7 +47,7 @@ test "a party has four different guests, and the gold voice is the friend's" (nu
 test "the evening runs from the hall to the roof, and the after-party skips the hall" {
   expect [1, 10, 11, 19, 20].map(number => deal(number).room)
     == [:hall, :roof, :kitchen, :roof, :kitchen]
-  expect not deal(10).is_after_party() and deal(11).is_after_party()
+  expect not deal(10).id.is_after_party() and deal(11).id.is_after_party()
 }
 
 fn chatter(number: PartyNumber) -> Text {

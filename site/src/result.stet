@@ -2,7 +2,6 @@
 import browser
 
 import ./game { Stars }
-import ./party { deal }
 import ./session
 import ./wording
 
@@ -27,7 +26,7 @@ pub view Result(on.reply) {
       <button aria-haspopup="dialog" on.click={on.reply()}>"Send one back"</button>
     }
     <button id="next" class="primary" on.click={session.go_to(:numbered(@next))}>
-      if @is_sent { "Back to the evening" } else { "On to {deal(@next).title()}" }
+      if @is_sent { "Back to the evening" } else { "On to {wording.title(:numbered(@next))}" }
     </button>
   </div>
 }

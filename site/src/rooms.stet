@@ -4,6 +4,7 @@ import widgets/dialog
 import ./party { PartyId }
 import ./result { StarRow }
 import ./session
+import ./wording
 
 pub view Rooms(on.close) {
   live links = session.progress.links()
@@ -31,20 +32,19 @@ pub view Rooms(on.close) {
 }
 
 view Row(id: PartyId, on.choose) {
-  live dealt = id.party()
   live best = session.progress.visit(id).best
   live is_current = id == session.showing
 
   <li>
     <button class="plain" aria-current={@is_current} autofocus={@is_current} on.click={on.choose()}>
-      <small>{@dealt.hour()}</small>
+      <small>{wording.hour(id)}</small>
       <span>
         if id is :sent(link) {
           <b><bdi>{link.note.name}</bdi>", on "<bdi>{link.note.topic}</bdi></b>
         } else {
-          <b>{@dealt.title()}</b>
+          <b>{wording.title(id)}</b>
         }
-        if @best > 0 { <i>"“{@dealt.friends_remark()}”"</i> }
+        if @best > 0 { <i>"“{id.party().friends_remark()}”"</i> }
       </span>
       <StarRow stars={@best}/>
     </button>

@@ -1,11 +1,24 @@
-// What the page says about each move.
+// What the page says about each party and each move.
 import ./game { Game, Outcome }
 import ./note { Field, Problem }
+import ./party { PartyId, rooms_in_evening }
 import ./word { Word }
 
 pub const damaged_link = "That link is damaged, so you’re still in the room that you were in."
 pub const unread_save = "Your saved games couldn’t be read, so the evening starts afresh."
 pub const unread_save_and_damaged_link = "{unread_save} That link is damaged, too."
+
+pub fn title(id: PartyId) -> Text {
+  match id {
+    :sent(link) => "From {link.note.name}"
+    :numbered(number) if id.is_after_party() => "After-party {number - rooms_in_evening}"
+    :numbered(_) => id.room().title
+  }
+}
+
+pub fn hour(id: PartyId) -> Str {
+  if id.is_after_party() { "later" } else { id.room().hour }
+}
 
 pub fn describe(outcome: Outcome, game: Game) -> Text {
   match outcome {
