@@ -1,4 +1,4 @@
-import ./party { deal }
+import ./dealing { deal }
 
 // This text fits the balcony's ribbon in 264,960 ways. If they're all weighed, at every key, then
 // the test runs out of time.

@@ -1,4 +1,4 @@
-import ./party { deal }
+import ./dealing { deal }
 
 // The hall's ribbon is "winiccoleglapedyodyournigfeeuhacamhttet".
 fn hall(moves: [Move]) -> Game { replay(deal(1), moves) }

@@ -2,11 +2,12 @@
 import json { Json }
 import test_tabs { BrowserTab, css, open_blank_tab, wait }
 
+import ./dealing { deal, deal_sent }
 import ./dictionary
 import ./game { Move, Stars, replay }
 import ./link { Link }
 import ./note { Note }
-import ./party { PartyNumber, deal, deal_sent }
+import ./party { PartyNumber }
 import ./progress { Visit }
 import ./scene/folds { Folds }
 import ./scene/geometry { Point }

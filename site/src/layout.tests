@@ -1,12 +1,13 @@
 // Everything that's needed for a word is on a small screen together.
 import test_tabs { BoundingBox, BrowserTab, css, wait }
 
+import ./dealing { deal, deal_sent }
 import ./fit { all_fits }
 import ./helpers {
   Screen, address_of, birthday, code_shown, fill_in, go_to, lift, lifts, link_to, open_party,
   save_in, status, store_save, tap_letters, words_in,
 }
-import ./party { PartyNumber, deal, deal_sent }
+import ./party { PartyNumber }
 
 with test_tabs
 

@@ -1,6 +1,7 @@
 // Plays real parties beside a slow, plain model. It covers what the claims leave out: the choice
 // between equally harmless fits, the reason that's given for each outcome, the order of the hints,
 // what's passed on to the picture, and that none of it panics.
+import ./dealing { party_of }
 import ./dictionary { built_in }
 import ./draft { Draft }
 import ./game { Game, Outcome }
@@ -211,7 +212,7 @@ test "a sent party's saved game agrees with a plain model" (
 }
 
 fn play_in_both(id: PartyId, steps: [Step]) {
-  var progress = Progress(), model = model_of(id.party())
+  var progress = Progress(), model = model_of(party_of(id))
   progress.go_to(id)
   for step in steps {
     match step {

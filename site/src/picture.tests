@@ -1,9 +1,9 @@
 // Reads the canvas back, and compares it with answers that were worked out by hand.
 import test_tabs { BrowserTab, css, wait }
 
+import ./dealing { deal_sent }
 import ./game { replay }
 import ./helpers { address_of, go_to, hall_words, homecoming, lift, link_to, open_party, scene_in }
-import ./party { deal_sent }
 import ./scene/geometry { Area, Point }
 import ./scene/scene { Scene }
 import ./scene/seats { Seat, head_height }

@@ -1,6 +1,7 @@
 // What's saved. A game is kept as its moves and is replayed, so no save can break the rules.
 import json { Json }
 
+import ./dealing { party_of }
 import ./game { Game, Move, Outcome, Stars, replay, replay_goes_on }
 import ./link { Link }
 import ./party { PartyId, PartyNumber, rooms_in_evening }
@@ -58,7 +59,7 @@ pub fn Progress.visit(self, id: PartyId) -> Visit {
 pub fn Progress.game(self, id: PartyId) -> Game {
   claim result.party.id == id
 
-  replay(id.party(), @visit(id).moves)
+  replay(party_of(id), @visit(id).moves)
 }
 
 // Plays a move in one party's saved game, and keeps it if it took effect.
@@ -82,7 +83,7 @@ pub fn Progress.play(edit self, id: PartyId, move: Move) -> Outcome {
   outcome = game.play(move)
   if outcome.took_effect() {
     @record(id, move, game.stars())
-    proof replay_goes_on(id.party(), @visit(id).moves)
+    proof replay_goes_on(party_of(id), @visit(id).moves)
   }
 
   outcome

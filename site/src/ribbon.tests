@@ -1,7 +1,7 @@
+import ./dealing { deal_sent }
 import ./dictionary { built_in }
 import ./fit { all_fits }
 import ./helpers { first_link_to }
-import ./party { deal_sent }
 
 // `owners` has a digit for each letter, which says which spoken word it's from.
 fn ribbon_of(letters: Str, owners: Str) -> Ribbon {

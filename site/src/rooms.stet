@@ -1,6 +1,7 @@
 // The dialog that lists the evening's rooms and the sent parties, with the remarks that were heard.
 import widgets/dialog
 
+import ./dealing { party_of }
 import ./party { PartyId }
 import ./result { StarRow }
 import ./session
@@ -44,7 +45,7 @@ view Row(id: PartyId, on.choose) {
         } else {
           <b>{wording.title(id)}</b>
         }
-        if @best > 0 { <i>"“{id.party().friends_remark()}”"</i> }
+        if @best > 0 { <i>"“{party_of(id).friends_remark()}”"</i> }
       </span>
       <StarRow stars={@best}/>
     </button>

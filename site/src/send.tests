@@ -1,10 +1,10 @@
 import test_tabs { BrowserTab, css }
 
+import ./dealing { deal_sent }
 import ./helpers {
   address_of, birthday, code_shown, fill_in, hall_words, homecoming, lift, link_to, love_note,
   open_party, proposal, ribbon_text, stored_save, words_in,
 }
-import ./party { deal_sent }
 
 with test_tabs
 

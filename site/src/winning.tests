@@ -1,6 +1,7 @@
 import random
 
-import ./party { PartyNumber, deal }
+import ./dealing { deal }
+import ./party { PartyNumber }
 
 // The claims cover the games that don't panic, so these see that real ones get to the end.
 test "a real party is played through" (number: PartyNumber, seed: u16) {

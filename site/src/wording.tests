@@ -1,6 +1,6 @@
+import ./dealing { deal, deal_sent }
 import ./game { Move, replay }
 import ./helpers { homecoming, link_to }
-import ./party { deal, deal_sent }
 import ./script { Room }
 
 // What the page says about the last of these moves, in the hall.

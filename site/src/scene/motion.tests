@@ -1,5 +1,5 @@
+import ../dealing { deal }
 import ../game { Move, replay }
-import ../party { deal }
 
 test "when a word is lifted, the letters behind it close up" {
   var motion = Motion(Scene(replay(deal(1), []), 1280.0, 600.0))

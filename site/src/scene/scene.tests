@@ -1,5 +1,6 @@
+import ../dealing { deal }
 import ../game { Move, replay }
-import ../party { PartyNumber, deal }
+import ../party { PartyNumber }
 import ./motion { Motion }
 
 // The hall's ribbon is "winiccoleglapedyodyournigfeeuhacamhttet", and Wren has the second seat.

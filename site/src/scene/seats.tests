@@ -1,6 +1,7 @@
+import ../dealing { deal, deal_sent }
 import ../game { replay }
 import ../helpers { birthday, drawn_remark, homecoming, link_to, love_note }
-import ../party { PartyNumber, deal, deal_sent }
+import ../party { PartyNumber }
 import ../script { Room }
 import ./scene { Scene }
 

@@ -3,6 +3,7 @@ import random
 
 import ./dictionary { built_in }
 import ./helpers { drawn_remark, first_link_to, homecoming, link_to, proposal }
+import ./script { Room }
 
 fn check_can_be_won(party: Party, seed: Int) {
   var ribbon = party.ribbon()
