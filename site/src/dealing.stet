@@ -2,12 +2,11 @@
 import random { Rng }
 import unicode
 
+import ./guest { Guest, Voice }
 import ./link { Link }
 import ./merge { said_by }
-import ./party {
-  Guest, Party, PartyId, PartyNumber, Voice, rooms_in_evening, words_have_the_letters,
-}
-import ./script { FourRemarks, Person, Remark, friend, remark_of }
+import ./party { Party, PartyId, PartyNumber, rooms_in_evening, words_have_the_letters }
+import ./script { FourRemarks, Person, Remark, friend }
 import ./word { joined }
 
 pub fn party_of(id: PartyId) -> Party {
@@ -30,20 +29,27 @@ pub fn deal(number: PartyNumber) -> Party {
     }
   }
 
-  // The friend is there, and has the friend's remark.
-  claim any guest in result.guests { guest.person == friend }
+  // The friend is there as Wren, and has the friend's remark.
+  claim any guest in result.guests { guest.is_friend() }
   claim every guest in result.guests {
-    guest.person != friend
-      or if number <= rooms_in_evening {
-        guest.remark == script.evening[number - 1][0]
-      } else {
-        any aside in script.asides { guest.remark == aside }
-      }
+    if guest.is_friend() {
+      guest.name == friend.label()
+        and guest.looks_like == friend
+        and if number <= rooms_in_evening {
+          guest.remark == script.evening[number - 1][0]
+        } else {
+          any aside in script.asides { guest.remark == aside }
+        }
+    } else {
+      guest.looks_like != friend
+    }
   }
 
   var rng = random.new(number)
+  remarks = remarks_of(number, edit rng)
+  prove number <= rooms_in_evening or any aside in script.asides { remarks[0] == aside }
   others = Person.all.filter(person => person != friend)
-  guests = invite(remarks_of(number, edit rng), others, edit rng)
+  guests = invite(Guest.regular(friend, :gold, remarks[0]), remarks[1..], others, edit rng)
   Party(:numbered(number), guests, edit rng)
 }
 
@@ -53,54 +59,60 @@ pub fn deal_sent(link: Link) -> Party {
   claim result.id == :sent(link) and result.room == link.note.room
 
   // The sender is there, and their letters on the ribbon are just the hidden words, in order.
-  claim any guest in result.guests { guest.person == friend }
+  claim any guest in result.guests { guest.is_friend() }
   claim every speaker, guest in result.guests {
-    if guest.person == friend {
-      guest.remark.topic == link.note.topic
+    if guest.is_friend() {
+      guest.name == link.note.name
+        and guest.looks_like == friend
+        and guest.remark.topic == link.note.topic
         and guest.remark.text.bytes.parts(' ') == hidden
         and said_by(result.letters, speaker) == joined(hidden)
     } else {
-      not is_called(guest.person, link.note.name)
+      guest.looks_like != friend and not is_same_name(guest.name, link.note.name)
     }
   }
 
   var rng = random.new(link.seed())
-  note = link.note
-  remark = remark_of(note.topic, note.hidden_words())
-  proof words_have_the_letters(remark.text.bytes)
-  others = Person.all.filter(person => person != friend and not is_called(person, note.name))
-  guests = invite([remark] + draw_small_talk(edit rng), others, edit rng)
+  sender = Guest.sender(link.note)
+  proof words_have_the_letters(sender.remark.text.bytes)
+  others = Person.all.filter(person => {
+    person != friend and not is_same_name(person.label(), sender.name)
+  })
+
+  guests = invite(sender, draw_small_talk(edit rng), others, edit rng)
   Party(:sent(link), guests, edit rng)
 }
 
-fn is_called(person: Person, name: Str) -> Bool {
-  unicode.name_key(person.label()) == unicode.name_key(name)
-}
+fn is_same_name(name: Str, other: Str) -> Bool { unicode.name_key(name) == unicode.name_key(other) }
 
 fn remarks_of(number: PartyNumber, edit rng: Rng) -> FourRemarks {
   if number <= rooms_in_evening { return script.evening[number - 1] }
   rng.sample(script.asides, 1) + draw_small_talk(edit rng)
 }
 
-fn draw_small_talk(edit rng: Rng) -> List<Remark> { rng.sample(script.small_talk, 3) }
+type ThreeRemarks = List<Remark> where it.size == 3
 
-// The friend has the first remark, and three of the others have the rest.
-fn invite(remarks: FourRemarks, others: [Person], edit rng: Rng) -> List<Guest> {
-  proved require not others.has(friend)
-  claim any guest in result { guest.person == friend }
+fn draw_small_talk(edit rng: Rng) -> ThreeRemarks { rng.sample(script.small_talk, 3) }
+
+// Three of the others join the host, who plays the friend's part, and have one remark each.
+fn invite(host: Guest, remarks: [Remark], others: [Person], edit rng: Rng) -> List<Guest> {
+  proved require remarks.size == 3
+  claim result.size == 4 and result.has(host)
   claim every guest in result {
-    if guest.person == friend { guest.remark == remarks[0] } else { others.has(guest.person) }
+    guest == host
+      or (not guest.is_friend()
+        and others.has(guest.looks_like)
+        and guest.name == guest.looks_like.label())
   }
 
-  claim result.size == remarks.size
   claim every remark in remarks {
     any guest in result { guest.remark == remark }
   }
 
-  people = [friend] + rng.sample(others, 3)
-  var guests = List<Guest>()
+  people = rng.sample(others, 3)
+  var guests: List<Guest> = [host]
   for i, remark in remarks {
-    guests.push(Guest { person: people[i], voice: Voice.all[i], remark })
+    guests.push(Guest.regular(people[i], Voice.all[i + 1], remark))
   }
 
   rng.shuffle(edit guests)

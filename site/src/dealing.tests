@@ -40,9 +40,10 @@ test "any sent party is won by its guests' words, in a shuffled order" (
 
 test "a party has four different guests, and the gold voice is the friend's" (number: PartyNumber) {
   party = deal(number)
-  expect Set.of(party.guests.map(guest => guest.person)).size == 4
+  expect Set.of(party.guests.map(guest => guest.looks_like)).size == 4
+  expect party.guests.all(guest => guest.name == guest.looks_like.label())
   expect Set.of(party.guests.map(guest => guest.voice)).size == 4
-  expect party.guests[party.friend_seat()].voice == :gold
+  expect party.friend().voice == :gold and party.friend().name == "Wren"
 }
 
 test "the evening runs from the hall to the roof, and the after-party skips the hall" {
@@ -87,7 +88,7 @@ test "the sender's letters are gold, and are just the hidden words" {
   room = each(Room.all)
   party = deal_sent(link_to(remark, room))
   expect gold_letters(party) == letters and party.room == room
-  expect party.name_of(party.friend_seat()) == "Sam"
+  expect party.friend().name == "Sam"
 }
 
 test "three other guests make small talk, and none has the sender's name" {
@@ -95,7 +96,7 @@ test "three other guests make small talk, and none has the sender's name" {
   for room in Room.all {
     for remark in [proposal, homecoming, "hello", "good night"] {
       party = deal_sent(link_to(remark, room, name))
-      names = List.filled_by(4, speaker => party.name_of(speaker).lower_ascii())
+      names = party.guests.map(guest => guest.name.lower_ascii())
       expect Set.of(names).size == 4 and names.has(name.lower_ascii())
       expect party.guests.count(guest => script.small_talk.has(guest.remark)) == 3
     }
@@ -104,7 +105,7 @@ test "three other guests make small talk, and none has the sender's name" {
 
 fn sent_chatter(remark: Str, room: Room) -> Text {
   party = deal_sent(first_link_to(remark, room))
-  names = List.filled_by(4, speaker => party.name_of(speaker))
+  names = party.guests.map(guest => guest.name)
   "{names.join(" ")} {party.chars().utf8_lossy()}"
 }
 
@@ -129,7 +130,7 @@ test "a link with marks and greetings still opens the party that it first did" {
   code = "eyJuIjoiU2FtIiwidCI6ImEgcXVlc3Rpb24iLCJyIjoi8J-OiU1lcnJ5IChDaHJpc3RtYXMpISIsInAiOiJoYWxs"
     + "IiwiZSI6MzJ9965d1862"
   party = deal_sent(Link.read(code) else panic("the link is damaged"))
-  expect party.friends_remark() == "🎉Merry (Christmas)!"
+  expect party.friend().sentence == "🎉Merry (Christmas)!"
     and gold_letters(party) == "merrychristmas"
   expect party.chars().utf8_lossy()
     == "onfomergomitelkpirrecethegoehomywesntchrlamiewistorkstmasssing"
@@ -139,7 +140,7 @@ test "a link from before a skin tone was a mark hides just what it did then" {
   code = "eyJuIjoiU2FtIiwidCI6ImEgc2VjcmV0IiwiciI6IkhhcHB5IGJpcnRoZGF58J-PvSIsInAiOiJoYWxsIiwiZSI6"
     + "MzJ9c7edd7be"
   party = deal_sent(Link.read(code) else panic("the link is damaged"))
-  expect party.friends_remark() == "Happy birthday🏽" and gold_letters(party) == "happy"
+  expect party.friend().sentence == "Happy birthday🏽" and gold_letters(party) == "happy"
   expect party.chars().utf8_lossy() == "thoueythlosattrradrubbioutrmbahawappbitsgssthiolemny"
 }
 
@@ -147,7 +148,7 @@ test "a link that hides the word before a skin tone still opens the party that i
   code = "eyJuIjoiU2FtIiwidCI6ImEgc2VjcmV0IiwiciI6IkhhcHB5IGJpcnRoZGF58J-PvSIsInAiOiJoYWxsIiwiZSI6"
     + "MzIsInUiOiJjIn0ebf50bd3"
   party = deal_sent(Link.read(code) else panic("the link is damaged"))
-  expect party.friends_remark() == "Happy birthday🏽" and gold_letters(party) == "happybirthday"
+  expect party.friend().sentence == "Happy birthday🏽" and gold_letters(party) == "happybirthday"
   expect party.chars().utf8_lossy()
     == "nevfohapunbladpyermesabirmondththeveevethplryanetimedakintsgey"
 }

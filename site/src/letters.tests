@@ -40,7 +40,7 @@ fn seen(game: Game) -> List<Text> {
   tiles_of(game).filter(tile => tile.whereabouts is :on_ribbon(_)).map(tile => {
     var name = "{Char(tile.char)}"
     for guest in game.party.guests {
-      if tile.is_clear and guest.voice == tile.voice { name.add(", {guest.person.label()}’s") }
+      if tile.is_clear and guest.voice == tile.voice { name.add(", {guest.name}’s") }
     }
 
     if tile.is_stranded { name.add(", stranded") }

@@ -2,7 +2,7 @@
 import unicode
 
 import ./dictionary { built_in, later_words }
-import ./piece { Piece }
+import ./piece { Piece, hidden_parts, spoken_words }
 import ./printing { prints }
 import ./script { Room }
 import ./version { Version }
@@ -74,7 +74,7 @@ pub fn Note.hidden_as_written(self) -> List<Text> {
     word == hiding[i].hidden and built_in.has(word.lower_ascii())
   }
 
-  @pieces().filter(piece => not piece.hidden.is_empty()).map(piece => piece.hidden)
+  hidden_parts(@pieces())
 }
 
 // The sender's spoken words.
@@ -83,5 +83,5 @@ pub fn Note.hidden_words(self) -> List<Text> {
   claim result.size == shown.size
   claim every i, word in result { word == shown[i].lower_ascii() and built_in.has(word) }
 
-  @hidden_as_written().map(word => word.lower_ascii())
+  spoken_words(@pieces())
 }

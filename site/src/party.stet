@@ -2,11 +2,11 @@
 import random { Rng }
 
 import ./dictionary { built_in }
+import ./guest { Guest }
 import ./link { Link }
 import ./merge { Burst, Letter, merge, said_by, without_spaces }
-import ./piece { Piece }
 import ./ribbon { Ribbon }
-import ./script { Person, Remark, Room, friend }
+import ./script { Room }
 import ./word { Word, are_apart, are_in_order, is_in_one_of, joined, share_out, spells }
 
 part spoken
@@ -30,12 +30,6 @@ pub fn PartyId.room(self) -> Room {
     :numbered(number) => Room.all[1 + (number - rooms_in_evening - 1) % (rooms_in_evening - 1)]
   }
 }
-
-// A voice is a color and a mark, which a guest's clothes and letters share. The friend's is gold.
-pub type Voice = gold | coral | teal | violet
-
-// Whoever sends a party plays the friend's part, and has just their hidden words as a remark.
-pub data Guest { person: Person, voice: Voice, remark: Remark }
 
 // A letter's `speaker` is a position in `guests`, who stand from left to right.
 pub type Party {
@@ -62,24 +56,7 @@ pub fn Party.new(id: PartyId, guests: [Guest], edit rng: Rng) -> Party {
 }
 
 pub fn Party.friend_seat(self) -> Int {
-  @guests.find_where(guest => guest.person == friend) else panic("the friend is always invited")
+  @guests.find_where(guest => guest.is_friend()) else panic("the friend is always invited")
 }
 
-// The friend's remark, as a sentence.
-pub fn Party.friends_remark(self) -> Text {
-  if @id is :sent(link) { return link.note.remark }
-  text = @guests[@friend_seat()].remark.text
-  "{text[..1].upper_ascii()}{text[1..]}."
-}
-
-pub fn Party.name_of(self, speaker: Int) -> Text {
-  person = @guests[speaker].person
-  if @id is :sent(link) and person == friend { link.note.name } else { person.label() }
-}
-
-// What's in a guest's speech bubble. The pieces that hide something are that guest's spoken words.
-pub fn Party.pieces_of(self, speaker: Int) -> List<Piece> {
-  guest = @guests[speaker]
-  if @id is :sent(link) and guest.person == friend { return link.note.pieces() }
-  guest.remark.text.split(' ').list().map(word => Piece { hidden: word })
-}
+pub fn Party.friend(self) -> read Guest { @guests[@friend_seat()] }

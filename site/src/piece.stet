@@ -11,6 +11,14 @@ pub type Rule = stops | marks | clinging_marks
 // word that hides nothing is all in `after`.
 pub data Piece { before: Text = "", hidden: Text = "", after: Text = "" }
 
+pub fn hidden_parts(pieces: [Piece]) -> List<Text> {
+  pieces.filter(piece => not piece.hidden.is_empty()).map(piece => piece.hidden)
+}
+
+pub fn spoken_words(pieces: [Piece]) -> List<Text> {
+  hidden_parts(pieces).map(word => word.lower_ascii())
+}
+
 pub spec fn Piece.written(self) -> [u8] { @before.bytes + @hidden.bytes + @after.bytes }
 
 // A word is hidden just when it's built in, ignoring capitals and what's round its stem. A word

@@ -45,7 +45,7 @@ view Row(id: PartyId, on.choose) {
         } else {
           <b>{wording.title(id)}</b>
         }
-        if @best > 0 { <i>"“{party_of(id).friends_remark()}”"</i> }
+        if @best > 0 { <i>"“{party_of(id).friend().sentence}”"</i> }
       </span>
       <StarRow stars={@best}/>
     </button>

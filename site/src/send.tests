@@ -90,7 +90,7 @@ test "the form shows hidden words without their marks, and they're the sender's 
     expect tab.texts(css("mark")).join(" ") == hidden
     tab.click("Make a link")
     party = deal_sent(Link.read(code_shown(tab)) else panic("the link is damaged"))
-    expect party.guests[party.friend_seat()].remark.text == hidden.lower_ascii()
+    expect party.friend().remark.text == hidden.lower_ascii()
   }
 }
 

@@ -2,7 +2,7 @@
 // the party really does get quieter.
 import browser
 
-import ./party { Voice }
+import ./guest { Voice }
 import ./session
 
 pub var is_on = false

@@ -95,7 +95,7 @@ pub view Stage() {
 view GuestButton(speaker: Int, bubble: Area) {
   <button
     class="plain guest"
-    aria-label="Lean toward {session.game.party.name_of(speaker)}"
+    aria-label="Lean toward {session.game.party.guests[speaker].name}"
     style.left="{bubble.left}px"
     style.top="{bubble.top}px"
     style.width="{bubble.width}px"

@@ -62,7 +62,7 @@ pub fn prompt(game: Game) -> Text {
 pub fn victory(game: Game) -> Text {
   is_own_way = game.ribbon.lifted.any(word => game.speaker_of(word) is none)
   opening = if is_own_way { "You cleared it your own way!" } else { "The room falls quiet." }
-  "{opening} {friend(game)} turns around: “{game.party.friends_remark()}”"
+  "{opening} {friend(game)} turns around: “{game.party.friend().sentence}”"
 }
 
 pub fn score(game: Game) -> Text {
@@ -85,7 +85,7 @@ pub fn problem(field: Field, found: Problem) -> Text {
 pub fn bubble(game: Game, speaker: Int) -> Text {
   spoken = game.party.words_of(speaker)
   var words = List<Text>(), next = 0
-  for piece in game.party.pieces_of(speaker) {
+  for piece in game.party.guests[speaker].pieces {
     if piece.hidden.is_empty() {
       words.push(piece.after)
     } else {
@@ -112,9 +112,9 @@ pub fn tile(game: Game, place: Int) -> Text {
   "{Char(letter.char)}{whose}{state}"
 }
 
-fn name(game: Game, speaker: Int) -> Text { game.party.name_of(speaker) }
+fn name(game: Game, speaker: Int) -> Text { game.party.guests[speaker].name }
 
-fn friend(game: Game) -> Text { name(game, game.party.friend_seat()) }
+fn friend(game: Game) -> Text { game.party.friend().name }
 
 fn stranding(game: Game) -> Text {
   match game.stranded_count() {

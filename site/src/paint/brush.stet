@@ -2,7 +2,7 @@
 import browser
 import math { tau }
 
-import ../party { Voice }
+import ../guest { Voice }
 import ../scene/geometry { Area, Point }
 
 pub type Pen = CanvasRenderingContext2D

@@ -1,7 +1,7 @@
 // Paints the speech bubbles, which fill in as words are heard.
 import browser
 
-import ../party { Guest }
+import ../guest { Guest }
 import ../scene/geometry { Area, Point, ease }
 import ../scene/motion { Motion, Sprite }
 import ../scene/scene { Scene }

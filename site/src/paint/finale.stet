@@ -2,7 +2,7 @@
 import browser
 import unicode
 
-import ../party { Voice }
+import ../guest { Voice }
 import ../scene/geometry { Area, Point, ease }
 import ../scene/motion { Motion }
 import ../scene/scene { Scene }
@@ -30,7 +30,7 @@ pub fn paint_spotlight(pen: Pen, scene: Scene, motion: Motion) {
 
 pub fn paint_remark(pen: Pen, scene: Scene, motion: Motion) {
   unrolled = ease(motion.since_win, 1.6, 2.5)
-  text = "“{scene.party.friends_remark()}”"
+  text = "“{scene.party.friend().sentence}”"
 
   // The ribbon is measured in the height of its letters. A sender's may be wider than most.
   measured = measure(pen, "italic 100px {serif}", text) / 100.0

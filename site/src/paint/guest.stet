@@ -1,18 +1,17 @@
 // Paints a guest from the waist up, in the units of a seat's figure.
 import browser
 
-import ../party { Guest }
+import ../guest { Guest }
 import ../scene/geometry { Point, mix }
 import ../scene/motion { Pose }
 import ../scene/seats { Seat, head_height }
-import ../script { friend }
 import ./brush { Pen, block, color_of, disc, line, mark, paper, placed, polygon }
 import ./head { Looks, looks_of, paint_hanging_hair, paint_head }
 
 const shade = "#2a1b3330"
 
 pub fn paint_guest(pen: Pen, seat: Seat, guest: Guest, pose: Pose) {
-  looks = looks_of(guest.person)
+  looks = looks_of(guest.looks_like)
   nod = (pose.seconds * 6.0).sin() * (pose.seconds * 1.3).sin() * pose.talking
   head = Point { x: 0.0, y: 2.5 * nod - head_height }
   placed(pen, seat.waist, seat.scale, () => {
@@ -21,7 +20,7 @@ pub fn paint_guest(pen: Pen, seat: Seat, guest: Guest, pose: Pose) {
     paint_body(pen, guest, looks, pose)
     placed(pen, head, 1.0, () => {
       if not pose.is_facing() { paint_hanging_hair(pen, looks) }
-      paint_head(pen, looks, pose.turn, guest.person == friend)
+      paint_head(pen, looks, pose.turn, guest.is_friend())
       paint_voice(pen, guest, pose)
     })
   })
@@ -58,7 +57,7 @@ fn paint_arms(pen: Pen, guest: Guest, looks: Looks, pose: Pose) {
   paint_glass(pen, glass)
   paint_arm(pen, guest, looks, Point { x: 66.0, y: -44.0 }, glass)
 
-  raised = if guest.person == friend { pose.turn } else { 0.0 }
+  raised = if guest.is_friend() { pose.turn } else { 0.0 }
   waving = Point { x: -88.0 + 12.0 * (pose.seconds * 5.0).sin(), y: -178.0 }
   elbow = Point { x: -62.0, y: -46.0 }.toward(Point { x: -82.0, y: -122.0 }, raised)
   paint_arm(pen, guest, looks, elbow, Point { x: -58.0, y: 16.0 }.toward(waving, raised))

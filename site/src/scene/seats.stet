@@ -35,7 +35,7 @@ const line_pitch = 1.85
 
 // `floor` is where the guests end and the ribbon begins.
 pub fn seats_for(party: Party, width: F64, floor: F64) -> List<Seat> {
-  remarks = List.filled_by(party.guests.size, speaker => party.pieces_of(speaker))
+  remarks = party.guests.map(guest => guest.pieces)
   column_width = min(width - 4.0, max(floor * 3.2, 720.0)) / F64(remarks.size)
   margin = (width - column_width * F64(remarks.size)) / 2.0
   bubble_width = min(column_width - 4.0, 60.0 + column_width * 0.62)
@@ -46,7 +46,7 @@ pub fn seats_for(party: Party, width: F64, floor: F64) -> List<Seat> {
   // An emoji may take half a cell of the margin, which keeps "birthday🎂" on one line on a phone.
   wrapped = remarks.map(remark => wrap(remark, F64(columns) + 0.5))
   headings = List.filled_by(remarks.size, i => {
-    heading_for(party.name_of(i), party.guests[i].remark.topic, bubble_width, cell)
+    heading_for(party.guests[i].name, party.guests[i].remark.topic, bubble_width, cell)
   })
 
   heights = List.filled_by(remarks.size, i => bubble_height(headings[i], wrapped[i].size, cell))

@@ -1,6 +1,6 @@
 // What the picture needs to know about each letter. It's worked out once for each move.
 import ../game { Game }
-import ../party { Voice }
+import ../guest { Voice }
 
 // A letter on the ribbon has a position among those that are left. One that's heard goes to its
 // speaker, and one that's misheard falls to the floor.
