@@ -35,7 +35,7 @@ test "a screen reader is told the speakers of just the letters that show a color
     ]
 }
 
-// What someone who can see the canvas reads from it. A stranded tile is red, but keeps its mark.
+// What someone who can see the canvas reads from it. A stranded tile is red, but keeps its shape.
 fn seen(game: Game) -> List<Text> {
   tiles_of(game).filter(tile => tile.whereabouts is :on_ribbon(_)).map(tile => {
     var name = "{Char(tile.char)}"

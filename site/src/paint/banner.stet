@@ -5,9 +5,7 @@ import ../scene/geometry { Area, Point, mix }
 import ../scene/motion { Motion, Sprite }
 import ../scene/scene { Scene }
 import ../scene/tiles { Tile }
-import ./brush {
-  Pen, alarm, color_of, ink, line, mark, panel, paper, placed, polygon, scatter, serif, write,
-}
+import ./brush { Pen, alarm, color_of, ink, line, panel, paper, placed, polygon, scatter, serif, voice_shape, write }
 
 const underside = "#6d5565"
 const tail_color = "#cdb9a4"
@@ -117,7 +115,7 @@ fn paint_tile(pen: Pen, scene: Scene, tile: Tile, is_lit: Bool) {
   panel(pen, ground, Area.around(origin, cell * 0.9, cell * 1.3), cell * 0.17)
   write(pen, figure, "bold {cell * 0.72}px {serif}", "{Char(tile.char)}", 0.0, cell * -0.1)
   if tile.is_clear {
-    mark(pen, figure, tile.voice, Point { x: 0.0, y: cell * 0.48 }, cell * 0.085)
+    voice_shape(pen, figure, tile.voice, Point { x: 0.0, y: cell * 0.48 }, cell * 0.085)
   }
 }
 

@@ -90,7 +90,7 @@ pub fn placed(pen: Pen, origin: Point, scale: F64, paint: fn()) {
 }
 
 // Each voice has a shape too, for those who can't tell the colors apart.
-pub fn mark(pen: Pen, color: Str, voice: Voice, middle: Point, radius: F64) {
+pub fn voice_shape(pen: Pen, color: Str, voice: Voice, middle: Point, radius: F64) {
   placed(pen, middle, radius, () => match voice {
     :gold => polygon(pen, color, star_corners())
     :coral => disc(pen, color, 0.0, 0.0, 0.9)

@@ -5,11 +5,9 @@ import ../guest { Guest }
 import ../scene/geometry { Area, Point, ease }
 import ../scene/motion { Motion, Sprite }
 import ../scene/scene { Scene }
-import ../scene/seats { Seat, has_stacked_heading, heading_pitch, mark_width }
+import ../scene/seats { Seat }
 import ../scene/tiles { Tile }
-import ./brush {
-  Pen, alarm, block, color_of, ink, mark, measure, monospace, panel, paper, polygon, serif, write,
-}
+import ./brush { Pen, alarm, block, color_of, ink, measure, monospace, panel, paper, polygon, serif, voice_shape, write }
 
 pub fn paint_bubble(pen: Pen, scene: Scene, motion: Motion, speaker: Int) {
   seat = scene.seats[speaker]
@@ -42,25 +40,12 @@ fn paint_balloon(pen: Pen, seat: Seat, guest: Guest) {
 }
 
 fn paint_heading(pen: Pen, seat: Seat, guest: Guest) {
-  (bubble, heading, cell) = (seat.bubble, seat.heading, seat.cell)
-  is_stacked = has_stacked_heading(cell)
-  top = bubble.top + if is_stacked { 10.5 } else { cell * 1.05 }
-  if is_stacked {
-    mark(pen, ink, guest.voice, Point { x: bubble.left + 13.0, y: bubble.top + 10.0 }, 3.2)
-  } else {
-    mark(pen, ink, guest.voice, Point { x: bubble.left + cell * 1.1, y: top }, cell * 0.3)
-  }
-
-  for row, text in heading.lines {
-    font = "{if row < heading.name_lines { "bold" } else { "italic" }} {heading.size}px {serif}"
-    (left, right) =
-      (bubble.left + if row == 0 { mark_width(cell) } else { 1.0 }, bubble.right() - 1.0)
-    width = min(measure(pen, font, text), right - left)
-
-    // A long line moves over to clear the mark.
-    x = max(bubble.middle().x + if is_stacked { 0.0 } else { cell * 0.3 }, left + width / 2.0)
-    y = top + F64(row) * heading_pitch(cell)
-    write(pen, ink, font, text, min(x, right - width / 2.0), y, most_width: right - left)
+  (bubble, heading) = (seat.bubble, seat.heading)
+  voice_shape(pen, ink, guest.voice, bubble.at(heading.shape_middle), heading.shape_radius)
+  for line in heading.lines {
+    font = "{if line.is_name { "bold" } else { "italic" }} {heading.size}px {serif}"
+    middle = bubble.at(line.middle_for(measure(pen, font, line.text)))
+    write(pen, ink, font, line.text, middle.x, middle.y, most_width: line.most_width())
   }
 }
 

@@ -5,7 +5,7 @@ import ../guest { Guest }
 import ../scene/geometry { Point, mix }
 import ../scene/motion { Pose }
 import ../scene/seats { Seat, head_height }
-import ./brush { Pen, block, color_of, disc, line, mark, paper, placed, polygon }
+import ./brush { Pen, block, color_of, disc, line, paper, placed, polygon, voice_shape }
 import ./head { Looks, looks_of, paint_hanging_hair, paint_head }
 
 const shade = "#2a1b3330"
@@ -42,10 +42,10 @@ fn paint_body(pen: Pen, guest: Guest, looks: Looks, pose: Pose) {
     ])
     polygon(pen, looks.skin, [(-14.0, -131.0), (14.0, -131.0), (0.0, -110.0)])
     for y in [-88.0, -64.0, -40.0] { disc(pen, shade, 0.0, y, 4.0) }
-    mark(pen, paper, guest.voice, Point { x: -29.0, y: -80.0 }, 8.0)
+    voice_shape(pen, paper, guest.voice, Point { x: -29.0, y: -80.0 }, 8.0)
   } else {
     block(pen, paper, -22.0, -134.0, 44.0, 11.0, corner: 5.0)
-    mark(pen, shade, guest.voice, Point { x: 0.0, y: -62.0 }, 17.0)
+    voice_shape(pen, shade, guest.voice, Point { x: 0.0, y: -62.0 }, 17.0)
   }
 
   pen.restore()

@@ -24,6 +24,9 @@ pub fn Area.right(self) -> F64 { @left + @width }
 pub fn Area.bottom(self) -> F64 { @top + @height }
 pub fn Area.middle(self) -> Point { Point { x: @left + @width / 2.0, y: @top + @height / 2.0 } }
 
+// Where a point is that's measured from the top left corner.
+pub fn Area.at(self, point: Point) -> Point { Point { x: @left + point.x, y: @top + point.y } }
+
 pub fn Area.has(self, point: Point) -> Bool {
   @left <= point.x < @right() and @top <= point.y < @bottom()
 }

@@ -1,7 +1,8 @@
 // Places the guests side by side, each with a speech bubble that has a blank for every letter.
 import ../party { Party }
 import ./geometry { Area, Point }
-import ./lines { Glyph, fits_a_line, one_or_two_lines, width_of, wrap }
+import ./heading { Heading }
+import ./lines { Glyph, width_of, wrap }
 
 // A guest is drawn in these units, from the waist up.
 const figure_width = 165.0
@@ -45,10 +46,7 @@ pub fn seats_for(party: Party, width: F64, floor: F64) -> List<Seat> {
 
   // An emoji may take half a cell of the margin, which keeps "birthday🎂" on one line on a phone.
   wrapped = remarks.map(remark => wrap(remark, F64(columns) + 0.5))
-  headings = List.filled_by(remarks.size, i => {
-    heading_for(party.guests[i].name, party.guests[i].remark.topic, bubble_width, cell)
-  })
-
+  headings = party.guests.map(guest => Heading(guest, bubble_width, cell))
   heights = List.filled_by(remarks.size, i => bubble_height(headings[i], wrapped[i].size, cell))
   tallest = heights.max() else 0.0
 
@@ -68,38 +66,6 @@ pub fn seats_for(party: Party, width: F64, floor: F64) -> List<Seat> {
     seat.set_out(wrapped[i])
     seat
   })
-}
-
-// A narrow bubble has its guest's name on one line and the topic on the next.
-pub fn has_stacked_heading(cell: F64) -> Bool { cell <= 11.5 }
-
-// The first `name_lines` of the lines are the guest's name, and `size` is the height of the
-// letters.
-pub data Heading { lines: List<Text>, name_lines: Int, size: F64, height: F64 }
-
-// The voice's mark takes this much of the name's line.
-pub fn mark_width(cell: F64) -> F64 {
-  if has_stacked_heading(cell) { 18.0 } else { cell * 1.7 }
-}
-
-pub fn heading_pitch(cell: F64) -> F64 {
-  if has_stacked_heading(cell) { 13.0 } else { cell * 1.3 }
-}
-
-fn heading_for(name: Str, topic: Str, width: F64, cell: F64) -> Heading {
-  is_stacked = has_stacked_heading(cell)
-  size = if is_stacked { min(12.0, cell * 1.3) } else { cell * 1.05 }
-  beside_mark = (width - mark_width(cell)) / size
-  both = "{name}, on {topic}"
-  if not is_stacked and fits_a_line(both, beside_mark * 0.85) {
-    return Heading { lines: [both], name_lines: 0, size, height: cell * 2.0 }
-  }
-
-  names = one_or_two_lines(name, beside_mark)
-  lines = names + one_or_two_lines(topic, width / size)
-  padding = if is_stacked { 6.0 } else { cell * 0.7 }
-  height = F64(lines.size) * heading_pitch(cell) + padding
-  Heading { lines, name_lines: names.size, size, height }
 }
 
 fn bubble_height(heading: Heading, lines: Int, cell: F64) -> F64 {

@@ -169,5 +169,6 @@ test "what's given is in its place among the blanks" {
   seat = seats_for(party, 1280.0, 450.0)[party.friend_seat()]
   expect seat.given.map(given => given.text) == ["I'm ", " at 7,", "José!"]
   expect seat.given[0].middle.x < seat.blanks[0].x and seat.blanks[3].x < seat.given[1].middle.x
-  expect seat.heading.lines == ["Sam, on a question"] and seat.spelling == "HOME"
+  expect seat.heading.lines.map(line => line.text) == ["Sam, on a question"]
+    and seat.spelling == "HOME"
 }
