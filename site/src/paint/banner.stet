@@ -5,22 +5,39 @@ import ../scene/geometry { Area, Point, mix }
 import ../scene/motion { Motion, Sprite }
 import ../scene/scene { Scene }
 import ../scene/tiles { Tile }
-import ./brush { Pen, alarm, color_of, ink, line, panel, paper, placed, polygon, scatter, serif, voice_shape, write }
+import ./brush {
+  Pen, alarm, color_of, ink, line, panel, paper, placed, polygon, scatter, serif, voice_shape,
+  write,
+}
+import ./tail { Tail, paint_tail }
 
 const underside = "#6d5565"
-const tail_color = "#cdb9a4"
+
+// This is measured in the height of a row.
+const paper_tail = Tail {
+  color: "#cdb9a4",
+  back_color: underside,
+  root: -0.3,
+  notch: 0.26,
+  tip: 0.5,
+  top: -0.36,
+  fold: 0.48,
+  bottom: 0.64,
+}
 
 pub fn paint_ribbon(pen: Pen, scene: Scene, motion: Motion) {
   for row, band in motion.bands {
     pen.global_alpha = band.opacity
     if row == 0 {
-      paint_tail(pen, scene, motion, band.area, -1.0)
+      start = point_along(scene, motion, band.area, -1.0)
+      paint_tail(pen, paper_tail, start, band.area.height, -1.0)
     } else {
       paint_fold(pen, scene, motion, motion.bands[row - 1].area, band.area)
     }
 
     pen.global_alpha = band.opacity * (1.0 - (motion.bands.get(row + 1)?.opacity else 0.0))
-    paint_tail(pen, scene, motion, band.area, 1.0)
+    end = point_along(scene, motion, band.area, 1.0)
+    paint_tail(pen, paper_tail, end, band.area.height, 1.0)
   }
 
   for band in motion.bands {
@@ -62,14 +79,6 @@ fn paint_fold(pen: Pen, scene: Scene, motion: Motion, above: Area, below: Area) 
     (to.x, to.y - half),
   ]
   polygon(pen, underside, corners)
-}
-
-fn paint_tail(pen: Pen, scene: Scene, motion: Motion, row: Area, side: F64) {
-  placed(pen, point_along(scene, motion, row, side), row.height, () => {
-    pen.scale(side, 1)
-    polygon(pen, tail_color, [(-0.3, -0.36), (0.5, -0.36), (0.26, 0.14), (0.5, 0.64), (-0.3, 0.64)])
-    polygon(pen, underside, [(0.0, 0.48), (-0.3, 0.64), (-0.3, 0.48)])
-  })
 }
 
 pub fn paint_letters(pen: Pen, scene: Scene, motion: Motion, lit: [Int]) {

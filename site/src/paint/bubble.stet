@@ -7,7 +7,10 @@ import ../scene/motion { Motion, Sprite }
 import ../scene/scene { Scene }
 import ../scene/seats { Seat }
 import ../scene/tiles { Tile }
-import ./brush { Pen, alarm, block, color_of, ink, measure, monospace, panel, paper, polygon, serif, voice_shape, write }
+import ./brush {
+  Pen, alarm, block, color_of, ink, measure, monospace, panel, paper, polygon, serif, voice_shape,
+  write,
+}
 
 pub fn paint_bubble(pen: Pen, scene: Scene, motion: Motion, speaker: Int) {
   seat = scene.seats[speaker]

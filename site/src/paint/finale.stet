@@ -9,6 +9,19 @@ import ../scene/scene { Scene }
 import ./brush {
   Pen, block, color_of, ink, measure, night, panel, placed, polygon, scatter, serif, write,
 }
+import ./tail { Tail, paint_tail }
+
+// This is measured in the height of the remark's letters.
+const golden_tail = Tail {
+  color: "#d39a26",
+  back_color: "#845a14",
+  root: -0.6,
+  notch: 0.5,
+  tip: 1.0,
+  top: -0.6,
+  fold: 0.93,
+  bottom: 1.3,
+}
 
 // This dims whatever has been painted so far.
 pub fn paint_spotlight(pen: Pen, scene: Scene, motion: Motion) {
@@ -39,19 +52,11 @@ pub fn paint_remark(pen: Pen, scene: Scene, motion: Motion) {
   cloth = Area.around(Point { x: 0.0, y: 0.0 }, length * size * unrolled, 1.9 * size)
   placed(pen, scene.folds.area.middle(), 1.0, () => {
     pen.global_alpha = min(1.0, unrolled * 5.0)
-    paint_tail(pen, Point { x: cloth.left, y: 0.0 }, size, -1.0)
-    paint_tail(pen, Point { x: cloth.right(), y: 0.0 }, size, 1.0)
+    paint_tail(pen, golden_tail, Point { x: cloth.left, y: 0.0 }, size, -1.0)
+    paint_tail(pen, golden_tail, Point { x: cloth.right(), y: 0.0 }, size, 1.0)
     panel(pen, color_of(:gold), cloth, 2.0)
     pen.clip()
     write(pen, ink, "italic {size}px {serif}", text, 0.0, size * 0.04)
-  })
-}
-
-fn paint_tail(pen: Pen, at: Point, size: F64, side: F64) {
-  placed(pen, at, size, () => {
-    pen.scale(side, 1)
-    polygon(pen, "#d39a26", [(-0.6, -0.6), (1.0, -0.6), (0.5, 0.35), (1.0, 1.3), (-0.6, 1.3)])
-    polygon(pen, "#845a14", [(0.0, 0.93), (-0.6, 1.3), (-0.6, 0.93)])
   })
 }
 
