@@ -175,10 +175,18 @@ dialog h2 { font-size: 1.5rem; font-style: italic; font-weight: normal; outline:
 .preview mark { padding: 0 0.3em; border-radius: 5px; background: var(--gold); color: var(--night) }
 .share { display: grid; grid-template-columns: minmax(0, 1fr) auto; align-items: end; gap: 0.25rem 0.5rem }
 
-@media (max-width: 800px) {
-  /* Buttons show only their icons, and keep their words for screen readers. */
-  header .caption { position: absolute; clip-path: inset(50%); width: 1px; overflow: hidden; white-space: nowrap }
+/* Where --icons-only is set to a space, buttons show only their icons, and keep their words for
+   screen readers. Where it isn't set, these values are invalid, and so they do nothing. */
+.caption {
+  position: var(--icons-only) absolute;
+  clip-path: var(--icons-only) inset(50%);
+  width: var(--icons-only) 1px;
+  overflow: var(--icons-only) hidden;
+  white-space: var(--icons-only) nowrap;
+}
 
+@media (max-width: 800px) {
+  header { --icons-only: ; }
   main > footer { min-height: 10rem }
   main > footer [role="status"] { min-height: 2.7em; font-size: 0.875rem; line-height: 1.35 }
 }
@@ -209,7 +217,7 @@ dialog h2 { font-size: 1.5rem; font-style: italic; font-weight: normal; outline:
 
 /* The tests in scene/seats.tests check that the picture fits this height, and the next rule's. */
 @media (max-width: 600px) {
-  main { grid-template-rows: auto minmax(384px, 1fr) auto }
+  main { grid-template-rows: auto minmax(384px, 1fr) auto; --icons-only: ; }
 
   /* A sender's remark can take more lines, and by then the ribbon has gone. */
   main:has(.sent-result) { grid-template-rows: auto minmax(344px, 1fr) auto }
@@ -220,9 +228,6 @@ dialog h2 { font-size: 1.5rem; font-style: italic; font-weight: normal; outline:
   .sent button { grid-template-columns: 1fr auto }
   .sent button > span:not(.stars) { grid-area: 2 / span 2 }
   .sent-result button, .sent-result .primary { flex: auto; padding-inline: 0.5rem; white-space: normal; line-height: 1.15 }
-
-  /* Buttons show only their icons, and keep their words for screen readers. */
-  .caption { position: absolute; clip-path: inset(50%); width: 1px; overflow: hidden; white-space: nowrap }
 }
 
 /* On a phone that's held sideways, the message goes beside the field. */

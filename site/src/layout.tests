@@ -214,3 +214,15 @@ test "the page fits a small phone" {
   go_to(tab, "The Ballroom")
   expect not tab.overflows_horizontally(css("html"))
 }
+
+test "the header's buttons show only icons up to 800 pixels wide, and the others up to 600" {
+  set_time_limit(120s)
+  tab = open_party()
+  for width in [600, 601, 800, 801] {
+    tab.resize(width, 700)
+    for (part, widest) in [("header", 800), ("footer", 600)] {
+      captions = tab.bounding_boxes(css("{part} .caption"))
+      expect captions.all(caption => (caption.width <= 1.0) == (width <= widest))
+    }
+  }
+}
