@@ -83,6 +83,7 @@ test "a link with a version that no release has written is damaged" {
     (proposal.remark, `"e":31`),
     (proposal.remark, `"e":` + "{later_words.size + 1}"),
     ("you🏽", `"e":0,"u":"c"`),
+    ("you🏽", `"e":` + "{later_words.size + 1}" + `,"u":"c"`),
     (proposal.remark, `"e":32,"u":"marks"`),
     ("(love) you", `"e":32,"u":"stops"`),
   )
