@@ -64,7 +64,14 @@ pub fn Note.can_be_sent(self) -> Bool {
   })
 }
 
-pub fn Note.pieces(self) -> List<Piece> { @version.pieces(@remark) }
+pub fn Note.pieces(self) -> List<Piece> {
+  claim @version.divides_into(@remark, result)
+
+  // What's given and what's hidden, read in order, are the remark as it was written.
+  claim result.map(piece => piece.written()).join(" ".bytes) == @remark.bytes
+
+  @version.pieces(@remark)
+}
 
 // The words that the form shows, with their capitals.
 pub fn Note.hidden_as_written(self) -> List<Text> {

@@ -63,25 +63,24 @@ pub fn Version.suits(self, remark: Str) -> Bool {
 }
 
 pub fn Version.pieces(self, remark: Str) -> List<Piece> {
-  spec words = remark.split(' ').list()
-
-  // This goes by what's written in the link, and not by the rule that `terms` gives, which it
-  // checks.
-  spec edition = @terms().edition
-  spec rule = match @terms().tag {
-    some(:clinging_marks) => Rule.clinging_marks
-    none => if edition == 0 { Rule.stops } else { Rule.marks }
-  }
-
-  // Each word of the remark is there, in its place, and is divided by the rule.
-  claim result.size == words.size
-  claim every i, piece in result { divides(piece, words[i], edition, rule) }
-
-  // What's given and what's hidden, read in order, are the remark as it was written.
+  claim @divides_into(remark, result)
   claim result.map(piece => piece.written()).join(" ".bytes) == remark.bytes
 
   terms = @terms()
   pieces = remark.split(' ').list().map(word => piece_of(word, terms.edition, terms.rule))
   prove pieces.map(piece => piece.written()) == remark.bytes.parts(' ')
   pieces
+}
+
+// Each word of the remark is there, in its place, and is divided by the link's rule. This works out
+// that rule from what's written in the link, so that it checks the one which `terms` gives.
+pub spec fn Version.divides_into(self, remark: Str, pieces: [Piece]) -> Bool {
+  words = remark.split(' ').list()
+  edition = @terms().edition
+  rule = match @terms().tag {
+    some(:clinging_marks) => Rule.clinging_marks
+    none => if edition == 0 { Rule.stops } else { Rule.marks }
+  }
+
+  pieces.size == words.size and every i, piece in pieces { divides(piece, words[i], edition, rule) }
 }
